@@ -1,0 +1,47 @@
+// Who may do what. Anyone with a token may read, and each kind of write belongs to one role.
+import error
+import server/auth
+import server/config
+import server/http { SignedIn }
+import server/verbs { NoDatabase }
+
+type Role = game | designer | producer
+
+pub type Tokens { game: config.Tokens, designer: config.Tokens, producer: config.Tokens }
+
+pub fn tokens_from_env() -> Tokens {
+  Tokens {
+    game: config.tokens_from_env("GAME_TOKENS"),
+    designer: config.tokens_from_env("DESIGNER_TOKENS"),
+    producer: config.tokens_from_env("PRODUCER_TOKENS"),
+  }
+}
+
+pub fn Tokens.sign_in(self, request: http.SignInRequest) -> auth.SignIn<Text> {
+  if auth.verify_token(request.bearer(), @game) is some(proof) {
+    return auth.by_proof(proof, Int(Role.game))
+  }
+
+  if auth.verify_token(request.bearer(), @designer) is some(proof) {
+    return auth.by_proof(proof, Int(Role.designer))
+  }
+
+  auth.by_proof(auth.verify_token(request.bearer(), @producer), Int(Role.producer))
+}
+
+// Roles are separate jobs and not ranks, so a producer can't write recipes and then commit them.
+fn demand_role(caller: SignedIn<Text>, role: Role) {
+  if caller.role != Int(role) {
+    fail error.forbidden("this needs a {role}'s token", code: "wrong_role")
+  }
+}
+
+pub check Designer { pub readonly caller: SignedIn<Text> }
+
+pub Designer is verbs.Caller<Text> {
+  checks = ["designer"]
+  fn admit(take by: SignedIn<Text>, _given: (), edit _tx: NoDatabase) -> Designer {
+    demand_role(by, :designer)
+    Designer { caller: by }
+  }
+}

@@ -1,0 +1,26 @@
+// What the game's items are: their worth, how they stack, and whether they're bags or gear.
+import json { Json }
+
+// The name of an item, a character, a player or a gear slot. It has to fit in one part of a path.
+pub type Id = Text
+  where 1 <= it.size <= 100
+      and it.bytes.all(byte => byte >= ' ' and byte != '/')
+      and it != "."
+      and it != "..", "must have 1 to 100 bytes, with no slash or control character"
+
+pub type Price = Int where 0 <= it <= 1_000_000_000
+pub type StackSize = Int where 1 <= it <= 1_000_000
+pub type SlotCount = Int where 0 <= it <= 1_000
+pub type Level = Int where 0 <= it <= 1_000_000
+pub type GearSlots = List<Id> where 1 <= it.size <= 20, "must have 1 to 20 slots"
+
+// Gear can be worn in any one of its slots, as a ring can on either hand.
+pub data Gear is Json { slots: GearSlots, min_level: Level = 0 }
+
+// An item is a bag if it has any `bag_slots`.
+pub data Item is Json {
+  value: Price,
+  stack_limit: StackSize = 1,
+  bag_slots: SlotCount = 0,
+  gear: Gear? = none,
+} where bag_slots == 0 or (stack_limit == 1 and gear is none), "a bag can't be stacked or worn"

@@ -1,0 +1,42 @@
+// A service that converts retired items across every saved inventory. NOTES.md lists the rules
+// that must always hold, and README.md says what checks each of them.
+
+import cores
+import settings
+import system
+import server/config
+import server/http
+import server/saved_state
+import ./access
+import ./item_routes
+import ./refusals
+import ./state { database }
+
+fn add_routes(edit router: http.Router<Text>) {
+  item_routes.add_routes(edit router)
+  router.health("/healthz", () => true)
+}
+
+fn main() {
+  system.private_file_modes()  // so that this machine's other users can't read what it saves
+  host = settings.host("HOST") else "127.0.0.1"
+  port = settings.port("PORT") else 8080
+  tokens = access.tokens_from_env()
+  http_config = http.Config { max_body: 1_000_000 }
+
+  // Check the settings first, since opening the data may upgrade it, and that can't be undone.
+  http_config.validate(host)
+  with saved_state.Store = database.open() {
+    cores.each(config.core_count(port), _ => {
+      http.serve(
+        host,
+        port,
+        http_config,
+        request => tokens.sign_in(request),
+        refusals.respond,
+        add_routes,
+        store: database.upkeep(),
+      )
+    })
+  }
+}
