@@ -24,3 +24,14 @@ pub data Item is Json {
   bag_slots: SlotCount = 0,
   gear: Gear? = none,
 } where bag_slots == 0 or (stack_limit == 1 and gear is none), "a bag can't be stacked or worn"
+
+pub type Catalog = Map<Text, Item>
+
+pub fn Item.fits(self, slot: Str, level: Level) -> Bool {
+  @gear is some(gear) and gear.min_level <= level and gear.slots.any(each => each == slot)
+}
+
+// Looks up an item of an inventory or a recipe that has been checked. Items are never removed.
+pub fn known(catalog: Catalog, id: Str) -> read Item {
+  catalog.get(id) else panic("a checked item is in the catalog")
+}

@@ -1,0 +1,38 @@
+// How many there are of each item, with no stacks or places.
+
+pub data Tally { counts: Map<Text, Size> = Map() }
+
+pub fn Tally.of(self, item: Str) -> Size { @counts.get(item) else 0 }
+
+pub fn Tally.total(self) -> Int { @counts.values().sum() }
+
+pub fn Tally.add(edit self, item: Str, count: Size) {
+  claim every other: Text {
+    @of(other) == (old self).of(other) + if other == item { count } else { 0 }
+  }
+
+  if count > 0 { @counts.get_or_insert(item, 0) += count }
+}
+
+// Removes as many as there are, up to `most`, and returns how many that was.
+pub fn Tally.withdraw(edit self, item: Str, most: Size) -> Size {
+  claim result == min(most, (old self).of(item))
+  claim every other: Text {
+    @of(other) == (old self).of(other) - if other == item { result } else { 0 }
+  }
+
+  there = @of(item)
+  if there <= most {
+    @counts.swap_remove(item)
+    return there
+  }
+
+  @counts[item] = there - most
+  most
+}
+
+pub fn Tally.add_all(edit self, more: Tally) {
+  claim every item: Text { @of(item) == (old self).of(item) + more.of(item) }
+
+  for item, count in more.counts { @add(item, count) }
+}
