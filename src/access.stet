@@ -36,6 +36,16 @@ fn demand_role(caller: SignedIn<Text>, role: Role) {
   }
 }
 
+pub check Game { pub readonly caller: SignedIn<Text> }
+
+pub Game is verbs.Caller<Text> {
+  checks = ["game"]
+  fn admit(take by: SignedIn<Text>, _given: (), edit _tx: NoDatabase) -> Game {
+    demand_role(by, :game)
+    Game { caller: by }
+  }
+}
+
 pub check Designer { pub readonly caller: SignedIn<Text> }
 
 pub Designer is verbs.Caller<Text> {

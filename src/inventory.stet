@@ -1,11 +1,15 @@
 // What one character owns, and what makes that sound.
 import json { Json }
-import ./items { Catalog, Level, SlotCount, StackSize }
+import ./items { Catalog, Level, SlotCount, StackSize, known }
 import ./tally { Tally }
 
 // These two bound the size of a save, and the work of converting it.
 pub const max_stacks = 1_000
 pub const max_nesting = 8  // A stack can be inside this many bags.
+
+// These keep every total within an Int, even over all characters or after the most generous recipe.
+const max_owned = 1_000_000_000
+pub const max_worth = 1_000_000_000_000
 
 // A stack takes one slot. Only a bag has contents.
 pub data Stack is Json { item: Text, count: StackSize = 1, contents: List<Stack> = [] }
@@ -78,6 +82,17 @@ pub fn Inventory.tally(self) -> Tally {
   owned
 }
 
+// The coins, and every item at the catalog's price.
+pub fn Inventory.worth(self, catalog: Catalog) -> i128 {
+  var total = i128(@coins)
+  for id, count in @tally().counts { total += i128(count) * known(catalog, id).value }
+  total
+}
+
+pub fn Inventory.is_too_rich(self, catalog: Catalog) -> Bool {
+  @tally().total() > max_owned or @worth(catalog) > max_worth
+}
+
 pub fn count_stacks(stacks: [Stack]) -> Size {
   stacks.size + stacks.sum(stack => count_stacks(stack.contents))
 }
@@ -90,6 +105,7 @@ pub table Problem   | message: Literal {
   does_not_fit      | "that item can't be worn in that slot at that level"
   backpack_overfull | "the backpack holds more stacks than it has slots"
   too_many_stacks   | "there are too many stacks"
+  too_rich          | "there are too many items, or they're worth too much"
 }
 
 // `about` is the item at fault, or "backpack".
@@ -116,6 +132,7 @@ pub fn Inventory.flaw(self, catalog: Catalog) -> Flaw? {
     return Flaw { problem: :too_many_stacks, about: "backpack" }
   }
 
+  if @is_too_rich(catalog) { return Flaw { problem: :too_rich, about: "backpack" } }
   none
 }
 

@@ -42,3 +42,16 @@ test "an inventory has up to 1,000 stacks, inside up to 8 bags" {
   full.backpack.push(stack("herb"))
   expect flaw_of(full) == "too_many_stacks backpack"
 }
+
+test "an inventory may be worth a trillion coins, and have a billion items" {
+  var rich = Inventory { ..carrying(1, [stack("herb", 2)]), coins: 999_999_999_970 }
+  expect rich.worth(catalog()) == 1_000_000_000_000 and flaw_of(rich) == "sound"
+  rich.coins += 1
+  expect flaw_of(rich) == "too_rich backpack"
+
+  var hoarder = carrying(0, [])
+  hoarder.chest.add("stone", 1_000_000_000)
+  expect flaw_of(hoarder) == "sound"
+  hoarder.chest.add("herb", 1)
+  expect flaw_of(hoarder) == "too_rich backpack"
+}

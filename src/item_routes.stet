@@ -5,7 +5,7 @@ import server/http { Request, Response }
 import server/verbs { Verbs }
 import ./access { Designer }
 import ./items { Id, Item }
-import ./refusals { about }
+import ./replies { about }
 import ./state { database }
 
 pub fn add_routes(edit router: http.Router<Text>) {

@@ -8,12 +8,14 @@ import server/config
 import server/http
 import server/saved_state
 import ./access
+import ./character_routes
 import ./item_routes
-import ./refusals
+import ./replies
 import ./state { database }
 
 fn add_routes(edit router: http.Router<Text>) {
   item_routes.add_routes(edit router)
+  character_routes.add_routes(edit router)
   router.health("/healthz", () => true)
 }
 
@@ -33,7 +35,7 @@ fn main() {
         port,
         http_config,
         request => tokens.sign_in(request),
-        refusals.respond,
+        replies.of_failure,
         add_routes,
         store: database.upkeep(),
       )

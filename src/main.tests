@@ -1,5 +1,9 @@
 // These tests run the real server on a simulated network, disk and clock.
+import json
+import tasks
 import server/scenarios { Reply, TestClient, anonymous, as_user, kill, start }
+import ./inventory { Inventory }
+import ./samples { bag, carrying, catalog, nested, stack }
 
 with scenarios
 
@@ -64,5 +68,78 @@ test "only a designer adds items" {
     expect client("stranger").post("/items", herb).status() == 401
     expect refusal(game().post("/items", herb)) == "403 wrong_role"
     expect refusal(producer().post("/items", herb)) == "403 wrong_role"
+  })
+}
+
+fn with_catalog(scene: fn()) {
+  with_server(() => {
+    expect designer().post("/items", json.object().put("items", catalog()).finish()).status() == 200
+    scene()
+  })
+}
+
+fn save_body(inventory: Inventory, version: Int, player: Str) -> Text {
+  json.object()
+    .put("player", player)
+    .put("version", version)
+    .put("level", inventory.level)
+    .put("backpack_slots", inventory.backpack_slots)
+    .put("coins", inventory.coins)
+    .put("worn", inventory.worn)
+    .raw("backpack", json.encode_deep(inventory.backpack))
+    .finish()
+}
+
+fn save(id: Str, inventory: Inventory, version: Int = 0, player: Str = "nadia") -> Reply {
+  game().put("/characters/{id}", save_body(inventory, version, player))
+}
+
+test "a character survives a crash, and what's loaded can be saved once" {
+  with_catalog(() => {
+    saved = save("ama", carrying(2, nested(8, [stack("herb", 20)])))
+    expect saved.status() == 201
+    kill()
+    start([])
+
+    loaded = producer().get("/characters/ama").body
+    expect loaded == saved.body
+    expect game().put("/characters/ama", loaded).int_at("version") == 2
+    expect refusal(game().put("/characters/ama", loaded)) == "409 stale_version"
+    expect game().get("/characters/eto").status() == 404
+  })
+}
+
+test "a save that isn't sound is refused" {
+  with_catalog(() => {
+    overfull = carrying(1, [bag("pouch", [stack("herb", 21)])])
+    expect refusal(save("ama", overfull)) == "422 over_stack_limit herb"
+    expect refusal(save("ama", carrying(1, [stack("moss")]))) == "422 unknown_item moss"
+    expect refusal(save("ama", carrying(1, nested(9, [stack("herb")]))))
+      == "422 nested_too_deep pouch"
+    expect game().get("/characters/ama").status() == 404
+  })
+}
+
+test "only the game saves a character, and only for their own player" {
+  with_catalog(() => {
+    body = save_body(carrying(1, []), 0, "nadia")
+    expect designer().put("/characters/ama", body).status() == 403
+    expect producer().put("/characters/ama", body).status() == 403
+    expect game().put("/characters/ama", body).status() == 201
+    expect anonymous().get("/characters/ama").status() == 401
+    expect refusal(save("ama", carrying(1, []), 1, "samuel")) == "409 other_player"
+  })
+}
+
+test "of two saves from the same version, only one is kept" {
+  with_catalog(() => {
+    _ = save("ama", carrying(1, []))
+    statuses = simulate(only: [], () => {
+      tasks.map_index(2, i => save("ama", carrying(1, [stack("herb", i + 1)]), 1).status())
+    })
+
+    expect statuses.sorted() == [200, 409]
+    expect game().get("/characters/ama").int_at("backpack.0.count")
+      == if statuses[0] == 200 { 1 } else { 2 }
   })
 }

@@ -1,5 +1,7 @@
 // These break each rule in `State.rules` on purpose. The routes never do, so nothing else would
 // notice if a rule were weakened.
+import ./inventory { Stack }
+import ./samples { carrying, stack }
 
 // Returns the name of the rule that refuses this edit.
 fn broken_by(before: State, make_edit: fn(edit State)) -> Text? {
@@ -12,6 +14,12 @@ fn broken_by(before: State, make_edit: fn(edit State)) -> Text? {
 fn sample() -> State {
   var state = State {}
   state.items.insert("herb", Item { value: 5, stack_limit: 20 })
+  state.characters.insert("ama", Character {
+    player: "nadia",
+    version: 1,
+    inventory: carrying(1, []),
+  })
+
   state
 }
 
@@ -20,4 +28,21 @@ test "an item never changes" {
   expect broken_by(sample(), state => state.items.put("moss", Item { value: 1 })) is none
   expect broken_by(sample(), state => state.items.put("herb", Item { value: 1 })) == rule
   expect broken_by(sample(), state => state.items.remove("herb")) == rule
+}
+
+fn save_ama(edit state: State, version: Size, take backpack: List<Stack>) {
+  inventory = carrying(1, backpack)
+  state.characters.put("ama", Character { player: "nadia", version, inventory })
+}
+
+test "every inventory is sound" {
+  rule = "every inventory is sound"
+  expect broken_by(sample(), state => save_ama(edit state, 2, [stack("herb", 20)])) is none
+  expect broken_by(sample(), state => save_ama(edit state, 2, [stack("herb", 21)])) == rule
+  expect broken_by(sample(), state => state.characters.remove("ama")) == rule
+}
+
+test "each change to a character has the next version" {
+  rule = "each change to a character has the next version"
+  expect broken_by(sample(), state => save_ama(edit state, each(1, 3), [stack("herb")])) == rule
 }
