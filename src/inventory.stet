@@ -54,7 +54,7 @@ pub spec fn all_fit(worn: Map<Text, Text>, level: Level, catalog: Catalog) -> Bo
   every slot, id in worn {
     catalog.get(id) is some(item)
       and item.gear is some(gear)
-      and gear.slots.has(slot)
+      and gear.slots.any(each => each == slot)
       and level >= gear.min_level
   }
 }

@@ -1,0 +1,79 @@
+// Putting loose items into a backpack and the bags inside it.
+import ./inventory { Inventory, Stack, all_sound, count_stacks, held_in, max_nesting, max_stacks }
+import ./items { Catalog, known }
+import ./tally { Tally }
+
+// Carries as much as there's room for, and puts the rest in the chest.
+pub fn stow(edit owner: Inventory, take loose: Tally, catalog: Catalog) {
+  claim every item: Text {
+    owner.held(item) == (old owner).held(item) + (old loose).of(item)
+  }
+
+  claim if (old owner).is_sound(catalog) { owner.is_sound(catalog) }
+  claim identical(owner, Inventory { ..old owner, backpack: owner.backpack, chest: owner.chest })
+
+  top_up(edit owner.backpack, edit loose, catalog)
+
+  var spare_stacks = max_stacks - count_stacks(owner.backpack)
+  for id in packing_order(loose, catalog) {
+    fill(edit owner.backpack, owner.backpack_slots, 0, id, edit loose, edit spare_stacks, catalog)
+    if loose.of(id) > 0 { break }  // There's no free slot left.
+  }
+
+  owner.chest.add_all(loose)
+}
+
+// Bags go first, since they make room for the rest. Then the most valuable items get the slots.
+fn packing_order(loose: Tally, catalog: Catalog) -> List<Text> {
+  loose.counts.keys().sorted_by(id => {
+    item = known(catalog, id)
+    (-item.bag_slots, -item.value, id[..])
+  })
+}
+
+// Moves loose items onto these stacks and those inside them, up to their limits.
+pub fn top_up(edit stacks: List<Stack>, edit loose: Tally, catalog: Catalog) {
+  claim every item: Text {
+    held_in(stacks, item) + loose.of(item) == held_in(old stacks, item) + (old loose).of(item)
+  }
+
+  claim if all_sound(old stacks, catalog) { all_sound(stacks, catalog) }
+  claim stacks.size == (old stacks).size
+
+  for edit stack in stacks {
+    stack.count += loose.withdraw(stack.item, known(catalog, stack.item).stack_limit - stack.count)
+    top_up(edit stack.contents, edit loose, catalog)
+  }
+}
+
+// Makes new stacks of one loose item in a container's free slots, and then in its bags' slots.
+// `depth` is the number of bags around `stacks`.
+fn fill(
+  edit stacks: List<Stack>,
+  slots: Int,
+  depth: Size,
+  id: Str,
+  edit loose: Tally,
+  edit spare_stacks: Int,
+  catalog: Catalog,
+) {
+  claim every item: Text {
+    held_in(stacks, item) + loose.of(item) == held_in(old stacks, item) + (old loose).of(item)
+  }
+
+  claim if all_sound(old stacks, catalog) { all_sound(stacks, catalog) }
+  claim if (old stacks).size <= slots { stacks.size <= slots }
+
+  while stacks.size < slots and spare_stacks > 0 and loose.of(id) > 0 {
+    stacks.push(Stack { item: id, count: loose.withdraw(id, known(catalog, id).stack_limit) })
+    spare_stacks -= 1
+  }
+
+  if depth >= max_nesting or loose.of(id) == 0 { return }
+  for edit stack in stacks {
+    bag_slots = known(catalog, stack.item).bag_slots
+    if bag_slots > 0 {
+      fill(edit stack.contents, bag_slots, depth + 1, id, edit loose, edit spare_stacks, catalog)
+    }
+  }
+}
