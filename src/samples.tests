@@ -1,6 +1,7 @@
 // A small game that the tests share.
 import ./inventory { Inventory, Stack }
 import ./items { Catalog, Gear, GearSlots, Item, Level, Price, SlotCount, StackSize }
+import ./recipes { BatchSize, Product, Recipe }
 
 fn gear(value: Price, slots: GearSlots, min_level: Level = 0) -> Item {
   Item { value, gear: Gear { slots, min_level } }
@@ -31,4 +32,13 @@ pub fn carrying(backpack_slots: SlotCount, take backpack: List<Stack>) -> Invent
 // That many pouches, each inside the last, around the stacks.
 pub fn nested(pouches: Int, take stacks: List<Stack>) -> List<Stack> {
   if pouches == 0 { stacks } else { [bag("pouch", nested(pouches - 1, stacks))] }
+}
+
+pub fn recipe(
+  batch: BatchSize,
+  item: Str,
+  count: BatchSize,
+  coins_per_leftover: Price = 0,
+) -> Recipe {
+  Recipe { batch, gives: Product { item, count }, coins_per_leftover }
 }
