@@ -38,6 +38,7 @@ pub fn top_up(edit stacks: List<Stack>, edit loose: Tally, catalog: Catalog) {
   }
 
   claim if all_sound(old stacks, catalog) { all_sound(stacks, catalog) }
+  claim every item: Text { loose.of(item) <= (old loose).of(item) }
   claim stacks.size == (old stacks).size
 
   for edit stack in stacks {

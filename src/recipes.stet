@@ -11,7 +11,12 @@ pub data Product is Json { item: Text, count: BatchSize }
 // With no product, they're all left over.
 pub data Recipe is Json { batch: BatchSize = 1, gives: Product? = none, coins_per_leftover: Price }
 
-pub type Recipes = Map<Text, Recipe>  // by the item that each retires
+// Each recipe is under the item that it retires. There are no chains, so nothing is converted
+// twice.
+pub type Recipes = Map<Text, Recipe>
+  where every _, recipe in it {
+    if recipe.gives is some(product) { not it.has(product.item) }
+  }, "a recipe can't give an item that's being retired"
 
 // What became of one kind of old item.
 pub data Exchange is Json {

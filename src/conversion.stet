@@ -1,0 +1,158 @@
+// Converting one inventory by a set of recipes.
+import ./inventory { Inventory, Stack, all_fit, all_sound, held_in }
+import ./items { Catalog, Level, StackSize, known }
+import ./packing
+import ./recipes as recipe_book { Exchange, Recipes }
+import ./tally { Tally }
+
+pub data Converted { inventory: Inventory, exchanges: List<Exchange> }
+
+// The coins that the recipes owe for what this inventory holds.
+pub spec fn coins_due(before: Inventory, recipes: Recipes) -> Int {
+  recipes.entry_list().sum(each => each.value.pays(before.held(each.key)))
+}
+
+// How many of an item the recipes make from what this inventory holds.
+pub spec fn items_due(before: Inventory, recipes: Recipes, item: Text) -> Int {
+  recipes.entry_list().sum(each => each.value.makes(before.held(each.key), item))
+}
+
+pub fn convert(before: Inventory, recipes: Recipes, catalog: Catalog) -> Converted {
+  // Each item is either kept or exchanged, and all that it's exchanged for arrives.
+  claim every item: Text {
+    kept = if recipes.has(item) { 0 } else { before.held(item) }
+    result.inventory.held(item) == kept + items_due(before, recipes, item)
+  }
+
+  claim every item, _ in recipes { result.inventory.held(item) == 0 }
+  claim result.inventory.coins == before.coins + coins_due(before, recipes)
+  claim if before.is_sound(catalog) { result.inventory.is_sound(catalog) }
+
+  proceeds = recipe_book.proceeds_of(before.tally(), recipes)
+  prove every item: Text { proceeds.made.of(item) == items_due(before, recipes, item) }
+  prove every item, _ in recipes { items_due(before, recipes, item) == 0 }
+  var loose = copy proceeds.made, after = copy before
+  after.coins += proceeds.coins
+  after.chest = without_retired(before.chest, recipes)
+
+  // New items are worn if they can be, then join stacks of their kind, and then take the old
+  // items' slots.
+  after.worn = replace_worn(before.worn, before.level, edit loose, recipes, catalog)
+  prove every item: Text {
+    if recipes.has(item) { loose.of(item) == 0 }
+  }
+
+  packing.top_up(edit after.backpack, edit loose, catalog)
+  prove every item: Text {
+    if recipes.has(item) { loose.of(item) == 0 }
+  }
+
+  after.backpack = replace_carried(after.backpack, edit loose, recipes, catalog)
+  packing.stow(edit after, loose, catalog)
+  Converted { inventory: after, exchanges: proceeds.exchanges }
+}
+
+fn without_retired(chest: Tally, recipes: Recipes) -> Tally {
+  claim every item: Text {
+    result.of(item) == if recipes.has(item) { 0 } else { chest.of(item) }
+  }
+
+  Tally { counts: chest.counts.filter((item, _) => not recipes.has(item)) }
+}
+
+// Takes off retired gear, and puts its product on if one is loose and fits that slot.
+fn replace_worn(
+  worn: Map<Text, Text>,
+  level: Level,
+  edit loose: Tally,
+  recipes: Recipes,
+  catalog: Catalog,
+) -> Map<Text, Text> {
+  claim every item: Text {
+    kept = if recipes.has(item) { 0 } else { worn.values().count(each => each == item) }
+    result.values().count(each => each == item) + loose.of(item) == kept + (old loose).of(item)
+  }
+
+  claim if all_fit(worn, level, catalog) { all_fit(result, level, catalog) }
+
+  var replaced = Map<Text, Text>()
+  for done in 0..worn.size {
+    invariant every i in done..worn.size { not replaced.has(worn.key_at(i)) }
+    invariant every item: Text {
+      kept = if recipes.has(item) { 0 } else { worn.values()[..done].count(each => each == item) }
+      replaced.values().count(each => each == item) + loose.of(item) == kept + (old loose).of(item)
+    }
+
+    (slot, id) = (worn.key_at(done), worn.value_at(done))
+    match recipes.get(id) {
+      none => replaced[slot] = id
+      some(recipe) => {
+        product = recipe.gives else continue
+        if known(catalog, product.item).fits(slot, level) and loose.withdraw(product.item, 1) == 1 {
+          replaced[slot] = product.item
+        }
+      }
+    }
+  }
+
+  replaced
+}
+
+// Removes retired stacks, and gives each one's slot to its product if any is loose. What a retired
+// bag held stays in the bag that replaces it, as far as it fits, and the rest becomes loose.
+fn replace_carried(
+  stacks: [Stack],
+  edit loose: Tally,
+  recipes: Recipes,
+  catalog: Catalog,
+) -> List<Stack> {
+  claim every item: Text {
+    kept = if recipes.has(item) { 0 } else { held_in(stacks, item) }
+    held_in(result, item) + loose.of(item) == kept + (old loose).of(item)
+  }
+
+  claim if all_sound(stacks, catalog) { all_sound(result, catalog) }
+  claim result.size <= stacks.size
+
+  var replaced = List<Stack>()
+  for stack in stacks {
+    successor = successor_of(stack, edit loose, recipes, catalog)
+    var contents = replace_carried(stack.contents, edit loose, recipes, catalog)
+    match successor {
+      none => spill(edit contents, 0, edit loose)
+      some((item, count)) => {
+        spill(edit contents, known(catalog, item).bag_slots, edit loose)
+        replaced.push(Stack { item, count, contents })
+      }
+    }
+  }
+
+  replaced
+}
+
+// The item and the count that will be in this stack's slot, if it's to hold anything.
+fn successor_of(
+  stack: Stack,
+  edit loose: Tally,
+  recipes: Recipes,
+  catalog: Catalog,
+) -> (Text, StackSize)? {
+  recipe = recipes.get(stack.item) else return (copy stack.item, stack.count)
+  product = try recipe.gives
+  count = loose.withdraw(product.item, known(catalog, product.item).stack_limit)
+  if count == 0 { none } else { (copy product.item, count) }
+}
+
+// Makes loose whatever is past the first `slots` stacks. A bag among those is emptied too.
+fn spill(edit stacks: List<Stack>, slots: Size, edit loose: Tally) {
+  claim every item: Text {
+    held_in(stacks, item) + loose.of(item) == held_in(old stacks, item) + (old loose).of(item)
+  }
+
+  claim stacks == (old stacks)[..min(slots, (old stacks).size)]
+
+  while stacks.size > slots {
+    stacks[stacks.size - 1].add_to(edit loose)
+    stacks.truncate(stacks.size - 1)
+  }
+}
