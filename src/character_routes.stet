@@ -5,7 +5,7 @@ import server/http { Request, Response, SignedIn }
 import server/verbs { Verbs }
 import ./access { Game }
 import ./inventory { Inventory, Stack }
-import ./items { Id, Level, SlotCount }
+import ./items { Coins, Id, Level, SlotCount }
 import ./replies { about }
 import ./state { Character, database }
 import ./tally { Tally }
@@ -26,7 +26,7 @@ data Save is Json {
   version: Size = 0,  // the version that was loaded, or 0 for a new character
   level: Level,
   backpack_slots: SlotCount,
-  coins: Size,
+  coins: Coins,
   worn: Map<Text, Text>,
   backpack: List<Stack>,
 }

@@ -1,6 +1,6 @@
 // What one character owns, and what makes that sound.
 import json { Json }
-import ./items { Catalog, Level, SlotCount, StackSize, known }
+import ./items { Catalog, Coins, Level, SlotCount, StackSize, known }
 import ./tally { Tally }
 
 // These two bound the size of a save, and the work of converting it.
@@ -17,7 +17,7 @@ pub data Stack is Json { item: Text, count: StackSize = 1, contents: List<Stack>
 pub data Inventory {
   level: Level,
   backpack_slots: SlotCount,
-  coins: Size = 0,
+  coins: Coins = 0,
   worn: Map<Text, Text> = Map(),  // an item for each gear slot that's in use
   backpack: List<Stack> = [],
   chest: Tally = Tally {},  // this character's shelf in their player's claim chest

@@ -8,6 +8,7 @@ pub type Id = Text
       and it != "."
       and it != "..", "must have 1 to 100 bytes, with no slash or control character"
 
+pub type Coins = Int where it >= 0
 pub type Price = Int where 0 <= it <= 1_000_000_000
 pub type StackSize = Int where 1 <= it <= 1_000_000
 pub type SlotCount = Int where 0 <= it <= 1_000

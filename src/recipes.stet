@@ -1,6 +1,6 @@
 // Recipes, and the arithmetic of exchanging old items by them.
 import json { Json }
-import ./items { Price }
+import ./items { Coins, Price }
 import ./tally { Tally }
 
 pub type BatchSize = Int where 1 <= it <= 1_000
@@ -23,7 +23,7 @@ pub data Exchange is Json {
   item: Text,
   converted: Size,
   compensated: Size,
-  coins: Size,
+  coins: Coins,
   new_item: Text?,
   new_count: Size,
 }
@@ -61,7 +61,7 @@ pub fn Recipe.exchange(self, old_item: Str, owned: Size) -> Exchange {
 }
 
 // All that a character gets for their old items.
-pub data Proceeds { exchanges: List<Exchange> = [], made: Tally = Tally {}, coins: Size = 0 }
+pub data Proceeds { exchanges: List<Exchange> = [], made: Tally = Tally {}, coins: Coins = 0 }
 
 // Batches are made from all that's owned, so splitting a pile between bags costs nothing.
 pub fn proceeds_of(owned: Tally, recipes: Recipes) -> Proceeds {

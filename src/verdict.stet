@@ -1,0 +1,66 @@
+// What a migration would do to one character, and whether it may. Trials, commits and reviews all
+// ask here, so they can't disagree.
+import json { Json }
+import ./conversion
+import ./inventory { Inventory }
+import ./items { Catalog, Coins }
+import ./recipes { Exchange, Recipes }
+
+// A negative `loss` is a gain.
+pub data Report is Json {
+  loss: Int,
+  exchanges: List<Exchange>,
+  unequipped: List<Text>,     // the gear slots that are left empty
+  to_chest: Map<Text, Size>,  // what didn't fit
+}
+
+pub data Change { after: Inventory, report: Report }
+
+pub type Verdict =
+  | unaffected  // The character has no item that the recipes retire.
+  | allowed(Change)
+  | loses_too_much(Change)
+  | too_rich  // The result would have too many items or too much value to save.
+
+pub fn judge(
+  before: Inventory,
+  recipes: Recipes,
+  allowed_loss: Coins,
+  catalog: Catalog,
+) -> Verdict {
+  claim (result is :unaffected) == every item, _ in recipes { before.held(item) == 0 }
+
+  claim if result is :allowed(change) {
+    change.after == conversion.convert(before, recipes, catalog).inventory
+      and change.report.loss == before.worth(catalog) - change.after.worth(catalog)
+      and change.report.loss <= allowed_loss
+  }
+
+  claim if result is :loses_too_much(change) {
+    change.after == conversion.convert(before, recipes, catalog).inventory
+      and change.report.loss == before.worth(catalog) - change.after.worth(catalog)
+      and change.report.loss > allowed_loss
+  }
+
+  owned = before.tally()
+  if recipes.all((item, _) => owned.of(item) == 0) { return :unaffected }
+
+  conversion.Converted { inventory: after, exchanges } =
+    conversion.convert(before, recipes, catalog)
+  if after.is_too_rich(catalog) { return :too_rich }
+
+  loss = Int(before.worth(catalog) - after.worth(catalog))
+  unequipped = before.worn.keys().filter(slot => not after.worn.has(slot))
+  report = Report { loss, exchanges, unequipped, to_chest: added_to_chest(before, after) }
+  change = Change { after, report }
+  if loss <= allowed_loss { :allowed(change) } else { :loses_too_much(change) }
+}
+
+fn added_to_chest(before: Inventory, after: Inventory) -> Map<Text, Size> {
+  var added = Map<Text, Size>()
+  for item, count in after.chest.counts {
+    if count > before.chest.of(item) { added[item] = count - before.chest.of(item) }
+  }
+
+  added
+}
