@@ -10,12 +10,14 @@ import server/saved_state
 import ./access
 import ./character_routes
 import ./item_routes
+import ./migration_routes
 import ./replies
 import ./state { database }
 
 fn add_routes(edit router: http.Router<Text>) {
   item_routes.add_routes(edit router)
   character_routes.add_routes(edit router)
+  migration_routes.add_routes(edit router)
   router.health("/healthz", () => true)
 }
 

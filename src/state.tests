@@ -1,6 +1,7 @@
 // These break each rule in `State.rules` on purpose. The routes never do, so nothing else would
 // notice if a rule were weakened.
 import ./inventory { Stack }
+import ./recipes { Recipe }
 import ./samples { carrying, stack }
 
 // Returns the name of the rule that refuses this edit.
@@ -18,6 +19,14 @@ fn sample() -> State {
     player: "nadia",
     version: 1,
     inventory: carrying(1, []),
+  })
+
+  recipes: Recipes = Map.of_pairs([("herb", Recipe { coins_per_leftover: 1 })])
+  state.migrations.insert("m", Migration {
+    title: "Herbs",
+    designer: "dina",
+    allowed_loss: 8,
+    recipes,
   })
 
   state
@@ -45,4 +54,12 @@ test "every inventory is sound" {
 test "each change to a character has the next version" {
   rule = "each change to a character has the next version"
   expect broken_by(sample(), state => save_ama(edit state, each(1, 3), [stack("herb")])) == rule
+}
+
+test "a migration's terms never change" {
+  rule = "a migration's terms never change"
+  expect broken_by(sample(), state => _ = state.migrations.update("m", m => m.allowed_loss = 9))
+    == rule
+  expect broken_by(sample(), state => _ = state.migrations.update("m", m => m.recipes = Map()))
+    == rule
 }
