@@ -13,11 +13,13 @@ import ./item_routes
 import ./migration_routes
 import ./replies
 import ./state { database }
+import ./trial_routes
 
 fn add_routes(edit router: http.Router<Text>) {
   item_routes.add_routes(edit router)
   character_routes.add_routes(edit router)
   migration_routes.add_routes(edit router)
+  trial_routes.add_routes(edit router)
   router.health("/healthz", () => true)
 }
 

@@ -1,8 +1,9 @@
 // These tests run the real server on a simulated network, disk and clock.
 import json
 import tasks
-import server/scenarios { Reply, TestClient, anonymous, as_user, kill, start }
+import server/scenarios { Reply, TestClient, anonymous, as_user, kill, start, stored_rows }
 import ./inventory { Inventory }
+import ./items { StackSize }
 import ./samples { bag, carrying, catalog, nested, stack }
 
 with scenarios
@@ -198,5 +199,65 @@ test "recipes that make no sense are refused" {
 
     expect upload(herb_recipes, allowed_loss: -1).status() == 400
     expect designer().get("/migrations").int_at("migrations.size") == 0
+  })
+}
+
+fn old_herbs(count: StackSize) -> Inventory { carrying(2, [stack("old_herb", count)]) }
+
+// By `herb_recipes`, Ama and Bih lose 3 each, Che nothing, and Eto 6. Fon has nothing to convert.
+fn with_characters(scene: fn()) {
+  with_catalog(() => {
+    expect save("ama", old_herbs(4), player: "nadia").status() == 201
+    expect save("bih", old_herbs(1), player: "samuel").status() == 201
+    expect save("che", old_herbs(3), player: "yvonne").status() == 201
+    expect save("eto", old_herbs(5), player: "samuel").status() == 201
+    expect save("fon", carrying(1, [stack("stone")]), player: "paul").status() == 201
+    scene()
+  })
+}
+
+fn ranked(reply: Reply) -> Text {
+  entries = List.filled_by(reply.int_at("players.size"), i => {
+    "{reply.text_at("players.{i}.player")} {reply.int_at("players.{i}.loss")}"
+  })
+
+  entries.join(", ")
+}
+
+test "a trial ranks players by what their characters lose, and changes nothing" {
+  with_characters(() => {
+    migration = draft()
+    stored = stored_rows("characters")
+    tried = producer().get("{migration}/trial")
+    expect tried.json_at("totals")
+      == `{"unaffected":1,"allowed":3,"held":1,"lost":12,"gained":0,"coins_paid":28}`
+    expect ranked(tried) == "samuel 9, nadia 3, yvonne 0"
+    expect tried.json_at("players.0.characters.1")
+      == `{"character":"eto","forecast":"loses_too_much","loss":6}`
+    expect ranked(producer().get("{migration}/trial?skip=1&limit=1")) == "nadia 3"
+    expect ranked(producer().get("{migration}/trial?skip=9")) == ""
+    expect ranked(producer().get("{migration}/trial?held=true")) == "samuel 9"
+    expect stored_rows("characters") == stored
+  })
+}
+
+test "a trial shows gains, breaks ties by name, and follows the latest saves" {
+  with_characters(() => {
+    migration = draft(herb_recipes.replace(":7", ":12"))
+    _ = save("che", old_herbs(1), 1, "yvonne")
+    tried = designer().get("{migration}/trial")
+    expect ranked(tried) == "nadia -2, yvonne -2, samuel -6" and tried.int_at("totals.gained") == 10
+  })
+}
+
+test "a preview shows what one character would end up with" {
+  with_characters(() => {
+    migration = draft()
+    eto = producer().get("{migration}/trial/eto")
+    expect eto.text_at("forecast") == "loses_too_much" and eto.int_at("report.loss") == 6
+    expect eto.json_at("after")
+      == `{"coins":14,"worn":{},"backpack":[{"item":"herb","count":2,"contents":[]}]}`
+    expect producer().get("{migration}/trial/fon").body == `{"forecast":"unaffected"}`
+    expect producer().get("{migration}/trial/nobody").status() == 404
   })
 }

@@ -22,6 +22,8 @@ pub State is store.Tables
 
 pub const database = saved_state.Database<State>.new()
 
+pub fn State.catalog(self) -> Catalog { Map.of_pairs(@items.all().to_list()) }
+
 // The part of the catalog that has these items.
 pub fn State.catalog_of(self, ids: [Text]) -> Catalog { Map.of_pairs(@items.get_all(ids)) }
 

@@ -22,6 +22,13 @@ pub type Verdict =
   | loses_too_much(Change)
   | too_rich  // The result would have too many items or too much value to save.
 
+pub fn Verdict.change(self) -> read Change? {
+  match self {
+    :allowed(change) | :loses_too_much(change) => change
+    :unaffected | :too_rich => none
+  }
+}
+
 pub fn judge(
   before: Inventory,
   recipes: Recipes,

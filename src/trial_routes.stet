@@ -1,0 +1,58 @@
+// What a migration would do, to everyone and to one character.
+import error
+import json { Json }
+import server/http { Request, Response, SignedIn }
+import server/verbs { Verbs }
+import ./inventory { Stack }
+import ./items { Coins }
+import ./paging { PageSize }
+import ./replies
+import ./state { database }
+import ./trial { Forecast, PlayerLoss, Totals }
+import ./verdict { Report }
+
+pub fn add_routes(edit router: http.Router<Text>) {
+  router.read("GET /migrations/:id/trial/:character", preview)
+  router.with(http.Options { slow: :finish }, group => {
+    group.read("GET /migrations/:id/trial", try_all)
+  })
+}
+
+// `held` leaves out the players who would have no character held.
+data Wanted is http.Query { held: Bool = false, skip: Size = 0, limit: PageSize = 50 }
+
+data Ranking is Json { totals: Totals, player_count: Int, players: List<PlayerLoss> }
+
+fn try_all(_: SignedIn<Text>, request: Request, id: Str, wanted: Wanted) -> Ranking {
+  database.read(request, state => {
+    var tried = trial.run(state, error.found(state.migrations.get(id)))
+    if wanted.held { tried.players.retain(player => player.has_held()) }
+    rest = tried.players[min(wanted.skip, tried.players.size)..]
+    Ranking {
+      totals: tried.totals,
+      player_count: tried.players.size,
+      players: copy rest.first_items(wanted.limit),
+    }
+  })
+}
+
+data After is Json { coins: Coins, worn: Map<Text, Text>, backpack: List<Stack> }
+data Preview is Json { forecast: Forecast, report: Report?, after: After? }
+
+fn preview(_: SignedIn<Text>, request: Request, id: Str, character: Str) -> Response {
+  judged = database.read(request, state => {
+    migration = error.found(state.migrations.get(id))
+    before = error.found(state.characters.get(character)).inventory
+    verdict.judge(before, migration.recipes, migration.allowed_loss, state.catalog())
+  })
+
+  after = judged.change().map(change => {
+    After { coins: change.after.coins, worn: change.after.worn, backpack: change.after.backpack }
+  })
+
+  replies.with_stacks(200, Preview {
+    forecast: Forecast.of(judged),
+    report: judged.change()?.report,
+    after,
+  })
+}
