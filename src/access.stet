@@ -55,3 +55,13 @@ pub Designer is verbs.Caller<Text> {
     Designer { caller: by }
   }
 }
+
+pub check Producer { pub readonly caller: SignedIn<Text> }
+
+pub Producer is verbs.Caller<Text> {
+  checks = ["producer"]
+  fn admit(take by: SignedIn<Text>, _given: (), edit _tx: NoDatabase) -> Producer {
+    demand_role(by, :producer)
+    Producer { caller: by }
+  }
+}

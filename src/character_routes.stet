@@ -74,6 +74,13 @@ fn save(game: Game, request: Request, id: Id, sent: Save) -> Response {
       fail about(error.new(422, "{flaw.problem.message}", code: "{flaw.problem}"), flaw.about)
     }
 
+    if state.retired_gain(was?.inventory, inventory) is some(item) {
+      fail about(
+        error.conflict("a character can't gain a retired item", code: "retired_item"),
+        item,
+      )
+    }
+
     character = Character { player, version: version + 1, inventory }
     state.characters.put(id, character)
     replies.with_stacks(if was is none { 201 } else { 200 }, Save.of(character))

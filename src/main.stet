@@ -9,6 +9,7 @@ import server/http
 import server/saved_state
 import ./access
 import ./character_routes
+import ./commit_routes
 import ./item_routes
 import ./migration_routes
 import ./replies
@@ -20,6 +21,7 @@ fn add_routes(edit router: http.Router<Text>) {
   character_routes.add_routes(edit router)
   migration_routes.add_routes(edit router)
   trial_routes.add_routes(edit router)
+  commit_routes.add_routes(edit router)
   router.health("/healthz", () => true)
 }
 

@@ -9,7 +9,7 @@ import ./items { Coins }
 import ./migrations
 import ./paging { Paging }
 import ./recipes { Recipes }
-import ./state { Migration, Title, database }
+import ./state { Migration, Stage, State, Title, database }
 
 pub fn add_routes(edit router: http.Router<Text>) {
   router.read("GET /migrations", list)
@@ -22,14 +22,15 @@ pub fn add_routes(edit router: http.Router<Text>) {
 
 const max_recipes = 2_000
 
-data Summary is Json { id: Text, title: Text, designer: Text, allowed_loss: Coins }
+data Summary is Json { id: Text, title: Text, designer: Text, allowed_loss: Coins, stage: Stage }
 
-fn Summary.of(id: Str, migration: Migration) -> Summary {
+fn Summary.of(state: State, id: Str, migration: Migration) -> Summary {
   Summary {
     id,
     title: migration.title,
     designer: migration.designer,
     allowed_loss: migration.allowed_loss,
+    stage: state.stage_of(id),
   }
 }
 
@@ -38,7 +39,7 @@ data Summaries is Json { migrations: List<Summary>, next: Text? }
 fn list(_: SignedIn<Text>, request: Request, paging: Paging) -> Summaries {
   database.read(request, state => {
     page = state.migrations.all()
-      .page(paging.from, paging.limit, (id, each) => some(Summary.of(id, each)))
+      .page(paging.from, paging.limit, (id, each) => some(Summary.of(state, id, each)))
     Summaries { migrations: page.items, next: page.next }
   })
 }
@@ -48,7 +49,7 @@ data Details is Json { summary: format.Flat<Summary>, recipes: Recipes }
 fn show(_: SignedIn<Text>, request: Request, id: Str) -> Details {
   database.read(request, state => {
     migration = error.found(state.migrations.get(id))
-    Details { summary: format.Flat(Summary.of(id, migration)), recipes: migration.recipes }
+    Details { summary: format.Flat(Summary.of(state, id, migration)), recipes: migration.recipes }
   })
 }
 
@@ -65,13 +66,16 @@ fn upload(designer: Designer, request: Request, sent: Upload) -> Response {
     id = tx.new_id()
     migration = Migration { title, designer: tx.user_id, allowed_loss, recipes }
     state.migrations.insert(id, migration)
-    http.json_of(201, Summary.of(id, migration))
+    http.json_of(201, Summary.of(state, id, migration))
   })
 }
 
 fn discard(designer: Designer, request: Request, id: Str) -> Response {
   database.write(request, designer.caller, (state, _) => {
-    _ = error.found(state.migrations.get(id))
+    if error.found(state.migrations.get(id)).progress is not :draft {
+      fail error.conflict("only a draft can be discarded", code: "already_started")
+    }
+
     state.migrations.remove(id)
     http.empty(204)
   })

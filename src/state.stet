@@ -4,18 +4,52 @@ import server/store
 import ./inventory { Flaw, Inventory }
 import ./items { Catalog, Coins, Id, Item }
 import ./recipes { Recipes }
+import ./tally { Tally }
+import ./verdict { Report }
 
 // `version` goes up with every change, so that the game can't save over one that it hasn't seen.
 pub data Character { player: Id, version: Size, inventory: Inventory }
 
+pub fn Character.with_inventory(self, take inventory: Inventory) -> Character {
+  Character { player: @player, version: @version + 1, inventory }
+}
+
 pub type Title = Text where 1 <= it.char_count() <= 200
 
-pub data Migration { title: Title, designer: Text, allowed_loss: Coins, recipes: Recipes }
+// Characters are visited in order of id, and `reached` has the last one that was.
+pub type Progress = draft | reached(Text) | visited_all
+
+pub data Migration {
+  title: Title,
+  designer: Text,
+  allowed_loss: Coins,
+  recipes: Recipes,
+  progress: Progress = :draft,
+}
+
+pub type Outcome = converted | held
+
+// What a migration did to a character who had old items. While they're held, `report` is what it
+// would have done, unless that would have made them too rich to save.
+pub data Receipt { outcome: Outcome, report: Report?, at: Moment }
+
+pub data ReceiptIndexes { outcome: store.Index<(Text, Text)> }  // by migration and outcome
+
+ReceiptIndexes is store.Indexes<(Text, Text), Receipt> {
+  fn add_keys(edit self, key: (Text, Text), receipt: Receipt) {
+    @outcome.add((key.0, receipt.outcome.name))
+  }
+}
 
 pub type State {
   pub items: store.Table<Text, Item> = store.Table(),
+  pub retired: store.Table<Text, Text> = store.Table(),  // the migration that retired each item
   pub characters: store.Table<Text, Character> = store.Table(),
   pub migrations: store.Table<Text, Migration> = store.Table(),
+  pub last_started: Text? = none,  // the only migration that may be open
+
+  // by migration and character
+  pub receipts: store.Table<(Text, Text), Receipt, store.InMemory, ReceiptIndexes> = store.Table(),
 }
 
 pub State is store.Tables
@@ -31,10 +65,35 @@ pub fn State.flaw_in(self, inventory: Inventory) -> Flaw? {
   inventory.flaw(@catalog_of(inventory.tally().counts.keys()))
 }
 
+// Returns a retired item that `now` has more of than `was`.
+pub fn State.retired_gain(self, was: Inventory?, now: Inventory) -> Text? {
+  owned_before = was.map(inventory => inventory.tally()) else Tally {}
+  for item, count in now.tally().counts {
+    if count > owned_before.of(item) and @retired.has(item) { return item }
+  }
+
+  none
+}
+
+pub fn State.count_of(self, migration: Str, outcome: Outcome) -> Int {
+  @receipts.count_by(it => it.outcome, (migration, outcome.name))
+}
+
+pub type Stage = draft | committing | reviewing | done
+
+pub fn State.stage_of(self, id: Str) -> Stage {
+  match @migrations.read(id, migration => copy migration.progress)
+      else panic("the migration is there") {
+    :draft => :draft
+    :reached(_) => :committing
+    :visited_all => if @count_of(id, :held) > 0 { :reviewing } else { :done }
+  }
+}
+
 pub State is saved_state.Stored {
   fn rules(before: State, after: State, edit tx: Tx) {
     // A new table won't compile until it's listed here.
-    State { items, characters, migrations } = after
+    State { items, retired: _, characters, migrations, last_started: _, receipts: _ } = after
 
     // Saved inventories were checked against these, and trials were valued by them.
     tx.guard_rule("an item never changes", items.all_old_rows(before.items, _ => false))

@@ -5,9 +5,10 @@ import server/http { Request, Response, SignedIn }
 import server/verbs { Verbs }
 import ./inventory { Stack }
 import ./items { Coins }
+import ./migrations
 import ./paging { PageSize }
 import ./replies
-import ./state { database }
+import ./state { Migration, State, database }
 import ./trial { Forecast, PlayerLoss, Totals }
 import ./verdict { Report }
 
@@ -18,6 +19,13 @@ pub fn add_routes(edit router: http.Router<Text>) {
   })
 }
 
+// A draft can't be tried once another migration has retired its product, as it can't be committed.
+fn migration_to_try(state: State, id: Str) -> Migration {
+  migration = error.found(state.migrations.get(id))
+  if migration.progress is :draft { migrations.check_items(state, migration.recipes) }
+  migration
+}
+
 // `held` leaves out the players who would have no character held.
 data Wanted is http.Query { held: Bool = false, skip: Size = 0, limit: PageSize = 50 }
 
@@ -25,7 +33,7 @@ data Ranking is Json { totals: Totals, player_count: Int, players: List<PlayerLo
 
 fn try_all(_: SignedIn<Text>, request: Request, id: Str, wanted: Wanted) -> Ranking {
   database.read(request, state => {
-    var tried = trial.run(state, error.found(state.migrations.get(id)))
+    var tried = trial.run(state, migration_to_try(state, id))
     if wanted.held { tried.players.retain(player => player.has_held()) }
     rest = tried.players[min(wanted.skip, tried.players.size)..]
     Ranking {
@@ -41,7 +49,7 @@ data Preview is Json { forecast: Forecast, report: Report?, after: After? }
 
 fn preview(_: SignedIn<Text>, request: Request, id: Str, character: Str) -> Response {
   judged = database.read(request, state => {
-    migration = error.found(state.migrations.get(id))
+    migration = migration_to_try(state, id)
     before = error.found(state.characters.get(character)).inventory
     verdict.judge(before, migration.recipes, migration.allowed_loss, state.catalog())
   })
