@@ -13,6 +13,7 @@ import ./commit_routes
 import ./item_routes
 import ./migration_routes
 import ./replies
+import ./review_routes
 import ./state { database }
 import ./trial_routes
 
@@ -22,6 +23,7 @@ fn add_routes(edit router: http.Router<Text>) {
   migration_routes.add_routes(edit router)
   trial_routes.add_routes(edit router)
   commit_routes.add_routes(edit router)
+  review_routes.add_routes(edit router)
   router.health("/healthz", () => true)
 }
 

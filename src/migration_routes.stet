@@ -9,7 +9,7 @@ import ./items { Coins }
 import ./migrations
 import ./paging { Paging }
 import ./recipes { Recipes }
-import ./state { Migration, Stage, State, Title, database }
+import ./state { Migration, Outcome, Stage, State, Title, database }
 
 pub fn add_routes(edit router: http.Router<Text>) {
   router.read("GET /migrations", list)
@@ -44,12 +44,18 @@ fn list(_: SignedIn<Text>, request: Request, paging: Paging) -> Summaries {
   })
 }
 
-data Details is Json { summary: format.Flat<Summary>, recipes: Recipes }
+data Details is Json { summary: format.Flat<Summary>, receipts: Map<Text, Int>, recipes: Recipes }
 
 fn show(_: SignedIn<Text>, request: Request, id: Str) -> Details {
   database.read(request, state => {
     migration = error.found(state.migrations.get(id))
-    Details { summary: format.Flat(Summary.of(state, id, migration)), recipes: migration.recipes }
+    receipts: Map<Text, Int> =
+      Map.of(Outcome.all, outcome => (outcome.name, state.count_of(id, outcome)))
+    Details {
+      summary: format.Flat(Summary.of(state, id, migration)),
+      receipts,
+      recipes: migration.recipes,
+    }
   })
 }
 

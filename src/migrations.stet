@@ -2,8 +2,9 @@
 // inventory, their receipt and the migration's place are saved together or not at all.
 import error
 import json { Json }
+import server/saved_state { Tx }
 import ./inventory { Inventory, count_stacks }
-import ./items { Catalog }
+import ./items { Catalog, Coins }
 import ./recipes { Recipes }
 import ./replies { about }
 import ./state { Character, Migration, Receipt, State }
@@ -102,5 +103,55 @@ fn visit(
     }
     :loses_too_much(change) => Receipt { outcome: :held, report: change.report, at: now }
     :too_rich => Receipt { outcome: :held, report: none, at: now }
+  }
+}
+
+// Converts a held character. They may have played since they were held, so this works the loss out
+// afresh, and refuses if it's more than the producer has accepted.
+pub fn approve(
+  edit state: State,
+  tx: Tx,
+  id: Str,
+  character_id: Str,
+  accepted_loss: Coins,
+) -> Receipt {
+  check_held(state, id, character_id)
+  migration = state.migrations.get(id) else panic("a migration with receipts is never removed")
+  character = state.characters.get(character_id) else panic("a character is never removed")
+  var receipt = Receipt {
+    outcome: :approved,
+    report: none,
+    at: tx.now,
+    reviewer: tx.user_id,
+    accepted_loss,
+  }
+
+  match verdict.judge(character.inventory, migration.recipes, accepted_loss, state.catalog()) {
+    :unaffected => receipt.outcome = :nothing_left
+    :allowed(change) => {
+      state.characters.put(character_id, character.with_inventory(change.after))
+      receipt.report = change.report
+    }
+    :loses_too_much(change) => {
+      fail error.conflict("the character would lose {change.report.loss}", code: "loses_too_much")
+    }
+    :too_rich => fail error.conflict("the character would be too rich to save", code: "too_rich")
+  }
+
+  state.receipts.put((id, character_id), receipt)
+  receipt
+}
+
+// Lets a held character keep their old items. A later migration can offer other terms for them.
+pub fn keep(edit state: State, tx: Tx, id: Str, character_id: Str) -> Receipt {
+  check_held(state, id, character_id)
+  receipt = Receipt { outcome: :kept, report: none, at: tx.now, reviewer: tx.user_id }
+  state.receipts.put((id, character_id), receipt)
+  receipt
+}
+
+fn check_held(state: State, id: Str, character_id: Str) {
+  if error.found(state.receipts.get((id, character_id))).outcome != :held {
+    fail error.conflict("the character isn't held", code: "not_held")
   }
 }

@@ -27,11 +27,22 @@ pub data Migration {
   progress: Progress = :draft,
 }
 
-pub type Outcome = converted | held
+pub type Outcome =
+  | converted
+  | held
+  | approved      // They were held, and then converted by a producer.
+  | kept          // They were held, and a producer let them keep their old items.
+  | nothing_left  // They were held, and had used up their old items by the time of the approval.
 
 // What a migration did to a character who had old items. While they're held, `report` is what it
 // would have done, unless that would have made them too rich to save.
-pub data Receipt { outcome: Outcome, report: Report?, at: Moment }
+pub data Receipt {
+  outcome: Outcome,
+  report: Report?,
+  at: Moment,
+  reviewer: Text? = none,
+  accepted_loss: Coins? = none,
+}
 
 pub data ReceiptIndexes { outcome: store.Index<(Text, Text)> }  // by migration and outcome
 
@@ -77,6 +88,10 @@ pub fn State.retired_gain(self, was: Inventory?, now: Inventory) -> Text? {
 
 pub fn State.count_of(self, migration: Str, outcome: Outcome) -> Int {
   @receipts.count_by(it => it.outcome, (migration, outcome.name))
+}
+
+pub fn State.is_settled(self, migration: Str, character: Str) -> Bool {
+  @receipts.read((migration, character), receipt => receipt.outcome != :held) == true
 }
 
 pub type Stage = draft | committing | reviewing | done

@@ -22,6 +22,7 @@ pub fn PlayerLoss.has_held(self) -> Bool { @characters.any(each => each.forecast
 
 // The sums cover the characters who would be held for losing too much, as well as the others.
 pub data Totals is Json {
+  settled: Int = 0,
   unaffected: Int = 0,
   allowed: Int = 0,
   held: Int = 0,
@@ -33,10 +34,16 @@ pub data Totals is Json {
 // `players` has everyone who is affected, from the largest loss down.
 pub data Trial { totals: Totals, players: List<PlayerLoss> }
 
-pub fn run(state: State, migration: Migration) -> Trial {
+// Once a commit has begun, this shows what it has left to do.
+pub fn run(state: State, id: Str, migration: Migration) -> Trial {
   catalog = state.catalog()
   var totals = Totals {}, by_player = Map<Text, List<CharacterLoss>>()
   for row in state.characters.all() {
+    if state.is_settled(id, row.key()) {
+      totals.settled += 1
+      continue
+    }
+
     character = row.value()
     judged = verdict.judge(character.inventory, migration.recipes, migration.allowed_loss, catalog)
     totals.add(judged)

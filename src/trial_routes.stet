@@ -33,7 +33,7 @@ data Ranking is Json { totals: Totals, player_count: Int, players: List<PlayerLo
 
 fn try_all(_: SignedIn<Text>, request: Request, id: Str, wanted: Wanted) -> Ranking {
   database.read(request, state => {
-    var tried = trial.run(state, migration_to_try(state, id))
+    var tried = trial.run(state, id, migration_to_try(state, id))
     if wanted.held { tried.players.retain(player => player.has_held()) }
     rest = tried.players[min(wanted.skip, tried.players.size)..]
     Ranking {

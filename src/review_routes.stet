@@ -1,0 +1,81 @@
+// Receipts, and a producer's review of the characters who were held.
+import error
+import json { Json }
+import server/http { Request, Response, SignedIn }
+import server/verbs { Verbs }
+import ./access { Producer }
+import ./items { Coins }
+import ./migrations
+import ./paging { PageSize }
+import ./state { Outcome, Receipt, database }
+import ./verdict { Report }
+
+pub fn add_routes(edit router: http.Router<Text>) {
+  router.read("GET /migrations/:id/receipts", list)
+  router.read("GET /migrations/:id/receipts/:character", show)
+  router.write("POST /migrations/:id/receipts/:character/approve", approve)
+  router.write("POST /migrations/:id/receipts/:character/keep", keep)
+}
+
+data ReceiptView is Json {
+  character: Text,
+  outcome: Outcome,
+  at: Moment,
+  reviewer: Text?,
+  accepted_loss: Coins?,
+  report: Report?,
+}
+
+fn ReceiptView.of(character: Str, receipt: Receipt) -> ReceiptView {
+  Receipt { outcome, report, at, reviewer, accepted_loss } = receipt
+  ReceiptView { character, outcome, at, reviewer, accepted_loss, report }
+}
+
+data Wanted is http.Query { outcome: Outcome?, from: Text = "", limit: PageSize = 50 }
+data Receipts is Json { receipts: List<ReceiptView>, next: Text? }
+
+fn list(_: SignedIn<Text>, request: Request, id: Str, wanted: Wanted) -> Receipts {
+  database.read(request, state => {
+    if not state.migrations.has(id) { fail error.not_found() }
+    page = match wanted.outcome {
+      none => state.receipts.all().under(id).page(wanted.from, wanted.limit, list_entry)
+      some(outcome) => {
+        rows = state.receipts.all_with_key(it => it.outcome, (id, outcome.name))
+        rows.page(wanted.from, wanted.limit, list_entry)
+      }
+    }
+
+    Receipts { receipts: page.items, next: page.next }
+  })
+}
+
+fn list_entry(key: (Text, Text), receipt: Receipt) -> ReceiptView? {
+  ReceiptView.of(key.1, receipt)
+}
+
+fn show(_: SignedIn<Text>, request: Request, id: Str, character: Str) -> ReceiptView {
+  receipt = database.read(request, state => state.receipts.get((id, character)))
+  ReceiptView.of(character, error.found(receipt))
+}
+
+data Approval is Json { accepted_loss: Coins }
+
+fn approve(
+  producer: Producer,
+  request: Request,
+  id: Str,
+  character: Str,
+  sent: Approval,
+) -> Response {
+  database.write(request, producer.caller, (state, tx) => {
+    receipt = migrations.approve(edit state, tx, id, character, sent.accepted_loss)
+    http.json_of(200, ReceiptView.of(character, receipt))
+  })
+}
+
+fn keep(producer: Producer, request: Request, id: Str, character: Str) -> Response {
+  database.write(request, producer.caller, (state, tx) => {
+    receipt = migrations.keep(edit state, tx, id, character)
+    http.json_of(200, ReceiptView.of(character, receipt))
+  })
+}
