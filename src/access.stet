@@ -5,7 +5,12 @@ import server/config
 import server/http { SignedIn }
 import server/verbs { NoDatabase }
 
-type Role = game | designer | producer
+// A change with no caller has the code 0.
+pub table Role | code: Int {
+  game         | 1
+  designer     | 2
+  producer     | 3
+}
 
 pub type Tokens { game: config.Tokens, designer: config.Tokens, producer: config.Tokens }
 
@@ -19,19 +24,19 @@ pub fn tokens_from_env() -> Tokens {
 
 pub fn Tokens.sign_in(self, request: http.SignInRequest) -> auth.SignIn<Text> {
   if auth.verify_token(request.bearer(), @game) is some(proof) {
-    return auth.by_proof(proof, Int(Role.game))
+    return auth.by_proof(proof, Role.game.code)
   }
 
   if auth.verify_token(request.bearer(), @designer) is some(proof) {
-    return auth.by_proof(proof, Int(Role.designer))
+    return auth.by_proof(proof, Role.designer.code)
   }
 
-  auth.by_proof(auth.verify_token(request.bearer(), @producer), Int(Role.producer))
+  auth.by_proof(auth.verify_token(request.bearer(), @producer), Role.producer.code)
 }
 
 // Roles are separate jobs and not ranks, so a producer can't write recipes and then commit them.
 fn demand_role(caller: SignedIn<Text>, role: Role) {
-  if caller.role != Int(role) {
+  if caller.role != role.code {
     fail error.forbidden("this needs a {role}'s token", code: "wrong_role")
   }
 }

@@ -1,6 +1,8 @@
 // These tests run the real server on a simulated network, disk and clock.
 import json
 import tasks
+import server/access_test { Customer }
+import server/request_search
 import server/scenarios {
   Reply, TestClient, anonymous, as_user, kill, power_loss, start, stored_rows,
 }
@@ -89,7 +91,7 @@ fn save_body(inventory: Inventory, version: Int, player: Str) -> Text {
     .put("backpack_slots", inventory.backpack_slots)
     .put("coins", inventory.coins)
     .put("worn", inventory.worn)
-    .raw("backpack", json.encode_deep(inventory.backpack))
+    .raw("backpack", json.encode_deep(inventory.backpack) catch _ { panic("too deep") })
     .finish()
 }
 
@@ -464,4 +466,20 @@ test "when reviews race, only one decides" {
     expect statuses.sorted() == [200, 409, 409]
     expect summary("eto") == if statuses[0] == 200 { "v1 0c old_herb:5" } else { "v2 14c herb:2" }
   })
+}
+
+// Passes through each stage of a migration, and leaves Eto held, for the search to start from.
+fn set_up_studio(name: Str) -> Customer {
+  _ = designer().post("/items", json.object().put("items", catalog()).finish())
+  for id in ["ama", "bih", "eto"] { _ = save("{name}-{id}", old_herbs(5), player: name) }
+  migration = draft()
+  _ = commit(migration, 2)
+  _ = approve(migration, "{name}-ama", 6)
+  _ = keep(migration, "{name}-bih")
+  _ = draft(`{"herb":{"gives":{"item":"stone","count":9},"coins_per_leftover":0}}`)
+  Customer { people: [producer(), designer(), game()] }
+}
+
+test "no sequence of requests breaks a rule, panics or gets a 500" (seed: request_search.Seed) {
+  request_search.run(with_server, seed, set_up_studio)
 }

@@ -1,6 +1,7 @@
 // The stored data, and the rules that every change to it has to pass.
 import server/saved_state { Tx }
 import server/store
+import ./access { Role }
 import ./inventory { Flaw, Inventory }
 import ./items { Catalog, Coins, Id, Item }
 import ./recipes { Recipes }
@@ -69,12 +70,12 @@ pub const database = saved_state.Database<State>.new()
 
 pub fn State.catalog(self) -> Catalog { Map.of_pairs(@items.all().to_list()) }
 
-// The part of the catalog that has these items.
-pub fn State.catalog_of(self, ids: [Text]) -> Catalog { Map.of_pairs(@items.get_all(ids)) }
-
-pub fn State.flaw_in(self, inventory: Inventory) -> Flaw? {
-  inventory.flaw(@catalog_of(inventory.tally().counts.keys()))
+// The part of the catalog that this inventory needs.
+fn State.catalog_of(self, inventory: Inventory) -> Catalog {
+  Map.of_pairs(@items.get_all(inventory.tally().counts.keys()))
 }
+
+pub fn State.flaw_in(self, inventory: Inventory) -> Flaw? { inventory.flaw(@catalog_of(inventory)) }
 
 // Returns a retired item that `now` has more of than `was`.
 pub fn State.retired_gain(self, was: Inventory?, now: Inventory) -> Text? {
@@ -108,7 +109,7 @@ pub fn State.stage_of(self, id: Str) -> Stage {
 pub State is saved_state.Stored {
   fn rules(before: State, after: State, edit tx: Tx) {
     // A new table won't compile until it's listed here.
-    State { items, retired: _, characters, migrations, last_started: _, receipts: _ } = after
+    State { items, retired, characters, migrations, last_started: _, receipts } = after
 
     // Saved inventories were checked against these, and trials were valued by them.
     tx.guard_rule("an item never changes", items.all_old_rows(before.items, _ => false))
@@ -132,5 +133,62 @@ pub State is saved_state.Stored {
     })
 
     tx.guard_rule("a migration's terms never change", have_same_terms)
+
+    tx.guard_rule("an item stays retired", retired.all_old_rows(before.retired, _ => false))
+
+    gain_none = characters.all_changes(before.characters, (_, was, now) => {
+      now is some(character) and after.retired_gain(was?.inventory, character.inventory) is none
+    })
+
+    tx.guard_rule("no character gains a retired item", gain_none)
+
+    are_final = receipts.all_changes(before.receipts, (_, was, now) => {
+      was is none or (was?.outcome == :held and now is not none)
+    })
+
+    tx.guard_rule("a receipt is final unless it's a hold", are_final)
+
+    are_true = receipts.all_changes(before.receipts, ((migration, character), was, now) => {
+      now is some(receipt)
+        and tx.role == Role.producer.code
+        and (was is not none or receipt.outcome is :converted | :held)
+        and receipt.is_borne_out(before, after, migration, character)
+    })
+
+    tx.guard_rule("a receipt says what a producer's change did, within the allowed loss", are_true)
+
+    have_receipts = tx.role == Role.game.code
+      or characters.all_changes(before.characters, (id, _, _) => {
+        after.last_started is some(open)
+          and after.is_settled(open, id)
+          and not before.is_settled(open, id)
+      })
+
+    tx.guard_rule("only the game changes a character without a new receipt", have_receipts)
   }
 }
+
+// Whether a change did to the character what this receipt says. It values the saved inventories
+// itself, so it doesn't rely on the conversion or its verdict.
+fn Receipt.is_borne_out(
+  self,
+  before: State,
+  after: State,
+  migration_id: Str,
+  character_id: Str,
+) -> Bool {
+  migration = after.migrations.get(migration_id) else return false
+  was = before.characters.get(character_id) else return false
+  now = after.characters.get(character_id) else return false
+  allowed_loss = match @outcome {
+    :held | :kept | :nothing_left => return now == was
+    :converted => migration.allowed_loss
+    :approved => @accepted_loss else return false
+  }
+
+  loss = before.worth_of(was.inventory) - after.worth_of(now.inventory)
+  has_old_items = now.inventory.tally().counts.any((item, _) => migration.recipes.has(item))
+  @report is some(report) and report.loss == loss and loss <= allowed_loss and not has_old_items
+}
+
+fn State.worth_of(self, inventory: Inventory) -> i128 { inventory.worth(@catalog_of(inventory)) }

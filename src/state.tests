@@ -1,12 +1,13 @@
 // These break each rule in `State.rules` on purpose. The routes never do, so nothing else would
 // notice if a rule were weakened.
 import ./inventory { Stack }
+import ./items { StackSize }
 import ./recipes { Recipe }
 import ./samples { carrying, stack }
 
 // Returns the name of the rule that refuses this edit.
-fn broken_by(before: State, make_edit: fn(edit State)) -> Text? {
-  var after = copy before, tx = saved_state.fake_tx("pat", Moment.epoch())
+fn broken_by(before: State, make_edit: fn(edit State), role: Role = :game) -> Text? {
+  var after = copy before, tx = saved_state.fake_tx("pat", Moment.epoch(), role: role.code)
   make_edit(edit after)
   saved_state.run_rules(before, after, edit tx)
   tx.broken_rule.map(broken => "{broken}")
@@ -62,4 +63,75 @@ test "a migration's terms never change" {
     == rule
   expect broken_by(sample(), state => _ = state.migrations.update("m", m => m.recipes = Map()))
     == rule
+}
+
+// Ama has that many herbs, which the open migration retires. Each is worth 5, and is paid 1.
+fn migrating(herbs: StackSize) -> State {
+  var state = sample()
+  save_ama(edit state, 1, [stack("herb", herbs)])
+  state.retired.insert("herb", "m")
+  state.last_started = "m"
+  state
+}
+
+fn issue(edit state: State, outcome: Outcome, loss: Int, accepted_loss: Coins? = none) {
+  report = Report { loss, exchanges: [], unequipped: [], to_chest: Map() }
+  state.receipts.put(("m", "ama"), Receipt { outcome, report, at: Moment.epoch(), accepted_loss })
+}
+
+// Takes all of Ama's herbs for these coins.
+fn pay_ama(edit state: State, coins: Coins) {
+  inventory = Inventory { ..carrying(1, []), coins }
+  state.characters.put("ama", Character { player: "nadia", version: 2, inventory })
+}
+
+test "an item stays retired, and no character gains one" {
+  expect broken_by(migrating(2), state => state.retired.remove("herb")) == "an item stays retired"
+  expect broken_by(migrating(2), state => save_ama(edit state, 2, [stack("herb", 2)])) is none
+  expect broken_by(migrating(2), state => save_ama(edit state, 2, [stack("herb", 3)]))
+    == "no character gains a retired item"
+}
+
+test "a receipt is final unless it's a hold" {
+  rule = "a receipt is final unless it's a hold"
+  var held = migrating(2), kept = migrating(2)
+  issue(edit held, :held, 8)
+  issue(edit kept, :kept, 8)
+  expect broken_by(held, state => issue(edit state, :kept, 8), :producer) is none
+  expect broken_by(held, state => state.receipts.remove(("m", "ama")), :producer) == rule
+  expect broken_by(kept, state => issue(edit state, :held, 8), :producer) == rule
+}
+
+// Whether the rules let a producer take Ama's herbs for 2 coins, with this receipt.
+fn may_convert(before: State, outcome: Outcome, loss: Int, accepted_loss: Coins? = none) -> Bool {
+  broken = broken_by(before, role: :producer, make_edit: state => {
+    pay_ama(edit state, 2)
+    issue(edit state, outcome, loss, accepted_loss)
+  })
+
+  broken is none
+}
+
+test "a receipt says what a producer's change did, within the allowed loss" {
+  expect may_convert(migrating(2), :converted, 8)
+  expect not may_convert(migrating(2), :converted, 7)
+  expect not may_convert(migrating(3), :converted, 13)
+  expect not may_convert(migrating(3), :approved, 13, accepted_loss: 13)  // She wasn't held first.
+
+  var held = migrating(3)
+  issue(edit held, :held, 13)
+  expect may_convert(held, :approved, 13, accepted_loss: 13)
+  expect not may_convert(held, :approved, 13, accepted_loss: 12)
+  expect not may_convert(held, :kept, 13)
+
+  rule = "a receipt says what a producer's change did, within the allowed loss"
+  expect broken_by(migrating(2), state => issue(edit state, :converted, 0), :producer) == rule
+  expect broken_by(migrating(2), state => issue(edit state, :held, 8), :designer) == rule
+}
+
+test "only the game changes a character without a new receipt" {
+  rule = "only the game changes a character without a new receipt"
+  var settled = migrating(2)
+  issue(edit settled, :converted, 8)
+  expect broken_by(each(migrating(2), settled), state => pay_ama(edit state, 2), :producer) == rule
 }
