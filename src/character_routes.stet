@@ -1,12 +1,14 @@
-// Saving and loading characters, which the game does.
+// Saving and loading characters and claiming from the chest, which the game does.
 import error
 import json { Json }
 import server/http { Request, Response, SignedIn }
 import server/verbs { Verbs }
 import ./access { Game }
+import ./characters
 import ./inventory { Inventory, Stack }
 import ./items { Coins, Id, Level, SlotCount }
-import ./replies { about }
+import ./paging { Paging }
+import ./replies
 import ./state { Character, database }
 import ./tally { Tally }
 
@@ -15,6 +17,8 @@ pub fn add_routes(edit router: http.Router<Text>) {
 
   // allow(mass-assignment): the game chooses every field of a stack.
   router.write("PUT /characters/:id", save)
+  router.read("GET /players/:player/chest", show_chest)
+  router.write("POST /characters/:id/claims", claim_items)
 }
 
 // A trial reads them all in one request.
@@ -52,10 +56,7 @@ fn show(_: SignedIn<Text>, request: Request, id: Id) -> Response {
 fn save(game: Game, request: Request, id: Id, sent: Save) -> Response {
   database.write(request, game.caller, (state, _) => {
     was = state.characters.get(id)
-    if sent.version != (was?.version else 0) {
-      fail error.conflict("load the character again, since it has changed", code: "stale_version")
-    }
-
+    characters.check_version(was, sent.version)
     if was is some(stored) and stored.player != sent.player {
       fail error.conflict("the character belongs to another player", code: "other_player")
     }
@@ -70,19 +71,39 @@ fn save(game: Game, request: Request, id: Id, sent: Save) -> Response {
     Save { player, version, level, backpack_slots, coins, worn, backpack } = sent
     chest = was?.inventory.chest else Tally {}
     inventory = Inventory { level, backpack_slots, coins, worn, backpack, chest }
-    if state.flaw_in(inventory) is some(flaw) {
-      fail about(error.new(422, "{flaw.problem.message}", code: "{flaw.problem}"), flaw.about)
-    }
-
-    if state.retired_gain(was?.inventory, inventory) is some(item) {
-      fail about(
-        error.conflict("a character can't gain a retired item", code: "retired_item"),
-        item,
-      )
-    }
-
+    characters.check_inventory(state, was?.inventory, inventory)
     character = Character { player, version: version + 1, inventory }
     state.characters.put(id, character)
     replies.with_stacks(if was is none { 201 } else { 200 }, Save.of(character))
+  })
+}
+
+data Shelf is Json { character: Text, items: Map<Text, Size> }
+data Chest is Json { shelves: List<Shelf>, next: Text? }
+
+fn show_chest(_: SignedIn<Text>, request: Request, player: Str, paging: Paging) -> Chest {
+  database.read(request, state => {
+    if state.characters.count_by(it => it.player, player) == 0 { fail error.not_found() }
+    rows = state.characters.all_with_key(it => it.player, player)
+    page = rows.page(paging.from, paging.limit, (id, character) => {
+      items = character.inventory.chest.counts
+      if items.is_empty() { none } else { some(Shelf { character: id, items }) }
+    })
+
+    Chest { shelves: page.items, next: page.next }
+  })
+}
+
+type ClaimSize = Size where it >= 1
+
+// `shelf` is another of the player's characters, if the item overflowed from them.
+data Claim is Json { version: Size, item: Text, count: ClaimSize, shelf: Text? = none }
+
+fn claim_items(game: Game, request: Request, id: Id, sent: Claim) -> Response {
+  database.write(request, game.caller, (state, _) => {
+    characters.check_version(error.found(state.characters.get(id)), sent.version)
+    character =
+      characters.claim_from_chest(edit state, id, sent.shelf else id, sent.item, sent.count)
+    replies.with_stacks(200, Save.of(character))
   })
 }

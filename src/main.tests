@@ -468,14 +468,91 @@ test "when reviews race, only one decides" {
   })
 }
 
-// Passes through each stage of a migration, and leaves Eto held, for the search to start from.
+// Ama's one slot takes 20 of her 50 new herbs. Bih is the same player's, and Che is another's.
+fn with_overflow(scene: fn()) {
+  with_catalog(() => {
+    _ = save("ama", carrying(1, [stack("old_herb", 25)]))
+    _ = save("bih", carrying(1, [stack("herb", 5)]))
+    _ = save("che", carrying(1, []), player: "yvonne")
+    _ = commit(draft(`{"old_herb":{"gives":{"item":"herb","count":2},"coins_per_leftover":0}}`))
+    scene()
+  })
+}
+
+fn shelves() -> Text { game().get("/players/nadia/chest").json_at("shelves") }
+
+fn claim_herbs(id: Str, version: Int, count: Int, shelf: Str = "ama") -> Reply {
+  body = json.object()
+    .put("version", version)
+    .put("item", "herb")
+    .put("count", count)
+    .put("shelf", shelf)
+  game().post("/characters/{id}/claims", body.finish())
+}
+
+test "what didn't fit waits in the chest, through saves, until there's room" {
+  with_overflow(() => {
+    expect shelves() == `[{"character":"ama","items":{"herb":30}}]`
+    expect game().get("/players/nobody/chest").status() == 404
+    expect refusal(claim_herbs("ama", 2, 1)) == "409 no_room"
+    expect save("ama", carrying(3, []), 2).status() == 200
+    expect refusal(claim_herbs("ama", 3, 31)) == "409 not_in_chest"
+
+    body = `{"version":3,"item":"herb","count":30}`
+    for other in [designer(), producer()] {
+      expect other.post("/characters/ama/claims", body).status() == 403
+    }
+
+    expect game().post("/characters/ama/claims", body).status() == 200
+    expect refusal(game().post("/characters/ama/claims", body)) == "409 stale_version"
+    expect summary("ama") == "v4 0c herb:20 herb:10" and shelves() == "[]"
+  })
+}
+
+test "only the same player's characters share a chest" {
+  with_overflow(() => {
+    expect refusal(claim_herbs("che", 1, 1)) == "409 no_such_shelf"
+    expect claim_herbs("bih", 1, 16).text_at("message") == "there's only room for 15"
+    expect claim_herbs("bih", 1, 15).status() == 200
+    expect summary("bih") == "v2 0c herb:20"
+      and shelves() == `[{"character":"ama","items":{"herb":15}}]`
+  })
+}
+
+test "two characters can't both claim the same items" {
+  with_overflow(() => {
+    _ = save("abe", carrying(2, []))
+    _ = save("bih", carrying(2, []), 1)
+    (abe, bih) = simulate(
+      only: [],
+      () => tasks.all(() => claim_herbs("abe", 1, 20), () => claim_herbs("bih", 2, 20)),
+    )
+    expect [abe.status(), bih.status()].sorted() == [200, 409]
+    expect shelves() == `[{"character":"ama","items":{"herb":10}}]`
+  })
+}
+
+test "a later migration converts the chest, and its items can't slip to a character who's done" {
+  with_overflow(() => {
+    _ = save("abe", carrying(2, []))
+    migration = draft(`{"herb":{"coins_per_leftover":15}}`)
+    _ = commit(migration, 1)
+    expect refusal(claim_herbs("abe", 1, 20)) == "409 retired_item herb"
+    _ = commit(migration)
+    expect summary("ama") == "v3 750c" and shelves() == "[]"
+  })
+}
+
+// Passes through each stage of a migration, and leaves it open, for the search to start from.
 fn set_up_studio(name: Str) -> Customer {
   _ = designer().post("/items", json.object().put("items", catalog()).finish())
-  for id in ["ama", "bih", "eto"] { _ = save("{name}-{id}", old_herbs(5), player: name) }
+  for id in ["ama", "bih", "eto"] { _ = save(id, old_herbs(5), player: name) }
+  _ = save("abe", carrying(1, [stack("old_herb", 36)]), player: name)
   migration = draft()
-  _ = commit(migration, 2)
-  _ = approve(migration, "{name}-ama", 6)
-  _ = keep(migration, "{name}-bih")
+  _ = commit(migration, 3)
+  _ = approve(migration, "ama", 6)
+  _ = claim_herbs("ama", 2, 1, "abe")
+  _ = keep(migration, "bih")
   _ = draft(`{"herb":{"gives":{"item":"stone","count":9},"coins_per_leftover":0}}`)
   Customer { people: [producer(), designer(), game()] }
 }

@@ -15,6 +15,12 @@ pub fn Character.with_inventory(self, take inventory: Inventory) -> Character {
   Character { player: @player, version: @version + 1, inventory }
 }
 
+pub data CharacterIndexes { player: store.Index<Text> }
+
+CharacterIndexes is store.Indexes<Text, Character> {
+  fn add_keys(edit self, _id: Text, character: Character) { @player.add(character.player) }
+}
+
 pub type Title = Text where 1 <= it.char_count() <= 200
 
 // Characters are visited in order of id, and `reached` has the last one that was.
@@ -56,7 +62,7 @@ ReceiptIndexes is store.Indexes<(Text, Text), Receipt> {
 pub type State {
   pub items: store.Table<Text, Item> = store.Table(),
   pub retired: store.Table<Text, Text> = store.Table(),  // the migration that retired each item
-  pub characters: store.Table<Text, Character> = store.Table(),
+  pub characters: store.Table<Text, Character, store.InMemory, CharacterIndexes> = store.Table(),
   pub migrations: store.Table<Text, Migration> = store.Table(),
   pub last_started: Text? = none,  // the only migration that may be open
 
