@@ -32,7 +32,9 @@ fn main() {
   host = settings.host("HOST") else "127.0.0.1"
   port = settings.port("PORT") else 8080
   tokens = access.tokens_from_env()
-  http_config = http.Config { max_body: 1_000_000 }
+
+  // The time is for a trial, which reads every inventory.
+  http_config = http.Config { max_body: 1_000_000, time_limit: 10m }
 
   // Check the settings first, since opening the data may upgrade it, and that can't be undone.
   http_config.validate(host)

@@ -32,7 +32,7 @@ fn check_known(state: State, item: Str) {
 }
 
 // Other writers wait for a portion, so one ends early once it has read about this many stacks.
-const max_portion_work = 20_000
+const max_portion_work = 10_000
 
 pub data Portion is Json { visited: Int = 0, converted: Int = 0, held: Int = 0 }
 
