@@ -359,6 +359,18 @@ test "one migration is open at a time, and a later one can't give what it retire
   })
 }
 
+test "the catalog shows which migration retired an item" {
+  with_catalog(() => {
+    migration = draft()
+    expect not game().get("/items").contains("retired_by")
+    _ = commit(migration)
+    next = game().get("/items?limit=2").text_at("next")
+    listed = game().get("/items?from={next}")
+    expect listed.text_at("items.0.id") == "old_herb" and listed.int_at("items.0.stack_limit") == 50
+    expect "/migrations/{listed.text_at("items.0.retired_by")}" == migration
+  })
+}
+
 test "a migration with no characters is done at once" {
   with_catalog(() => {
     expect commit(draft()).body == `{"visited":0,"converted":0,"held":0,"stage":"done"}`
