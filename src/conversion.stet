@@ -26,6 +26,8 @@ pub fn convert(before: Inventory, recipes: Recipes, catalog: Catalog) -> Convert
 
   claim every item, _ in recipes { result.inventory.held(item) == 0 }
   claim result.inventory.coins == before.coins + coins_due(before, recipes)
+  claim result.inventory.level == before.level
+    and result.inventory.backpack_slots == before.backpack_slots
   claim if before.is_sound(catalog) { result.inventory.is_sound(catalog) }
 
   proceeds = recipe_book.proceeds_of(before.tally(), recipes)

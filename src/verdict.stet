@@ -37,6 +37,11 @@ pub fn judge(
 ) -> Verdict {
   claim (result is :unaffected) == every item, _ in recipes { before.held(item) == 0 }
 
+  claim if result is not :unaffected {
+    (result is :too_rich)
+      == conversion.convert(before, recipes, catalog).inventory.is_too_rich(catalog)
+  }
+
   claim if result is :allowed(change) {
     change.after == conversion.convert(before, recipes, catalog).inventory
       and change.report.loss == before.worth(catalog) - change.after.worth(catalog)
