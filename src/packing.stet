@@ -43,6 +43,8 @@ pub fn top_up(edit stacks: List<Stack>, edit loose: Tally, catalog: Catalog) {
 
   for edit stack in stacks {
     stack.count += loose.withdraw(stack.item, known(catalog, stack.item).stack_limit - stack.count)
+
+    // allow(may-not-terminate): it walks down bags, which are nested at most `max_nesting` deep.
     top_up(edit stack.contents, edit loose, catalog)
   }
 }
@@ -74,6 +76,7 @@ fn fill(
   for edit stack in stacks {
     bag_slots = known(catalog, stack.item).bag_slots
     if bag_slots > 0 {
+      // allow(may-not-terminate): `depth` goes up, and stops at `max_nesting`.
       fill(edit stack.contents, bag_slots, depth + 1, id, edit loose, edit spare_stacks, catalog)
     }
   }
