@@ -1,6 +1,6 @@
 // What one character owns, and what makes that sound.
 import json { Json }
-import ./items { Catalog, Coins, Level, SlotCount, StackSize, known }
+import ./items { Catalog, Coins, Level, SlotCount, StackSize, price_of }
 import ./tally { Tally }
 
 // These two bound the size of a save, and the work of converting it.
@@ -38,6 +38,24 @@ pub spec fn Inventory.held(self, item: Text) -> Int {
   @worn.values().count(each => each == item) + held_in(@backpack, item) + @chest.of(item)
 }
 
+pub spec fn Stack.value(self, catalog: Catalog) -> Int {
+  @count * price_of(catalog, @item) + @contents.sum(stack => stack.value(catalog))
+}
+
+// The coins, and the price of all that's worn, carried or in the chest.
+pub spec fn Inventory.value(self, catalog: Catalog) -> Int {
+  @coins
+    + @worn.values().sum(item => price_of(catalog, item))
+    + @backpack.sum(stack => stack.value(catalog))
+    + @chest.value(catalog)
+}
+
+pub spec fn Stack.item_count(self) -> Int { @count + @contents.sum(stack => stack.item_count()) }
+
+pub spec fn Inventory.item_count(self) -> Int {
+  @worn.size + @backpack.sum(stack => stack.item_count()) + @chest.counts.values().sum()
+}
+
 // No stack is over its limit, and no bag is overfull, at any depth.
 pub spec fn Stack.is_sound(self, catalog: Catalog) -> Bool {
   catalog.get(@item) is some(item)
@@ -68,6 +86,11 @@ pub spec fn Inventory.is_sound(self, catalog: Catalog) -> Bool {
 // Adds a stack, and all that's inside it, to a tally.
 pub fn Stack.add_to(self, edit tally: Tally) {
   claim every item: Text { tally.of(item) == (old tally).of(item) + @held(item) }
+  claim every catalog: Catalog {
+    tally.value(catalog) == (old tally).value(catalog) + @value(catalog)
+  }
+
+  claim tally.counts.values().sum() == (old tally).counts.values().sum() + @item_count()
 
   tally.add(@item, @count)
   for stack in @contents { stack.add_to(edit tally) }
@@ -75,21 +98,29 @@ pub fn Stack.add_to(self, edit tally: Tally) {
 
 pub fn Inventory.tally(self) -> Tally {
   claim every item: Text { result.of(item) == @held(item) }
+  claim every catalog: Catalog { @coins + result.value(catalog) == @value(catalog) }
+  claim result.counts.values().sum() == @item_count()
 
   var owned = copy @chest
-  for item in @worn.values() { owned.add(item, 1) }
+  for done, item in @worn.values() {
+    invariant owned.counts.values().sum() == @chest.counts.values().sum() + done
+
+    owned.add(item, 1)
+  }
+
   for stack in @backpack { stack.add_to(edit owned) }
   owned
 }
 
-// The coins, and every item at the catalog's price.
 pub fn Inventory.worth(self, catalog: Catalog) -> i128 {
-  var total = i128(@coins)
-  for id, count in @tally().counts { total += i128(count) * known(catalog, id).value }
-  total
+  claim result == @value(catalog)
+
+  @coins + @tally().worth(catalog)
 }
 
 pub fn Inventory.is_too_rich(self, catalog: Catalog) -> Bool {
+  claim result == (@item_count() > max_owned or @value(catalog) > max_worth)
+
   @tally().total() > max_owned or @worth(catalog) > max_worth
 }
 

@@ -16,6 +16,14 @@ test "a tally counts what's worn, in bags and in the chest" {
   expect owner.tally().of("ring") == 5 and owner.tally().total() == 7
 }
 
+test "an item is worth the same whether it's worn, in a bag or in the chest" {
+  var owner = carrying(1, [bag("old_sack", [bag("pouch", [stack("herb", 3)])])])
+  owner.coins = 7
+  owner.worn["left"] = "ring"
+  owner.chest.add("herb", 2)
+  expect owner.worth(catalog()) == 7 + 100 + 30 + 30 + 5 * 15
+}
+
 test "stacks and bags may be full, but no more" {
   expect flaw_of(carrying(1, [bag("pouch", [stack("herb", 20), stack("stone", 5)])])) == "sound"
   expect flaw_of(carrying(1, [bag("pouch", [stack("herb", 21)])])) == "over_stack_limit herb"

@@ -36,3 +36,7 @@ pub fn Item.fits(self, slot: Str, level: Level) -> Bool {
 pub fn known(catalog: Catalog, id: Str) -> read Item {
   catalog.get(id) else panic("a checked item is in the catalog")
 }
+
+pub spec fn price_of(catalog: Catalog, id: Text) -> Int {
+  if catalog.get(id) is some(item) { item.value } else { 0 }
+}

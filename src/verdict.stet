@@ -44,13 +44,13 @@ pub fn judge(
 
   claim if result is :allowed(change) {
     change.after == conversion.convert(before, recipes, catalog).inventory
-      and change.report.loss == before.worth(catalog) - change.after.worth(catalog)
+      and change.report.loss == before.value(catalog) - change.after.value(catalog)
       and change.report.loss <= allowed_loss
   }
 
   claim if result is :loses_too_much(change) {
     change.after == conversion.convert(before, recipes, catalog).inventory
-      and change.report.loss == before.worth(catalog) - change.after.worth(catalog)
+      and change.report.loss == before.value(catalog) - change.after.value(catalog)
       and change.report.loss > allowed_loss
   }
 
