@@ -1,5 +1,5 @@
 // Converting one inventory by a set of recipes.
-import ./inventory { Inventory, Stack, all_fit, all_sound, held_in }
+import ./inventory { Inventory, Stack, all_fit, all_shallow, all_sound, held_in, stacks_in }
 import ./items { Catalog, Level, StackSize, known }
 import ./packing
 import ./recipes as recipe_book { Exchange, Recipes }
@@ -114,10 +114,15 @@ fn replace_carried(
   }
 
   claim if all_sound(stacks, catalog) { all_sound(result, catalog) }
-  claim result.size <= stacks.size
+  claim result.size <= stacks.size and stacks_in(result) <= stacks_in(stacks)
+  claim every depth: Size {
+    if all_shallow(stacks, depth) { all_shallow(result, depth) }
+  }
 
   var replaced = List<Stack>()
-  for stack in stacks {
+  for done, stack in stacks {
+    invariant stacks_in(replaced) <= stacks_in(stacks[..done])
+
     successor = successor_of(stack, edit loose, recipes, catalog)
     var contents = replace_carried(stack.contents, edit loose, recipes, catalog)
     match successor {
@@ -152,6 +157,7 @@ fn spill(edit stacks: List<Stack>, slots: Size, edit loose: Tally) {
   }
 
   claim stacks == (old stacks)[..min(slots, (old stacks).size)]
+  claim stacks_in(stacks) <= stacks_in(old stacks)
 
   while stacks.size > slots {
     stacks[stacks.size - 1].add_to(edit loose)

@@ -1,6 +1,6 @@
 import ./items { SlotCount }
 import ./recipes { Recipe }
-import ./samples { bag, carrying, catalog, recipe, stack }
+import ./samples { bag, carrying, catalog, nested, recipe, stack }
 
 fn converted(before: Inventory, take recipes: List<(Text, Recipe)>) -> Inventory {
   expect before.flaw(catalog()) is none
@@ -59,6 +59,16 @@ test "retired bags are emptied at every depth" {
   after = converted(before, [("old_sack", Recipe { coins_per_leftover: 30 })])
   expect after.backpack == [bag("pouch", [stack("stone", 5), stack("stone", 3)]), stack("ring")]
   expect after.coins == 60 and after.chest.counts.is_empty()
+}
+
+test "a conversion stops at 1,000 stacks and 8 bags deep, and the rest goes to the chest" {
+  crowded = carrying(1_000, List.filled(499, bag("pouch", [stack("old_herb")])))
+  expect converted(crowded, [("old_herb", recipe(1, "ring", 2))]).chest.of("ring") == 497
+
+  // A full tree of pouches has 511, and 8 are there already.
+  after =
+    converted(carrying(1, nested(8, [stack("old_herb")])), [("old_herb", recipe(1, "pouch", 600))])
+  expect after.chest.of("pouch") == 600 - (511 - 8)
 }
 
 test "new gear stays on if it fits" {

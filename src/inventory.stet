@@ -68,6 +68,24 @@ pub spec fn all_sound(stacks: [Stack], catalog: Catalog) -> Bool {
   every stack in stacks { stack.is_sound(catalog) }
 }
 
+// `depth` is the number of bags around the stack.
+pub spec fn Stack.is_shallow(self, depth: Int) -> Bool {
+  depth <= max_nesting and every stack in @contents { stack.is_shallow(depth + 1) }
+}
+
+pub spec fn all_shallow(stacks: [Stack], depth: Int) -> Bool {
+  every stack in stacks { stack.is_shallow(depth) }
+}
+
+// This stack, and those inside it at any depth.
+pub spec fn Stack.stack_count(self) -> Int {
+  claim result >= 1
+
+  1 + @contents.sum(stack => stack.stack_count())
+}
+
+pub spec fn stacks_in(stacks: [Stack]) -> Int { stacks.sum(stack => stack.stack_count()) }
+
 pub spec fn all_fit(worn: Map<Text, Text>, level: Level, catalog: Catalog) -> Bool {
   every slot, id in worn {
     catalog.get(id) is some(item)
@@ -80,7 +98,17 @@ pub spec fn all_fit(worn: Map<Text, Text>, level: Level, catalog: Catalog) -> Bo
 pub spec fn Inventory.is_sound(self, catalog: Catalog) -> Bool {
   @backpack.size <= @backpack_slots
     and all_sound(@backpack, catalog)
+    and all_shallow(@backpack, 0)
+    and stacks_in(@backpack) <= max_stacks
     and all_fit(@worn, @level, catalog)
+}
+
+pub spec fn Inventory.is_over_wealth_limits(self, catalog: Catalog) -> Bool {
+  @item_count() > max_owned or @value(catalog) > max_worth
+}
+
+pub spec fn Inventory.may_be_saved(self, catalog: Catalog) -> Bool {
+  @is_sound(catalog) and not @is_over_wealth_limits(catalog)
 }
 
 // Adds a stack, and all that's inside it, to a tally.
@@ -119,13 +147,17 @@ pub fn Inventory.worth(self, catalog: Catalog) -> i128 {
 }
 
 pub fn Inventory.is_too_rich(self, catalog: Catalog) -> Bool {
-  claim result == (@item_count() > max_owned or @value(catalog) > max_worth)
+  claim result == @is_over_wealth_limits(catalog)
 
   @tally().total() > max_owned or @worth(catalog) > max_worth
 }
 
 pub fn count_stacks(stacks: [Stack]) -> Size {
-  stacks.size + stacks.sum(stack => count_stacks(stack.contents))
+  claim result == stacks_in(stacks)
+
+  var count = 0
+  for stack in stacks { count += 1 + count_stacks(stack.contents) }
+  count
 }
 
 pub table Problem   | message: Literal {
@@ -144,7 +176,7 @@ pub data Flaw { problem: Problem, about: Text }
 
 // Returns the first thing that's wrong with the inventory.
 pub fn Inventory.flaw(self, catalog: Catalog) -> Flaw? {
-  claim if result is none { @is_sound(catalog) }
+  claim (result is none) == @may_be_saved(catalog)
 
   if @backpack.size > @backpack_slots {
     return Flaw { problem: :backpack_overfull, about: "backpack" }
@@ -169,7 +201,9 @@ pub fn Inventory.flaw(self, catalog: Catalog) -> Flaw? {
 
 // `depth` is the number of bags around the stack.
 fn Stack.flaw(self, depth: Size, catalog: Catalog) -> Flaw? {
-  claim if result is none { @is_sound(catalog) }
+  claim if depth <= max_nesting {
+    (result is none) == (@is_sound(catalog) and @is_shallow(depth))
+  }
 
   item = catalog.get(@item) else return Flaw { problem: :unknown_item, about: @item }
   if @count > item.stack_limit { return Flaw { problem: :over_stack_limit, about: @item } }

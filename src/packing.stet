@@ -1,5 +1,8 @@
 // Putting loose items into a backpack and the bags inside it.
-import ./inventory { Inventory, Stack, all_sound, count_stacks, held_in, max_nesting, max_stacks }
+import ./inventory {
+  Inventory, Stack, all_sound, all_shallow, count_stacks, held_in, max_nesting, max_stacks,
+  stacks_in,
+}
 import ./items { Catalog, known }
 import ./tally { Tally }
 
@@ -39,7 +42,10 @@ pub fn top_up(edit stacks: List<Stack>, edit loose: Tally, catalog: Catalog) {
 
   claim if all_sound(old stacks, catalog) { all_sound(stacks, catalog) }
   claim every item: Text { loose.of(item) <= (old loose).of(item) }
-  claim stacks.size == (old stacks).size
+  claim stacks.size == (old stacks).size and stacks_in(stacks) == stacks_in(old stacks)
+  claim every depth: Size {
+    if all_shallow(old stacks, depth) { all_shallow(stacks, depth) }
+  }
 
   for edit stack in stacks {
     stack.count += loose.withdraw(stack.item, known(catalog, stack.item).stack_limit - stack.count)
@@ -66,6 +72,9 @@ fn fill(
 
   claim if all_sound(old stacks, catalog) { all_sound(stacks, catalog) }
   claim if (old stacks).size <= slots { stacks.size <= slots }
+  claim if depth <= max_nesting and all_shallow(old stacks, depth) { all_shallow(stacks, depth) }
+  claim stacks_in(stacks) + spare_stacks == stacks_in(old stacks) + old spare_stacks
+  claim if old spare_stacks >= 0 { spare_stacks >= 0 }
 
   while stacks.size < slots and spare_stacks > 0 and loose.of(id) > 0 {
     stacks.push(Stack { item: id, count: loose.withdraw(id, known(catalog, id).stack_limit) })

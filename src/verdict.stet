@@ -39,7 +39,7 @@ pub fn judge(
 
   claim if result is not :unaffected {
     (result is :too_rich)
-      == conversion.convert(before, recipes, catalog).inventory.is_too_rich(catalog)
+      == conversion.convert(before, recipes, catalog).inventory.is_over_wealth_limits(catalog)
   }
 
   claim if result is :allowed(change) {
@@ -52,6 +52,11 @@ pub fn judge(
     change.after == conversion.convert(before, recipes, catalog).inventory
       and change.report.loss == before.value(catalog) - change.after.value(catalog)
       and change.report.loss > allowed_loss
+  }
+
+  // A result that the store refused would stop the migration for good.
+  claim if before.is_sound(catalog) and result.change() is some(change) {
+    change.after.may_be_saved(catalog)
   }
 
   owned = before.tally()
