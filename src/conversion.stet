@@ -30,6 +30,17 @@ pub fn convert(before: Inventory, recipes: Recipes, catalog: Catalog) -> Convert
     and result.inventory.backpack_slots == before.backpack_slots
   claim if before.is_sound(catalog) { result.inventory.is_sound(catalog) }
 
+  // The chest keeps all but its retired items, and only gets what there's no room to carry.
+  claim every item: Text {
+    recipes.has(item) or result.inventory.chest.of(item) >= before.chest.of(item)
+  }
+
+  claim every item: Text {
+    if before.is_sound(catalog) and result.inventory.chest.of(item) > before.chest.of(item) {
+      packing.has_no_room(result.inventory, item, catalog)
+    }
+  }
+
   proceeds = recipe_book.proceeds_of(before.tally(), recipes)
   prove every item: Text { proceeds.made.of(item) == items_due(before, recipes, item) }
   prove every item, _ in recipes { items_due(before, recipes, item) == 0 }

@@ -6,6 +6,35 @@ import ./inventory {
 import ./items { Catalog, known }
 import ./tally { Tally }
 
+// No stack of this item is under its limit, in this stack or at any depth inside it.
+spec fn is_topped_up(stack: Stack, id: Text, catalog: Catalog) -> Bool {
+  (stack.item != id or (catalog.get(id) is some(item) and stack.count >= item.stack_limit))
+    and every inner in stack.contents { is_topped_up(inner, id, catalog) }
+}
+
+spec fn all_topped_up(stacks: [Stack], id: Text, catalog: Catalog) -> Bool {
+  every stack in stacks { is_topped_up(stack, id, catalog) }
+}
+
+// Neither this stack nor any inside it has a free slot, unless it's too deep to hold anything.
+spec fn is_packed(stack: Stack, depth: Int, catalog: Catalog) -> Bool {
+  depth >= max_nesting
+    or (catalog.get(stack.item) is some(item)
+      and stack.contents.size >= item.bag_slots
+      and every inner in stack.contents { is_packed(inner, depth + 1, catalog) })
+}
+
+spec fn all_packed(stacks: [Stack], depth: Int, catalog: Catalog) -> Bool {
+  every stack in stacks { is_packed(stack, depth, catalog) }
+}
+
+// One more of this item could neither join a stack nor start one.
+pub spec fn has_no_room(owner: Inventory, id: Text, catalog: Catalog) -> Bool {
+  all_topped_up(owner.backpack, id, catalog)
+    and (stacks_in(owner.backpack) >= max_stacks
+      or (owner.backpack.size >= owner.backpack_slots and all_packed(owner.backpack, 0, catalog)))
+}
+
 // Carries as much as there's room for, and puts the rest in the chest.
 pub fn stow(edit owner: Inventory, take loose: Tally, catalog: Catalog) {
   claim every item: Text {
@@ -15,12 +44,36 @@ pub fn stow(edit owner: Inventory, take loose: Tally, catalog: Catalog) {
   claim if (old owner).is_sound(catalog) { owner.is_sound(catalog) }
   claim identical(owner, Inventory { ..old owner, backpack: owner.backpack, chest: owner.chest })
 
+  // Nothing leaves the chest, and it only gets what was loose and has no room.
+  claim every item: Text {
+    0 <= owner.chest.of(item) - (old owner).chest.of(item) <= (old loose).of(item)
+  }
+
+  claim every item: Text {
+    if (old owner).is_sound(catalog) and owner.chest.of(item) > (old owner).chest.of(item) {
+      has_no_room(owner, item, catalog)
+    }
+  }
+
   top_up(edit owner.backpack, edit loose, catalog)
 
   var spare_stacks = max_stacks - count_stacks(owner.backpack)
-  for id in packing_order(loose, catalog) {
+  order = packing_order(loose, catalog)
+  for done, id in order {
+    invariant every item: Text {
+      if loose.of(item) > 0 {
+        all_topped_up(owner.backpack, item, catalog) and order[done..].has(item)
+      }
+    }
+
+    invariant stacks_in(owner.backpack) + spare_stacks == max_stacks
+
     fill(edit owner.backpack, owner.backpack_slots, 0, id, edit loose, edit spare_stacks, catalog)
     if loose.of(id) > 0 { break }  // There's no free slot left.
+  }
+
+  prove every item: Text {
+    if (old owner).is_sound(catalog) and loose.of(item) > 0 { has_no_room(owner, item, catalog) }
   }
 
   owner.chest.add_all(loose)
@@ -28,6 +81,10 @@ pub fn stow(edit owner: Inventory, take loose: Tally, catalog: Catalog) {
 
 // Bags go first, since they make room for the rest. Then the most valuable items get the slots.
 fn packing_order(loose: Tally, catalog: Catalog) -> List<Text> {
+  claim every item: Text {
+    if loose.of(item) > 0 { result.has(item) }
+  }
+
   loose.counts.keys().sorted_by(id => {
     item = known(catalog, id)
     (-item.bag_slots, -item.value, id[..])
@@ -42,6 +99,10 @@ pub fn top_up(edit stacks: List<Stack>, edit loose: Tally, catalog: Catalog) {
 
   claim if all_sound(old stacks, catalog) { all_sound(stacks, catalog) }
   claim every item: Text { loose.of(item) <= (old loose).of(item) }
+  claim every item: Text {
+    if loose.of(item) > 0 { all_topped_up(stacks, item, catalog) }
+  }
+
   claim stacks.size == (old stacks).size and stacks_in(stacks) == stacks_in(old stacks)
   claim every depth: Size {
     if all_shallow(old stacks, depth) { all_shallow(stacks, depth) }
@@ -75,6 +136,17 @@ fn fill(
   claim if depth <= max_nesting and all_shallow(old stacks, depth) { all_shallow(stacks, depth) }
   claim stacks_in(stacks) + spare_stacks == stacks_in(old stacks) + old spare_stacks
   claim if old spare_stacks >= 0 { spare_stacks >= 0 }
+  claim every item: Text { loose.of(item) <= (old loose).of(item) }
+  claim spare_stacks <= old spare_stacks
+  claim every item: Text {
+    if loose.of(item) > 0 and all_topped_up(old stacks, item, catalog) {
+      all_topped_up(stacks, item, catalog)
+    }
+  }
+
+  claim if loose.of(id) > 0 and spare_stacks > 0 and all_sound(old stacks, catalog) {
+    stacks.size >= slots and all_packed(stacks, depth, catalog)
+  }
 
   while stacks.size < slots and spare_stacks > 0 and loose.of(id) > 0 {
     stacks.push(Stack { item: id, count: loose.withdraw(id, known(catalog, id).stack_limit) })
