@@ -1,5 +1,7 @@
 // Converting one inventory by a set of recipes.
-import ./inventory { Inventory, Stack, all_fit, all_shallow, all_sound, held_in, stacks_in }
+import ./inventory {
+  Inventory, Stack, all_fit, all_shallow, all_sound, can_wear, held_in, stacks_in,
+}
 import ./items { Catalog, Level, StackSize, known }
 import ./packing
 import ./recipes as recipe_book { Exchange, Recipes }
@@ -15,6 +17,11 @@ pub spec fn coins_due(before: Inventory, recipes: Recipes) -> Int {
 // How many of an item the recipes make from what this inventory holds.
 pub spec fn items_due(before: Inventory, recipes: Recipes, item: Text) -> Int {
   recipes.entry_list().sum(each => each.value.makes(before.held(each.key), item))
+}
+
+// What may be worn in place of this gear: itself if it isn't retired, or else its product.
+spec fn heir_of(id: Text, recipes: Recipes) -> Text? {
+  if recipes.get(id) is some(recipe) { recipe.gives?.item } else { id }
 }
 
 pub fn convert(before: Inventory, recipes: Recipes, catalog: Catalog) -> Converted {
@@ -38,6 +45,23 @@ pub fn convert(before: Inventory, recipes: Recipes, catalog: Catalog) -> Convert
   claim every item: Text {
     if before.is_sound(catalog) and result.inventory.chest.of(item) > before.chest.of(item) {
       packing.has_no_room(result.inventory, item, catalog)
+    }
+  }
+
+  // Gear that isn't retired stays on, and nothing goes on but in the slot of what it replaces.
+  claim every slot, id in before.worn { recipes.has(id) or result.inventory.worn.get(slot) == id }
+
+  claim every slot, id in result.inventory.worn {
+    before.worn.get(slot) is some(was) and heir_of(was, recipes) == id
+  }
+
+  // New gear that fits is only left off if all that was made of it is being worn.
+  claim every slot, was in before.worn {
+    if not result.inventory.worn.has(slot)
+        and heir_of(was, recipes) is some(heir)
+        and can_wear(heir, slot, before.level, catalog) {
+      result.inventory.worn.values().count(each => each == heir)
+        == before.worn.values().count(each => each == heir) + items_due(before, recipes, heir)
     }
   }
 
@@ -73,6 +97,21 @@ fn without_retired(chest: Tally, recipes: Recipes) -> Tally {
   Tally { counts: chest.counts.filter((item, _) => not recipes.has(item)) }
 }
 
+// This gear is retired, and nothing that's loose can take its place.
+spec fn has_no_heir(
+  was: Text,
+  slot: Text,
+  level: Level,
+  loose: Tally,
+  recipes: Recipes,
+  catalog: Catalog,
+) -> Bool {
+  recipes.has(was)
+    and if heir_of(was, recipes) is some(heir) {
+      loose.of(heir) == 0 or not can_wear(heir, slot, level, catalog)
+    }
+}
+
 // Takes off retired gear, and puts its product on if one is loose and fits that slot.
 fn replace_worn(
   worn: Map<Text, Text>,
@@ -87,6 +126,10 @@ fn replace_worn(
   }
 
   claim if all_fit(worn, level, catalog) { all_fit(result, level, catalog) }
+  claim every slot, id in result { worn.get(slot) is some(was) and heir_of(was, recipes) == id }
+  claim every slot, was in worn {
+    result.has(slot) or has_no_heir(was, slot, level, loose, recipes, catalog)
+  }
 
   var replaced = Map<Text, Text>()
   for done in 0..worn.size {
@@ -94,6 +137,11 @@ fn replace_worn(
     invariant every item: Text {
       kept = if recipes.has(item) { 0 } else { worn.values()[..done].count(each => each == item) }
       replaced.values().count(each => each == item) + loose.of(item) == kept + (old loose).of(item)
+    }
+
+    invariant every i in 0..done {
+      replaced.has(worn.key_at(i))
+        or has_no_heir(worn.value_at(i), worn.key_at(i), level, loose, recipes, catalog)
     }
 
     (slot, id) = (worn.key_at(done), worn.value_at(done))

@@ -86,13 +86,15 @@ pub spec fn Stack.stack_count(self) -> Int {
 
 pub spec fn stacks_in(stacks: [Stack]) -> Int { stacks.sum(stack => stack.stack_count()) }
 
+pub spec fn can_wear(id: Text, slot: Text, level: Level, catalog: Catalog) -> Bool {
+  catalog.get(id) is some(item)
+    and item.gear is some(gear)
+    and gear.slots.any(each => each == slot)
+    and level >= gear.min_level
+}
+
 pub spec fn all_fit(worn: Map<Text, Text>, level: Level, catalog: Catalog) -> Bool {
-  every slot, id in worn {
-    catalog.get(id) is some(item)
-      and item.gear is some(gear)
-      and gear.slots.any(each => each == slot)
-      and level >= gear.min_level
-  }
+  every slot, id in worn { can_wear(id, slot, level, catalog) }
 }
 
 pub spec fn Inventory.is_sound(self, catalog: Catalog) -> Bool {
