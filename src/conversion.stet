@@ -4,7 +4,7 @@ import ./inventory {
 }
 import ./items { Catalog, Level, StackSize, known }
 import ./packing
-import ./recipes as recipe_book { Exchange, Recipes }
+import ./recipes as recipe_book { Exchange, Recipes, given_by, taken_by }
 import ./tally { Tally }
 
 pub data Converted { inventory: Inventory, exchanges: List<Exchange> }
@@ -17,6 +17,24 @@ pub spec fn coins_due(before: Inventory, recipes: Recipes) -> Int {
 // How many of an item the recipes make from what this inventory holds.
 pub spec fn items_due(before: Inventory, recipes: Recipes, item: Text) -> Int {
   recipes.entry_list().sum(each => each.value.makes(before.held(each.key), item))
+}
+
+// The exchanges follow the recipes, and account for every difference in items and coins.
+pub spec fn explains(
+  exchanges: [Exchange],
+  before: Inventory,
+  after: Inventory,
+  recipes: Recipes,
+) -> Bool {
+  after.coins == before.coins + exchanges.sum(each => each.coins)
+    and (every item: Text {
+      after.held(item) == before.held(item) - taken_by(exchanges, item) + given_by(exchanges, item)
+    })
+    and every each in exchanges {
+      before.held(each.item) > 0
+        and recipes.get(each.item) is some(recipe)
+        and each.follows(recipe, before.held(each.item))
+    }
 }
 
 // What may be worn in place of this gear: itself if it isn't retired, or else its product.
@@ -33,6 +51,7 @@ pub fn convert(before: Inventory, recipes: Recipes, catalog: Catalog) -> Convert
 
   claim every item, _ in recipes { result.inventory.held(item) == 0 }
   claim result.inventory.coins == before.coins + coins_due(before, recipes)
+  claim explains(result.exchanges, before, result.inventory, recipes)
   claim result.inventory.level == before.level
     and result.inventory.backpack_slots == before.backpack_slots
   claim if before.is_sound(catalog) { result.inventory.is_sound(catalog) }

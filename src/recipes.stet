@@ -37,7 +37,29 @@ pub spec fn Recipe.pays(self, owned: Int) -> Int {
   @coins_per_leftover * if @gives is none { owned } else { owned % @batch }
 }
 
+// Whether this is what the recipe does with that many old items.
+pub spec fn Exchange.follows(self, recipe: Recipe, owned: Int) -> Bool {
+  @converted + @compensated == owned
+    and @coins == @compensated * recipe.coins_per_leftover
+    and @new_item == recipe.gives?.item
+    and if recipe.gives is some(product) {
+      @compensated == owned % recipe.batch and @new_count == owned / recipe.batch * product.count
+    } else {
+      @converted == 0 and @new_count == 0
+    }
+}
+
+// How many of an item these exchanges say that they took, and that they gave.
+pub spec fn taken_by(exchanges: [Exchange], item: Text) -> Int {
+  exchanges.sum(each => if each.item == item { each.converted + each.compensated } else { 0 })
+}
+
+pub spec fn given_by(exchanges: [Exchange], item: Text) -> Int {
+  exchanges.sum(each => if each.new_item == item { each.new_count } else { 0 })
+}
+
 pub fn Recipe.exchange(self, old_item: Str, owned: Size) -> Exchange {
+  claim result.follows(self, owned)
   claim result.item == old_item and result.converted + result.compensated == owned
   claim result.coins == @pays(owned)
   claim every item: Text {
@@ -69,6 +91,18 @@ pub fn proceeds_of(owned: Tally, recipes: Recipes) -> Proceeds {
   claim every item: Text {
     result.made.of(item)
       == recipes.entry_list().sum(each => each.value.makes(owned.of(each.key), item))
+  }
+
+  claim result.coins == result.exchanges.sum(each => each.coins)
+  claim every item: Text { given_by(result.exchanges, item) == result.made.of(item) }
+  claim every item: Text {
+    taken_by(result.exchanges, item) == if recipes.has(item) { owned.of(item) } else { 0 }
+  }
+
+  claim every each in result.exchanges {
+    owned.of(each.item) > 0
+      and recipes.get(each.item) is some(recipe)
+      and each.follows(recipe, owned.of(each.item))
   }
 
   var proceeds = Proceeds {}

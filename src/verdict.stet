@@ -5,6 +5,7 @@ import ./conversion
 import ./inventory { Inventory }
 import ./items { Catalog, Coins }
 import ./recipes { Exchange, Recipes }
+import ./tally { Tally }
 
 // A negative `loss` is a gain.
 pub data Report is Json {
@@ -12,6 +13,33 @@ pub data Report is Json {
   exchanges: List<Exchange>,
   unequipped: List<Text>,     // the gear slots that are left empty
   to_chest: Map<Text, Size>,  // what didn't fit
+}
+
+// Whether the report says just what happened in going from `before` to `after`.
+pub spec fn Report.is_true_of(
+  self,
+  before: Inventory,
+  after: Inventory,
+  recipes: Recipes,
+  catalog: Catalog,
+) -> Bool {
+  @loss == before.value(catalog) - after.value(catalog)
+    and conversion.explains(@exchanges, before, after, recipes)
+    and (every slot: Text {
+      @unequipped.has(slot) == (before.worn.has(slot) and not after.worn.has(slot))
+    })
+    and lists_gains(@to_chest, before.chest, after.chest)
+}
+
+spec fn lists_gains(gains: Map<Text, Size>, before: Tally, after: Tally) -> Bool {
+  every item: Text {
+    gained = after.of(item) - before.of(item)
+    if gained > 0 {
+      gains.get(item) is some(count) and count == gained
+    } else {
+      not gains.has(item)
+    }
+  }
 }
 
 pub data Change { after: Inventory, report: Report }
@@ -54,6 +82,10 @@ pub fn judge(
       and change.report.loss > allowed_loss
   }
 
+  claim if result.change() is some(change) {
+    change.report.is_true_of(before, change.after, recipes, catalog)
+  }
+
   // A result that the store refused would stop the migration for good.
   claim if before.is_sound(catalog) and result.change() is some(change) {
     change.after.may_be_saved(catalog)
@@ -74,6 +106,8 @@ pub fn judge(
 }
 
 fn added_to_chest(before: Inventory, after: Inventory) -> Map<Text, Size> {
+  claim lists_gains(result, before.chest, after.chest)
+
   var added = Map<Text, Size>()
   for item, count in after.chest.counts {
     if count > before.chest.of(item) { added[item] = count - before.chest.of(item) }
