@@ -10,7 +10,6 @@ import ./items { Coins, Id, Level, SlotCount }
 import ./paging { Paging }
 import ./replies
 import ./state { Character, database }
-import ./tally { Tally }
 
 pub fn add_routes(edit router: http.Router<Text>) {
   router.read("GET /characters/:id", show)
@@ -20,9 +19,6 @@ pub fn add_routes(edit router: http.Router<Text>) {
   router.read("GET /players/:player/chest", show_chest)
   router.write("POST /characters/:id/claims", claim_items)
 }
-
-// A trial reads them all in one request.
-const max_characters = 200_000
 
 // What the game loads is also what it saves. The chest isn't here, so a save can't touch it.
 data Save is Json {
@@ -55,26 +51,10 @@ fn show(_: SignedIn<Text>, request: Request, id: Id) -> Response {
 
 fn save(game: Game, request: Request, id: Id, sent: Save) -> Response {
   database.write(request, game.caller, (state, _) => {
-    was = state.characters.get(id)
-    characters.check_version(was, sent.version)
-    if was is some(stored) and stored.player != sent.player {
-      fail error.conflict("the character belongs to another player", code: "other_player")
-    }
-
-    if was is none and state.characters.size() >= max_characters {
-      fail error.conflict(
-        "there's room for {max_characters} characters",
-        code: "too_many_characters",
-      )
-    }
-
     Save { player, version, level, backpack_slots, coins, worn, backpack } = sent
-    chest = was?.inventory.chest else Tally {}
-    inventory = Inventory { level, backpack_slots, coins, worn, backpack, chest }
-    characters.check_inventory(state, was?.inventory, inventory)
-    character = Character { player, version: version + 1, inventory }
-    state.characters.put(id, character)
-    replies.with_stacks(if was is none { 201 } else { 200 }, Save.of(character))
+    inventory = Inventory { level, backpack_slots, coins, worn, backpack }
+    character = characters.save(edit state, id, Character { player, version, inventory })
+    replies.with_stacks(if version == 0 { 201 } else { 200 }, Save.of(character))
   })
 }
 
@@ -101,9 +81,8 @@ data Claim is Json { version: Size, item: Text, count: ClaimSize, shelf: Text? =
 
 fn claim_items(game: Game, request: Request, id: Id, sent: Claim) -> Response {
   database.write(request, game.caller, (state, _) => {
-    characters.check_version(error.found(state.characters.get(id)), sent.version)
-    character =
-      characters.claim_from_chest(edit state, id, sent.shelf else id, sent.item, sent.count)
+    Claim { version, item, count, shelf } = sent
+    character = characters.claim_from_chest(edit state, id, version, shelf else id, item, count)
     replies.with_stacks(200, Save.of(character))
   })
 }
