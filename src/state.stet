@@ -164,14 +164,43 @@ pub State is saved_state.Stored {
     tx.guard_rule("a receipt says what a producer's change did, within the allowed loss", are_true)
 
     have_receipts = tx.role == Role.game.code
-      or characters.all_changes(before.characters, (id, _, _) => {
-        after.last_started is some(open)
-          and after.is_settled(open, id)
-          and not before.is_settled(open, id)
-      })
+      or characters.all_changes(before.characters, (id, _, _) => settles(before, after, id))
 
     tx.guard_rule("only the game changes a character without a new receipt", have_receipts)
+
+    keep_players = characters.all_changes(before.characters, (_, was, now) => {
+      was is none or now?.player == was?.player
+    })
+
+    tx.guard_rule("a character stays with their player", keep_players)
+
+    keep_chests = characters.all_changes(before.characters, (id, was, now) => {
+      settles(before, after, id)
+        or (now is some(character)
+          and only_claims(before, after, was?.inventory.chest else Tally {}, character))
+    })
+
+    tx.guard_rule("a chest only changes by a conversion or its player's claim", keep_chests)
   }
+}
+
+// Whether this change gives the character their final receipt in the open migration.
+fn settles(before: State, after: State, id: Str) -> Bool {
+  after.last_started is some(open)
+    and after.is_settled(open, id)
+    and not before.is_settled(open, id)
+}
+
+// Whether the character's shelf has gained nothing since it was `shelf`, and their player still
+// owns just as many of each item that it has lost.
+fn only_claims(before: State, after: State, shelf: Tally, now: Character) -> Bool {
+  now.inventory.chest.counts.all((item, count) => count <= shelf.of(item))
+    and shelf.counts.all((item, count) => {
+      now.inventory.chest.of(item) == count
+        or after.characters.total_change(before.characters, each => {
+          if each.player == now.player { each.inventory.tally().of(item) } else { 0 }
+        }) == 0
+    })
 }
 
 // Whether a change did to the character what this receipt says. It values the saved inventories

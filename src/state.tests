@@ -135,3 +135,44 @@ test "only the game changes a character without a new receipt" {
   issue(edit settled, :converted, 8)
   expect broken_by(each(migrating(2), settled), state => pay_ama(edit state, 2), :producer) == rule
 }
+
+test "a character stays with their player" {
+  expect broken_by(sample(), state => change(edit state, "ama", ama => ama.player = "samuel"))
+    == "a character stays with their player"
+}
+
+fn change(edit state: State, id: Str, make_edit: fn(edit Character)) {
+  var character = state.characters.get(id) else panic("they're in the sample")
+  character.version += 1
+  make_edit(edit character)
+  state.characters.put(id, character)
+}
+
+// The rule that's broken if Ama's shelf of 5 herbs goes to `left`, and someone gets `carried`. Bih
+// is the same player's, and Che is another's.
+fn broken_by_move(left: Size, taker: Str, carried: StackSize) -> Text? {
+  var before = sample()
+  change(edit before, "ama", ama => ama.inventory.chest.add("herb", 5))
+  for (id, player) in [("bih", "nadia"), ("che", "yvonne")] {
+    before.characters.insert(id, Character { player, version: 1, inventory: carrying(1, []) })
+  }
+
+  broken_by(before, state => {
+    change(edit state, "ama", ama => {
+      ama.inventory.chest.counts["herb"] = left
+      if taker == "ama" { ama.inventory.backpack.push(stack("herb", carried)) }
+    })
+
+    if taker != "ama" {
+      change(edit state, taker, other => other.inventory.backpack.push(stack("herb", carried)))
+    }
+  })
+}
+
+test "a chest only changes by a conversion or its player's claim" {
+  rule = "a chest only changes by a conversion or its player's claim"
+  expect broken_by_move(2, each("ama", "bih"), 3) is none
+  expect broken_by_move(2, each("ama", "bih"), each(2, 4)) == rule
+  expect broken_by_move(2, "che", 3) == rule
+  expect broken_by_move(6, "ama", 1) == rule
+}
