@@ -70,8 +70,8 @@ pub fn commit_portion(edit state: State, id: Str, size: Size, now: Moment) -> Po
 
 // One runs at a time, or a late conversion could hand out what the next migration has retired.
 fn start(edit state: State, id: Str, recipes: Recipes) {
-  if state.last_started is some(last) and state.stage_of(last) != :done {
-    fail about(error.conflict("another migration isn't done", code: "migration_open"), last)
+  if state.open_migration() is some(open) {
+    fail about(error.conflict("another migration isn't done", code: "migration_open"), open)
   }
 
   check_items(state, recipes)

@@ -26,6 +26,15 @@ pub type Title = Text where 1 <= it.char_count() <= 200
 // Characters are visited in order of id, and `reached` has the last one that was.
 pub type Progress = draft | reached(Text) | visited_all
 
+// Whether this is `earlier`, or is further on.
+fn Progress.follows(self, earlier: Progress) -> Bool {
+  match (earlier, self) {
+    (:draft, _) | (_, :visited_all) => true
+    (:reached(was), :reached(now)) => was <= now
+    else => false
+  }
+}
+
 pub data Migration {
   title: Title,
   designer: Text,
@@ -112,10 +121,16 @@ pub fn State.stage_of(self, id: Str) -> Stage {
   }
 }
 
+// The migration that has started and isn't done.
+pub fn State.open_migration(self) -> Text? {
+  last = try @last_started
+  if @stage_of(last) == :done { none } else { copy last }
+}
+
 pub State is saved_state.Stored {
   fn rules(before: State, after: State, edit tx: Tx) {
     // A new table won't compile until it's listed here.
-    State { items, retired, characters, migrations, last_started: _, receipts } = after
+    State { items, retired, characters, migrations, last_started, receipts } = after
 
     // Saved inventories were checked against these, and trials were valued by them.
     tx.guard_rule("an item never changes", items.all_old_rows(before.items, _ => false))
@@ -139,6 +154,32 @@ pub State is saved_state.Stored {
     })
 
     tx.guard_rule("a migration's terms never change", have_same_terms)
+
+    go_forward = migrations.all_changes(before.migrations, (_, was, now) => {
+      (now?.progress else :draft).follows(was?.progress else :draft)
+    })
+
+    tx.guard_rule("a migration never goes back, and only a draft is removed", go_forward)
+
+    only_one_moves = migrations.all_changes(before.migrations, (id, was, now) => {
+      (now?.progress else :draft) == (was?.progress else :draft) or last_started == id
+    })
+
+    is_one_open =
+      only_one_moves and (last_started == before.last_started or before.open_migration() is none)
+    tx.guard_rule("one migration is open at a time", is_one_open)
+
+    is_by_designer = tx.role == Role.designer.code
+    have_roles = items.all_changes(before.items, (_, _, _) => is_by_designer)
+      and migrations.all_changes(before.migrations, (_, _, now) => {
+        if now is none or now?.progress == :draft {
+          is_by_designer
+        } else {
+          tx.role == Role.producer.code
+        }
+      })
+
+    tx.guard_rule("a designer writes items and drafts, and a producer commits", have_roles)
 
     tx.guard_rule("an item stays retired", retired.all_old_rows(before.retired, _ => false))
 
@@ -215,14 +256,15 @@ fn Receipt.is_borne_out(
   migration = after.migrations.get(migration_id) else return false
   was = before.characters.get(character_id) else return false
   now = after.characters.get(character_id) else return false
+  has_old_items = now.inventory.tally().counts.any((item, _) => migration.recipes.has(item))
   allowed_loss = match @outcome {
-    :held | :kept | :nothing_left => return now == was
+    :held | :kept => return now == was
+    :nothing_left => return now == was and not has_old_items
     :converted => migration.allowed_loss
     :approved => @accepted_loss else return false
   }
 
   loss = before.worth_of(was.inventory) - after.worth_of(now.inventory)
-  has_old_items = now.inventory.tally().counts.any((item, _) => migration.recipes.has(item))
   @report is some(report) and report.loss == loss and loss <= allowed_loss and not has_old_items
 }
 

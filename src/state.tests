@@ -35,7 +35,7 @@ fn sample() -> State {
 
 test "an item never changes" {
   rule = "an item never changes"
-  expect broken_by(sample(), state => state.items.put("moss", Item { value: 1 })) is none
+  expect broken_by(sample(), state => state.items.put("moss", Item { value: 1 }), :designer) is none
   expect broken_by(sample(), state => state.items.put("herb", Item { value: 1 })) == rule
   expect broken_by(sample(), state => state.items.remove("herb")) == rule
 }
@@ -127,6 +127,7 @@ test "a receipt says what a producer's change did, within the allowed loss" {
   rule = "a receipt says what a producer's change did, within the allowed loss"
   expect broken_by(migrating(2), state => issue(edit state, :converted, 0), :producer) == rule
   expect broken_by(migrating(2), state => issue(edit state, :held, 8), :designer) == rule
+  expect broken_by(held, state => issue(edit state, :nothing_left, 0), :producer) == rule
 }
 
 test "only the game changes a character without a new receipt" {
@@ -175,4 +176,60 @@ test "a chest only changes by a conversion or its player's claim" {
   expect broken_by_move(2, each("ama", "bih"), each(2, 4)) == rule
   expect broken_by_move(2, "che", 3) == rule
   expect broken_by_move(6, "ama", 1) == rule
+}
+
+fn move_to(edit state: State, id: Str, progress: Progress) {
+  _ = state.migrations.update(id, migration => migration.progress = progress)
+}
+
+// Like `migrating`, with a second draft, "n", and with "m" this far on.
+fn migrated_to(progress: Progress) -> State {
+  var state = migrating(2)
+  state.migrations.insert("n", state.migrations.get("m") else panic("it's in the sample"))
+  move_to(edit state, "m", progress)
+  state
+}
+
+test "a migration never goes back, and only a draft is removed" {
+  rule = "a migration never goes back, and only a draft is removed"
+  (partway, finished) = (migrated_to(:reached("aba")), migrated_to(:visited_all))
+  expect broken_by(partway, state => move_to(edit state, "m", :reached("abe")), :producer) is none
+  expect broken_by(partway, state => state.migrations.remove("n"), :designer) is none
+
+  before = each(partway, finished)
+  earlier = each(Progress.draft, :reached("ab"))
+  expect broken_by(before, state => move_to(edit state, "m", earlier), :producer) == rule
+  expect broken_by(before, state => state.migrations.remove("m"), :designer) == rule
+}
+
+fn start_second(edit state: State) {
+  move_to(edit state, "n", :reached("abe"))
+  state.last_started = "n"
+}
+
+test "one migration is open at a time" {
+  rule = "one migration is open at a time"
+  finished = migrated_to(:visited_all)
+  expect broken_by(finished, start_second, :producer) is none
+  expect broken_by(finished, state => move_to(edit state, "n", :visited_all), :producer) == rule
+
+  var reviewing = copy finished
+  issue(edit reviewing, :held, 8)
+  expect broken_by(each(migrated_to(:reached("abe")), reviewing), start_second, :producer) == rule
+}
+
+test "a designer writes items and drafts, and a producer commits" {
+  rule = "a designer writes items and drafts, and a producer commits"
+  (before, role) = (migrated_to(:reached("aba")), each(Role.all))
+  draft = before.migrations.get("n") else panic("it's in the sample")
+  for broken in [
+    broken_by(before, state => state.items.insert("moss", Item { value: 1 }), role),
+    broken_by(before, state => state.migrations.insert("o", draft), role),
+    broken_by(before, state => state.migrations.remove("n"), role),
+  ] {
+    expect broken == if role == :designer { none } else { rule }
+  }
+
+  expect broken_by(before, state => move_to(edit state, "m", :reached("abe")), role)
+    == if role == :producer { none } else { rule }
 }
