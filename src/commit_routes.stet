@@ -4,14 +4,13 @@ import json { Json }
 import server/http { Request, Response }
 import server/verbs { Verbs }
 import ./access { Producer }
-import ./migrations { Portion }
+import ./migrations { Portion, PortionSize }
 import ./state { Stage, database }
 
 pub fn add_routes(edit router: http.Router<Text>) {
   router.write("POST /migrations/:id/portions", commit)
 }
 
-type PortionSize = Int where 1 <= it <= 1_000
 data NextPortion is Json { size: PortionSize = 200 }
 data Committed is Json { portion: format.Flat<Portion>, stage: Stage }
 

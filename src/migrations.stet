@@ -7,8 +7,8 @@ import ./inventory { Inventory, count_stacks }
 import ./items { Catalog, Coins }
 import ./recipes { Recipes }
 import ./replies { about }
-import ./state { Character, Migration, Receipt, State }
-import ./verdict
+import ./state { Character, Migration, Progress, Receipt, State }
+import ./verdict { Verdict }
 
 // Fails unless the recipes name only items in the catalog, and give none that's retired.
 pub fn check_items(state: State, recipes: Recipes) {
@@ -34,22 +34,91 @@ fn check_known(state: State, item: Str) {
 // Other writers wait for a portion, so one ends early once it has read about this many stacks.
 const max_portion_work = 10_000
 
+pub type PortionSize = Int where 1 <= it <= 1_000
 pub data Portion is Json { visited: Int = 0, converted: Int = 0, held: Int = 0 }
+
+// The verdict was carried out on the character, and `receipt` records that.
+spec fn carries_out(judged: Verdict, was: Character, now: Character, receipt: Receipt?) -> Bool {
+  identical(receipt?.report, judged.change()?.report) and match judged {
+    :unaffected => identical(now, was) and receipt is none
+    :allowed(change) => receipt?.outcome == :converted and now.is_next_of(was, change.after)
+    :loses_too_much(_) | :too_rich => identical(now, was) and receipt?.outcome == :held
+  }
+}
+
+// The character, if there is one, was judged by the migration's terms and dealt with accordingly.
+spec fn was_visited(
+  was: Character?,
+  now: Character?,
+  receipt: Receipt?,
+  terms: Migration,
+  catalog: Catalog,
+) -> Bool {
+  was is some(before)
+    and now is some(after)
+    and verdict.judge(before.inventory, terms.recipes, terms.allowed_loss, catalog) returns _
+    and carries_out(
+      verdict.judge(before.inventory, terms.recipes, terms.allowed_loss, catalog),
+      before,
+      after,
+      receipt,
+    )
+}
 
 // Commits the next characters in order of id. The first portion also retires the old items, so no
 // character can gain one behind the migration's back.
-pub fn commit_portion(edit state: State, id: Str, size: Size, now: Moment) -> Portion {
+pub fn commit_portion(edit state: State, id: Str, size: PortionSize, now: Moment) -> Portion {
+  // Just those whom the migration passes in this portion are visited, and each of them once.
+  claim if succeeds and (old state).has_no_receipts_ahead(id) {
+    (old state).migrations.row(id) is some(was)
+      and state.migrations.row(id) is some(moved)
+      and every each: Text {
+        (before, after) = ((old state).characters.row(each), state.characters.row(each))
+        receipt = state.receipts.row((id, each))
+        if before is not none
+            and moved.progress.has_passed(each)
+            and not was.progress.has_passed(each) {
+          was_visited(before, after, receipt, was, (old state).catalog())
+        } else {
+          identical(after, before) and identical(receipt, (old state).receipts.row((id, each)))
+        }
+      }
+  }
+
+  // Each portion gets further, so repeating it comes to an end.
+  claim if succeeds {
+    (old state).migrations.row(id) is some(was)
+      and state.migrations.row(id) is some(moved)
+      and identical(moved, Migration { ..was, progress: moved.progress })
+      and match moved.progress {
+        :draft => false
+        :reached(last) =>
+          state.characters.row(last) is not none and not was.progress.has_passed(last)
+        :visited_all => true
+      }
+  }
+
   var migration = error.found(state.migrations.get(id)), portion = Portion {}, work = 0
   if migration.progress is :draft { start(edit state, id, migration.recipes) }
 
-  waiting = match migration.progress {
-    :draft => state.characters.all().limit(size + 1).keys()
-    :reached(last) => state.characters.all().after(last).limit(size + 1).keys()
-    :visited_all => return portion
-  }
+  if migration.progress is :visited_all { return portion }
 
+  waiting = next_characters(state, migration.progress, size + 1)
   catalog = state.catalog()
-  for character_id in waiting.first_items(size) {
+  spec started = state
+  for done, character_id in waiting.first_items(size) {
+    invariant portion.visited == done
+    invariant every each: Text {
+      (before, after) = (started.characters.row(each), state.characters.row(each))
+      receipt = state.receipts.row((id, each))
+      if waiting[..done].has(each) {
+        started.receipts.row((id, each)) is not none
+          or was_visited(before, after, receipt, migration, catalog)
+      } else {
+        identical(after, before) and identical(receipt, started.receipts.row((id, each)))
+      }
+    }
+
     character = state.characters.get(character_id) else panic("its key was just listed")
     work += work_in(character.inventory)
     receipt = visit(edit state, migration, character_id, character, catalog, now)
@@ -66,6 +135,27 @@ pub fn commit_portion(edit state: State, id: Str, size: Size, now: Moment) -> Po
   migration.progress = if is_last { :visited_all } else { :reached(waiting[portion.visited - 1]) }
   state.migrations.put(id, migration)
   portion
+}
+
+// The first characters that a migration hasn't passed, up to `most` of them.
+fn next_characters(state: State, progress: Progress, most: Int) -> List<Text> {
+  claim every id in result {
+    state.characters.row(id) is not none and not progress.has_passed(id)
+  }
+
+  claim every i in 1..result.size { result[i - 1] < result[i] }
+  claim result.size <= max(most, 0)
+  claim every id: Text {
+    if state.characters.row(id) is not none and not progress.has_passed(id) {
+      result.has(id) or (result.size >= most and every listed in result { listed < id })
+    }
+  }
+
+  match progress {
+    :draft => state.characters.all().limit(most).keys()
+    :reached(last) => state.characters.all().after(last).limit(most).keys()
+    :visited_all => []
+  }
 }
 
 // One runs at a time, or a late conversion could hand out what the next migration has retired.
@@ -95,6 +185,15 @@ fn visit(
   catalog: Catalog,
   now: Moment,
 ) -> Receipt? {
+  claim if identical((old state).characters.row(id), some(character)) {
+    was_visited(character, state.characters.row(id), result, migration, catalog)
+  }
+
+  claim identical(state, State { ..old state, characters: state.characters })
+  claim every other: Text {
+    other == id or identical(state.characters.row(other), (old state).characters.row(other))
+  }
+
   match verdict.judge(character.inventory, migration.recipes, migration.allowed_loss, catalog) {
     :unaffected => none
     :allowed(change) => {
@@ -106,6 +205,23 @@ fn visit(
   }
 }
 
+// The character was held and now has this receipt, and nobody else is affected.
+spec fn is_review(
+  before: State,
+  after: State,
+  id: Text,
+  character: Text,
+  receipt: Receipt,
+) -> Bool {
+  before.receipts.row((id, character))?.outcome == :held
+    and identical(after.receipts.row((id, character)), some(receipt))
+    and after.receipts.differs_only_at(before.receipts, (id, character))
+    and identical(after, State { ..before, characters: after.characters, receipts: after.receipts })
+    and every other: Text {
+      other == character or identical(after.characters.row(other), before.characters.row(other))
+    }
+}
+
 // Converts a held character. They may have played since they were held, so this works the loss out
 // afresh, and refuses if it's more than the producer has accepted.
 pub fn approve(
@@ -115,6 +231,23 @@ pub fn approve(
   character_id: Str,
   accepted_loss: Coins,
 ) -> Receipt {
+  claim if succeeds { is_review(old state, state, id, character_id, result) }
+  claim if succeeds {
+    (old state).migrations.row(id) is some(terms)
+      and (old state).characters.row(character_id) is some(was)
+      and state.characters.row(character_id) is some(now)
+      and result.accepted_loss == accepted_loss
+      and match verdict.judge(was.inventory, terms.recipes, accepted_loss, (old state).catalog()) {
+        :unaffected => result.outcome == :nothing_left and identical(now, was)
+        :allowed(change) => {
+          result.outcome == :approved
+            and identical(result.report, some(change.report))
+            and now.is_next_of(was, change.after)
+        }
+        :loses_too_much(_) | :too_rich => false
+      }
+  }
+
   check_held(state, id, character_id)
   migration = state.migrations.get(id) else panic("a migration with receipts is never removed")
   character = state.characters.get(character_id) else panic("a character is never removed")
@@ -144,6 +277,11 @@ pub fn approve(
 
 // Lets a held character keep their old items. A later migration can offer other terms for them.
 pub fn keep(edit state: State, tx: Tx, id: Str, character_id: Str) -> Receipt {
+  claim if succeeds { is_review(old state, state, id, character_id, result) }
+  claim if succeeds {
+    result.outcome == :kept and identical(state.characters, old state.characters)
+  }
+
   check_held(state, id, character_id)
   receipt = Receipt { outcome: :kept, report: none, at: tx.now, reviewer: tx.user_id }
   state.receipts.put((id, character_id), receipt)

@@ -11,6 +11,10 @@ import ./verdict { Report }
 // `version` goes up with every change, so that the game can't save over one that it hasn't seen.
 pub data Character { player: Id, version: Size, inventory: Inventory }
 
+pub spec fn Character.is_next_of(self, was: Character, inventory: Inventory) -> Bool {
+  @player == was.player and @version == was.version + 1 and identical(@inventory, inventory)
+}
+
 pub fn Character.with_inventory(self, take inventory: Inventory) -> Character {
   Character { player: @player, version: @version + 1, inventory }
 }
@@ -25,6 +29,14 @@ pub type Title = Text where 1 <= it.char_count() <= 200
 
 // Characters are visited in order of id, and `reached` has the last one that was.
 pub type Progress = draft | reached(Text) | visited_all
+
+pub spec fn Progress.has_passed(self, character: Text) -> Bool {
+  match self {
+    :draft => false
+    :reached(last) => character <= last
+    :visited_all => true
+  }
+}
 
 // Whether this is `earlier`, or is further on.
 fn Progress.follows(self, earlier: Progress) -> Bool {
@@ -83,10 +95,18 @@ pub State is store.Tables
 
 pub const database = saved_state.Database<State>.new()
 
-pub fn State.catalog(self) -> Catalog { Map.of_pairs(@items.all().to_list()) }
+pub fn State.catalog(self) -> Catalog {
+  claim every id: Text { identical(result.get(id), @items.row(id)) }
+
+  Map.of_pairs(@items.all().to_list())
+}
 
 // The part of the catalog that this inventory needs.
 fn State.catalog_of(self, inventory: Inventory) -> Catalog {
+  claim every id: Text {
+    if inventory.held(id) > 0 { identical(result.get(id), @items.row(id)) }
+  }
+
   Map.of_pairs(@items.get_all(inventory.tally().counts.keys()))
 }
 
@@ -110,6 +130,13 @@ pub fn State.is_settled(self, migration: Str, character: Str) -> Bool {
   @receipts.read((migration, character), receipt => receipt.outcome != :held) == true
 }
 
+pub spec fn State.has_no_receipts_ahead(self, migration: Text) -> Bool {
+  every character: Text {
+    @receipts.row((migration, character)) is none
+      or (@migrations.row(migration) is some(terms) and terms.progress.has_passed(character))
+  }
+}
+
 pub type Stage = draft | committing | reviewing | done
 
 pub fn State.stage_of(self, id: Str) -> Stage {
@@ -123,6 +150,11 @@ pub fn State.stage_of(self, id: Str) -> Stage {
 
 // The migration that has started and isn't done.
 pub fn State.open_migration(self) -> Text? {
+  claim if result is none and @last_started is some(last) {
+    @migrations.row(last)?.progress == :visited_all
+      and every character: Text { @receipts.row((last, character))?.outcome != :held }
+  }
+
   last = try @last_started
   if @stage_of(last) == :done { none } else { copy last }
 }
