@@ -5,6 +5,7 @@ import ./packing
 import ./replies { about }
 import ./state { Character, State }
 import ./tally { Tally }
+import ./validity { is_valid }
 
 // A trial reads them all in one request.
 const max_characters = 200_000
@@ -28,6 +29,8 @@ pub fn save(edit state: State, id: Str, sent: Character) -> Character {
       sent.version == 0 and result.inventory.chest.counts.is_empty()
     }
   }
+
+  claim if succeeds and is_valid(old state) { is_valid(state) }
 
   was = state.characters.get(id)
   check_version(was, sent.version)
@@ -106,6 +109,8 @@ pub fn claim_from_chest(
       identical(state.characters.row(other), (old state).characters.row(other))
     }
   }
+
+  claim if succeeds and is_valid(old state) { is_valid(state) }
 
   character = error.found(state.characters.get(id))
   check_version(character, version)

@@ -1,5 +1,7 @@
 // The steps of a migration, on the stored data. Each is part of one change, so a character's new
 // inventory, their receipt and the migration's place are saved together or not at all.
+part proofs/migrations
+
 import error
 import json { Json }
 import server/saved_state { Tx }
@@ -8,10 +10,13 @@ import ./items { Catalog, Coins }
 import ./recipes { Recipes }
 import ./replies { about }
 import ./state { Character, Migration, Progress, Receipt, State }
+import ./validity { is_valid }
 import ./verdict { Verdict }
 
 // Fails unless the recipes name only items in the catalog, and give none that's retired.
 pub fn check_items(state: State, recipes: Recipes) {
+  claim if succeeds { state.can_give_all(recipes) }
+
   for old_item, recipe in recipes {
     check_known(state, old_item)
     product = recipe.gives else continue
@@ -37,87 +42,51 @@ const max_portion_work = 10_000
 pub type PortionSize = Int where 1 <= it <= 1_000
 pub data Portion is Json { visited: Int = 0, converted: Int = 0, held: Int = 0 }
 
-// The verdict was carried out on the character, and `receipt` records that.
-spec fn carries_out(judged: Verdict, was: Character, now: Character, receipt: Receipt?) -> Bool {
-  identical(receipt?.report, judged.change()?.report) and match judged {
-    :unaffected => identical(now, was) and receipt is none
-    :allowed(change) => receipt?.outcome == :converted and now.is_next_of(was, change.after)
-    :loses_too_much(_) | :too_rich => identical(now, was) and receipt?.outcome == :held
-  }
-}
-
-// The character, if there is one, was judged by the migration's terms and dealt with accordingly.
-spec fn was_visited(
-  was: Character?,
-  now: Character?,
-  receipt: Receipt?,
-  terms: Migration,
-  catalog: Catalog,
-) -> Bool {
-  was is some(before)
-    and now is some(after)
-    and verdict.judge(before.inventory, terms.recipes, terms.allowed_loss, catalog) returns _
-    and carries_out(
-      verdict.judge(before.inventory, terms.recipes, terms.allowed_loss, catalog),
-      before,
-      after,
-      receipt,
-    )
-}
-
 // Commits the next characters in order of id. The first portion also retires the old items, so no
 // character can gain one behind the migration's back.
 pub fn commit_portion(edit state: State, id: Str, size: PortionSize, now: Moment) -> Portion {
-  // Just those whom the migration passes in this portion are visited, and each of them once.
-  claim if succeeds and (old state).has_no_receipts_ahead(id) {
-    (old state).migrations.row(id) is some(was)
-      and state.migrations.row(id) is some(moved)
-      and every each: Text {
-        (before, after) = ((old state).characters.row(each), state.characters.row(each))
-        receipt = state.receipts.row((id, each))
-        if before is not none
-            and moved.progress.has_passed(each)
-            and not was.progress.has_passed(each) {
-          was_visited(before, after, receipt, was, (old state).catalog())
-        } else {
-          identical(after, before) and identical(receipt, (old state).receipts.row((id, each)))
-        }
-      }
-  }
-
-  // Each portion gets further, so repeating it comes to an end.
   claim if succeeds {
-    (old state).migrations.row(id) is some(was)
-      and state.migrations.row(id) is some(moved)
-      and identical(moved, Migration { ..was, progress: moved.progress })
-      and match moved.progress {
-        :draft => false
-        :reached(last) =>
-          state.characters.row(last) is not none and not was.progress.has_passed(last)
-        :visited_all => true
-      }
+    starts_if_draft(old state, state, id) and advances(old state, state, id)
   }
 
-  var migration = error.found(state.migrations.get(id)), portion = Portion {}, work = 0
+  claim if succeeds and is_valid(old state) {
+    visits_those_passed(old state, state, id, (old state).catalog())
+  }
+
+  claim if succeeds and is_valid(old state) { is_valid(state) } by {
+    portion_keeps_valid(old state, state, id, (old state).catalog())
+  }
+
+  var migration = error.found(state.migrations.get(id))
+  if migration.progress is :visited_all { return Portion {} }
+
+  (catalog, waiting) = (state.catalog(), next_characters(state, migration.progress, size + 1))
   if migration.progress is :draft { start(edit state, id, migration.recipes) }
+  portion = visit_each(edit state, id, migration, waiting.first_items(size), catalog, now)
 
-  if migration.progress is :visited_all { return portion }
+  is_last = portion.visited == waiting.size
+  migration.progress = if is_last { :visited_all } else { :reached(waiting[portion.visited - 1]) }
+  state.migrations.put(id, migration)
+  portion
+}
 
-  waiting = next_characters(state, migration.progress, size + 1)
-  catalog = state.catalog()
-  spec started = state
-  for done, character_id in waiting.first_items(size) {
+// Visits these characters in turn, until it has done a portion's work.
+fn visit_each(
+  edit state: State,
+  id: Str,
+  migration: Migration,
+  ids: [Text],
+  catalog: Catalog,
+  now: Moment,
+) -> Portion {
+  proved require every i in 1..ids.size { ids[i - 1] < ids[i] }
+  claim min(1, ids.size) <= result.visited <= ids.size
+  claim visits(old state, state, id, migration, ids[..result.visited], catalog)
+
+  var portion = Portion {}, work = 0
+  for done, character_id in ids {
     invariant portion.visited == done
-    invariant every each: Text {
-      (before, after) = (started.characters.row(each), state.characters.row(each))
-      receipt = state.receipts.row((id, each))
-      if waiting[..done].has(each) {
-        started.receipts.row((id, each)) is not none
-          or was_visited(before, after, receipt, migration, catalog)
-      } else {
-        identical(after, before) and identical(receipt, started.receipts.row((id, each)))
-      }
-    }
+    invariant visits(old state, state, id, migration, ids[..done], catalog)
 
     character = state.characters.get(character_id) else panic("its key was just listed")
     work += work_in(character.inventory)
@@ -131,9 +100,6 @@ pub fn commit_portion(edit state: State, id: Str, size: PortionSize, now: Moment
     if work >= max_portion_work { break }
   }
 
-  is_last = portion.visited == waiting.size
-  migration.progress = if is_last { :visited_all } else { :reached(waiting[portion.visited - 1]) }
-  state.migrations.put(id, migration)
   portion
 }
 
@@ -160,6 +126,13 @@ fn next_characters(state: State, progress: Progress, most: Int) -> List<Text> {
 
 // One runs at a time, or a late conversion could hand out what the next migration has retired.
 fn start(edit state: State, id: Str, recipes: Recipes) {
+  claim if succeeds { starts(old state, state, id, recipes) }
+  claim identical(state, State {
+    ..old state,
+    retired: state.retired,
+    last_started: state.last_started,
+  })
+
   if state.open_migration() is some(open) {
     fail about(error.conflict("another migration isn't done", code: "migration_open"), open)
   }
@@ -205,23 +178,6 @@ fn visit(
   }
 }
 
-// The character was held and now has this receipt, and nobody else is affected.
-spec fn is_review(
-  before: State,
-  after: State,
-  id: Text,
-  character: Text,
-  receipt: Receipt,
-) -> Bool {
-  before.receipts.row((id, character))?.outcome == :held
-    and identical(after.receipts.row((id, character)), some(receipt))
-    and after.receipts.differs_only_at(before.receipts, (id, character))
-    and identical(after, State { ..before, characters: after.characters, receipts: after.receipts })
-    and every other: Text {
-      other == character or identical(after.characters.row(other), before.characters.row(other))
-    }
-}
-
 // Converts a held character. They may have played since they were held, so this works the loss out
 // afresh, and refuses if it's more than the producer has accepted.
 pub fn approve(
@@ -247,6 +203,8 @@ pub fn approve(
         :loses_too_much(_) | :too_rich => false
       }
   }
+
+  claim if succeeds and is_valid(old state) { is_valid(state) }
 
   check_held(state, id, character_id)
   migration = state.migrations.get(id) else panic("a migration with receipts is never removed")

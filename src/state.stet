@@ -6,6 +6,7 @@ import ./inventory { Flaw, Inventory }
 import ./items { Catalog, Coins, Id, Item }
 import ./recipes { Recipes }
 import ./tally { Tally }
+import ./validity { is_valid }
 import ./verdict { Report }
 
 // `version` goes up with every change, so that the game can't save over one that it hasn't seen.
@@ -112,8 +113,23 @@ fn State.catalog_of(self, inventory: Inventory) -> Catalog {
 
 pub fn State.flaw_in(self, inventory: Inventory) -> Flaw? { inventory.flaw(@catalog_of(inventory)) }
 
+pub spec fn State.can_give_all(self, recipes: Recipes) -> Bool {
+  every _, recipe in recipes {
+    if recipe.gives is some(product) { @retired.row(product.item) is none }
+  }
+}
+
+pub spec fn State.gains_nothing_retired(self, was: Inventory?, now: Inventory) -> Bool {
+  every item: Text {
+    @retired.row(item) is none
+      or now.held(item) <= if was is some(before) { before.held(item) } else { 0 }
+  }
+}
+
 // Returns a retired item that `now` has more of than `was`.
 pub fn State.retired_gain(self, was: Inventory?, now: Inventory) -> Text? {
+  claim (result is none) == @gains_nothing_retired(was, now)
+
   owned_before = was.map(inventory => inventory.tally()) else Tally {}
   for item, count in now.tally().counts {
     if count > owned_before.of(item) and @retired.has(item) { return item }
@@ -148,12 +164,17 @@ pub fn State.stage_of(self, id: Str) -> Stage {
   }
 }
 
-// The migration that has started and isn't done.
-pub fn State.open_migration(self) -> Text? {
-  claim if result is none and @last_started is some(last) {
+// The last migration to start has nobody left to visit or to review.
+pub spec fn State.has_none_open(self) -> Bool {
+  if @last_started is some(last) {
     @migrations.row(last)?.progress == :visited_all
       and every character: Text { @receipts.row((last, character))?.outcome != :held }
   }
+}
+
+// The migration that has started and isn't done.
+pub fn State.open_migration(self) -> Text? {
+  claim if result is none { @has_none_open() }
 
   last = try @last_started
   if @stage_of(last) == :done { none } else { copy last }
@@ -254,6 +275,10 @@ pub State is saved_state.Stored {
     })
 
     tx.guard_rule("a chest only changes by a conversion or its player's claim", keep_chests)
+
+    if not tx.skips_proof {
+      proved require if is_valid(before) { is_valid(after) }
+    }
   }
 }
 

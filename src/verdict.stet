@@ -86,6 +86,18 @@ pub fn judge(
     change.report.is_true_of(before, change.after, recipes, catalog)
   }
 
+  // No old item is left, and the only items that are gained are the recipes' products.
+  claim if result.change() is some(change) {
+    every item: Text {
+      if recipes.has(item) {
+        change.after.held(item) == 0
+      } else {
+        change.after.held(item) == before.held(item)
+          or any _, recipe in recipes { recipe.gives?.item == item }
+      }
+    }
+  }
+
   // A result that the store refused would stop the migration for good.
   claim if before.is_sound(catalog) and result.change() is some(change) {
     change.after.may_be_saved(catalog)

@@ -1,0 +1,146 @@
+// The terms that the claims in migrations.stet are written in.
+part of migrations
+
+// The verdict was carried out on the character, and `receipt` records that.
+spec fn carries_out(judged: Verdict, was: Character, now: Character, receipt: Receipt?) -> Bool {
+  identical(receipt?.report, judged.change()?.report) and match judged {
+    :unaffected => identical(now, was) and receipt is none
+    :allowed(change) => receipt?.outcome == :converted and now.is_next_of(was, change.after)
+    :loses_too_much(_) | :too_rich => identical(now, was) and receipt?.outcome == :held
+  }
+}
+
+// The character, if there is one, was judged by the migration's terms and dealt with accordingly.
+spec fn was_visited(
+  was: Character?,
+  now: Character?,
+  receipt: Receipt?,
+  terms: Migration,
+  catalog: Catalog,
+) -> Bool {
+  was is some(before)
+    and now is some(after)
+    and verdict.judge(before.inventory, terms.recipes, terms.allowed_loss, catalog) returns _
+    and carries_out(
+      verdict.judge(before.inventory, terms.recipes, terms.allowed_loss, catalog),
+      before,
+      after,
+      receipt,
+    )
+}
+
+// Just those whom the migration has passed between the two states were visited, each of them once.
+spec fn visits_those_passed(before: State, after: State, id: Text, catalog: Catalog) -> Bool {
+  before.migrations.row(id) is some(was)
+    and after.migrations.row(id) is some(moved)
+    and every each: Text {
+      (had, has) = (before.characters.row(each), after.characters.row(each))
+      receipt = after.receipts.row((id, each))
+      if had is not none and moved.progress.has_passed(each) and not was.progress.has_passed(each) {
+        was_visited(had, has, receipt, was, catalog)
+      } else {
+        identical(has, had) and identical(receipt, before.receipts.row((id, each)))
+      }
+    }
+}
+
+// The migration has got further or is at its end, and no other has changed.
+spec fn advances(before: State, after: State, id: Text) -> Bool {
+  before.migrations.row(id) is some(was)
+    and after.migrations.row(id) is some(moved)
+    and identical(moved, Migration { ..was, progress: moved.progress })
+    and match moved.progress {
+      :draft => false
+      :reached(last) =>
+        before.characters.row(last) is not none and not was.progress.has_passed(last)
+      :visited_all => true
+    }
+    and (every other: Text {
+      other == id or identical(after.migrations.row(other), before.migrations.row(other))
+    })
+    and has_same_other_receipts(before, after, id)
+}
+
+spec fn has_same_other_receipts(before: State, after: State, id: Text) -> Bool {
+  every key: (Text, Text) {
+    key.0 == id or identical(after.receipts.row(key), before.receipts.row(key))
+  }
+}
+
+// No other migration was open, and this one's old items are now retired, but none of its products.
+spec fn starts(before: State, after: State, id: Text, recipes: Recipes) -> Bool {
+  before.has_none_open()
+    and after.last_started == id
+    and after.can_give_all(recipes)
+    and every item: Text {
+      (after.retired.row(item) is not none)
+        == (recipes.has(item) or before.retired.row(item) is not none)
+    }
+}
+
+spec fn starts_if_draft(before: State, after: State, id: Text) -> Bool {
+  if before.migrations.row(id) is some(was) and was.progress is :draft {
+    starts(before, after, id, was.recipes)
+  } else {
+    after.last_started == before.last_started and identical(after.retired, before.retired)
+  }
+}
+
+// These characters were visited, and nothing else has changed.
+spec fn visits(
+  before: State,
+  after: State,
+  id: Text,
+  terms: Migration,
+  ids: [Text],
+  catalog: Catalog,
+) -> Bool {
+  identical(after, State { ..before, characters: after.characters, receipts: after.receipts })
+    and has_same_other_receipts(before, after, id)
+    and every each: Text {
+      (had, has) = (before.characters.row(each), after.characters.row(each))
+      receipt = after.receipts.row((id, each))
+      if ids.has(each) {
+        before.receipts.row((id, each)) is not none
+          or was_visited(had, has, receipt, terms, catalog)
+      } else {
+        identical(has, had) and identical(receipt, before.receipts.row((id, each)))
+      }
+    }
+}
+
+// The character was held and now has this receipt, and nobody else is affected.
+spec fn is_review(
+  before: State,
+  after: State,
+  id: Text,
+  character: Text,
+  receipt: Receipt,
+) -> Bool {
+  before.receipts.row((id, character))?.outcome == :held
+    and identical(after.receipts.row((id, character)), some(receipt))
+    and after.receipts.differs_only_at(before.receipts, (id, character))
+    and identical(after, State { ..before, characters: after.characters, receipts: after.receipts })
+    and every other: Text {
+      other == character or identical(after.characters.row(other), before.characters.row(other))
+    }
+}
+
+proof fn portion_keeps_valid(before: State, after: State, id: Text, catalog: Catalog) {
+  require is_valid(before), starts_if_draft(before, after, id), advances(before, after, id)
+  require visits_those_passed(before, after, id, catalog)
+  claim is_valid(after)
+
+  prove validity.has_retired_old_items(after)
+  prove validity.gives_nothing_retired(after)
+  prove validity.has_no_receipts_ahead(after)
+  prove validity.has_one_open(after)
+  prove every each: Text {
+    if after.characters.row(each) is some(now) {
+      before.characters.row(each) is some(was)
+        and after.gains_nothing_retired(was.inventory, now.inventory)
+    }
+  }
+
+  prove validity.leaves_nobody_behind(after)
+}
