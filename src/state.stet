@@ -2,7 +2,7 @@
 import server/saved_state { Tx }
 import server/store
 import ./access { Role }
-import ./inventory { Flaw, Inventory }
+import ./inventory { Flaw, Inventory, other_items_are_ignored }
 import ./items { Catalog, Coins, Id, Item }
 import ./recipes { Recipes }
 import ./tally { Tally }
@@ -104,14 +104,27 @@ pub fn State.catalog(self) -> Catalog {
 
 // The part of the catalog that this inventory needs.
 fn State.catalog_of(self, inventory: Inventory) -> Catalog {
-  claim every id: Text {
-    if inventory.held(id) > 0 { identical(result.get(id), @items.row(id)) }
-  }
+  claim @describes(inventory, result)
 
   Map.of_pairs(@items.get_all(inventory.tally().counts.keys()))
 }
 
-pub fn State.flaw_in(self, inventory: Inventory) -> Flaw? { inventory.flaw(@catalog_of(inventory)) }
+// Whether the catalog has the stored items, as far as this inventory is concerned.
+pub spec fn State.describes(self, owner: Inventory, catalog: Catalog) -> Bool {
+  every id: Text {
+    if owner.held(id) > 0 { identical(catalog.get(id), @items.row(id)) }
+  }
+}
+
+pub fn State.flaw_in(self, owner: Inventory) -> Flaw? {
+  claim every catalog: Catalog {
+    if @describes(owner, catalog) { (result is none) == owner.may_be_saved(catalog) }
+  } by {
+    other_items_are_ignored(owner, catalog, @catalog_of(owner))
+  }
+
+  owner.flaw(@catalog_of(owner))
+}
 
 pub spec fn State.can_give_all(self, recipes: Recipes) -> Bool {
   every _, recipe in recipes {
@@ -325,4 +338,12 @@ fn Receipt.is_borne_out(
   @report is some(report) and report.loss == loss and loss <= allowed_loss and not has_old_items
 }
 
-fn State.worth_of(self, inventory: Inventory) -> i128 { inventory.worth(@catalog_of(inventory)) }
+fn State.worth_of(self, owner: Inventory) -> i128 {
+  claim every catalog: Catalog {
+    if @describes(owner, catalog) { result == owner.value(catalog) }
+  } by {
+    other_items_are_ignored(owner, catalog, @catalog_of(owner))
+  }
+
+  owner.worth(@catalog_of(owner))
+}
