@@ -1,9 +1,10 @@
 // The changes that the game makes to characters, on the stored data.
 import error
 import ./inventory { Inventory, held_in }
+import ./items { Catalog }
 import ./packing
 import ./replies { about }
-import ./state { Character, State }
+import ./state { Character, State, one_catalog_decides }
 import ./tally { Tally }
 import ./validity { is_valid }
 
@@ -115,6 +116,7 @@ pub fn claim_from_chest(
   character = error.found(state.characters.get(id))
   check_version(character, version)
   var inventory = copy character.inventory
+  catalog = state.catalog()
   if shelf == id {
     take_from_shelf(edit inventory, item, count)
   } else {
@@ -122,13 +124,17 @@ pub fn claim_from_chest(
     if sibling.player != character.player { fail no_such_shelf() }
     var remaining = copy sibling.inventory
     take_from_shelf(edit remaining, item, count)
+    prove if is_valid(state) { state.accepts(remaining) } by {
+      one_catalog_decides(state, remaining, catalog)
+    }
+
     state.characters.put(shelf, sibling.with_inventory(remaining))
   }
 
   var loose = Tally {}
   loose.add(item, count)
   shelved = inventory.chest.of(item)
-  packing.stow(edit inventory, loose, state.catalog())
+  packing.stow(edit inventory, loose, catalog)
   overflow = inventory.chest.of(item) - shelved
   if overflow > 0 {
     fail error.conflict("there's only room for {count - overflow}", code: "no_room")
@@ -141,6 +147,10 @@ pub fn claim_from_chest(
 }
 
 fn take_from_shelf(edit owner: Inventory, item: Str, count: Size) {
+  claim every catalog: Catalog {
+    if (old owner).may_be_saved(catalog) { owner.may_be_saved(catalog) }
+  }
+
   there = owner.chest.withdraw(item, count)
   if there < count {
     fail error.conflict("that shelf only has {there}", code: "not_in_chest")

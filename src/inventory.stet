@@ -110,7 +110,9 @@ pub spec fn Inventory.is_over_wealth_limits(self, catalog: Catalog) -> Bool {
 }
 
 pub spec fn Inventory.may_be_saved(self, catalog: Catalog) -> Bool {
-  @is_sound(catalog) and not @is_over_wealth_limits(catalog)
+  @is_sound(catalog) and not @is_over_wealth_limits(catalog) and every item: Text {
+    if @held(item) > 0 { catalog.has(item) }
+  }
 }
 
 pub spec fn agree_on(owner: Inventory, a: Catalog, b: Catalog) -> Bool {
@@ -185,6 +187,9 @@ pub fn Inventory.worth(self, catalog: Catalog) -> i128 {
 
 pub fn Inventory.is_too_rich(self, catalog: Catalog) -> Bool {
   claim result == @is_over_wealth_limits(catalog)
+  claim result or every item: Text {
+    if @held(item) > 0 { catalog.has(item) }
+  }
 
   @tally().total() > max_owned or @worth(catalog) > max_worth
 }

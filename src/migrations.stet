@@ -9,7 +9,7 @@ import ./inventory { Inventory, count_stacks }
 import ./items { Catalog, Coins }
 import ./recipes { Recipes }
 import ./replies { about }
-import ./state { Character, Migration, Progress, Receipt, State }
+import ./state { Character, Migration, Progress, Receipt, State, one_catalog_decides }
 import ./validity { is_valid }
 import ./verdict { Verdict }
 
@@ -220,6 +220,7 @@ pub fn approve(
   match verdict.judge(character.inventory, migration.recipes, accepted_loss, state.catalog()) {
     :unaffected => receipt.outcome = :nothing_left
     :allowed(change) => {
+      proof one_catalog_decides(state, change.after, (old state).catalog())
       state.characters.put(character_id, character.with_inventory(change.after))
       receipt.report = change.report
     }

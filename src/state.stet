@@ -116,11 +116,30 @@ pub spec fn State.describes(self, owner: Inventory, catalog: Catalog) -> Bool {
   }
 }
 
-pub fn State.flaw_in(self, owner: Inventory) -> Flaw? {
-  claim every catalog: Catalog {
-    if @describes(owner, catalog) { (result is none) == owner.may_be_saved(catalog) }
+// Whether the inventory keeps every limit, going by the stored items.
+pub spec fn State.accepts(self, owner: Inventory) -> Bool {
+  (every id: Text {
+    if owner.held(id) > 0 { @items.row(id) is not none }
+  })
+    and every catalog: Catalog {
+      if @describes(owner, catalog) { owner.may_be_saved(catalog) }
+    }
+}
+
+pub proof fn one_catalog_decides(state: State, owner: Inventory, catalog: Catalog) {
+  require state.describes(owner, catalog)
+  claim state.accepts(owner) == owner.may_be_saved(catalog)
+
+  prove every other: Catalog {
+    if state.describes(owner, other) { owner.may_be_saved(other) == owner.may_be_saved(catalog) }
   } by {
-    other_items_are_ignored(owner, catalog, @catalog_of(owner))
+    other_items_are_ignored(owner, other, catalog)
+  }
+}
+
+pub fn State.flaw_in(self, owner: Inventory) -> Flaw? {
+  claim (result is none) == @accepts(owner) by {
+    one_catalog_decides(self, owner, @catalog_of(owner))
   }
 
   owner.flaw(@catalog_of(owner))
@@ -291,6 +310,7 @@ pub State is saved_state.Stored {
 
     if not tx.skips_proof {
       proved require if is_valid(before) { is_valid(after) }
+      proved require if is_valid(before) { are_sound }
     }
   }
 }

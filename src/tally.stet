@@ -13,6 +13,9 @@ pub spec fn Tally.value(self, catalog: Catalog) -> Int {
 
 pub fn Tally.worth(self, catalog: Catalog) -> i128 {
   claim result == @value(catalog)
+  claim every item: Text {
+    if @of(item) > 0 { catalog.has(item) }
+  }
 
   var total = i128(0)
   for done in 0..@counts.size {
@@ -44,6 +47,11 @@ pub fn Tally.withdraw(edit self, item: Str, most: Size) -> Size {
   claim result == min(most, (old self).of(item))
   claim every other: Text {
     @of(other) == (old self).of(other) - if other == item { result } else { 0 }
+  }
+
+  claim @counts.values().sum() == (old @counts).values().sum() - result
+  claim every catalog: Catalog {
+    @value(catalog) == (old self).value(catalog) - result * price_of(catalog, item)
   }
 
   there = @of(item)

@@ -4,7 +4,8 @@ import ./recipes { Recipes }
 import ./state { State }
 
 pub spec fn is_valid(state: State) -> Bool {
-  leaves_nobody_behind(state)
+  keeps_every_limit(state)
+    and leaves_nobody_behind(state)
     and has_no_receipts_ahead(state)
     and has_retired_old_items(state)
     and has_one_open(state)
@@ -12,6 +13,12 @@ pub spec fn is_valid(state: State) -> Bool {
 }
 
 pub proof fn new_state_is_valid() { claim is_valid(State {}) }
+
+pub spec fn keeps_every_limit(state: State) -> Bool {
+  every id: Text {
+    if state.characters.row(id) is some(character) { state.accepts(character.inventory) }
+  }
+}
 
 pub spec fn has_no_old_items(owner: Inventory, recipes: Recipes) -> Bool {
   every item: Text {

@@ -128,8 +128,17 @@ spec fn is_review(
 
 proof fn portion_keeps_valid(before: State, after: State, id: Text, catalog: Catalog) {
   require is_valid(before), starts_if_draft(before, after, id), advances(before, after, id)
-  require visits_those_passed(before, after, id, catalog)
+  require visits_those_passed(before, after, id, catalog), identical(after.items, before.items)
+  require every item: Text { identical(catalog.get(item), before.items.row(item)) }
   claim is_valid(after)
+
+  prove every each: Text {
+    if after.characters.row(each) is some(now) { after.accepts(now.inventory) }
+  } by {
+    if after.characters.row(each) is some(now) {
+      one_catalog_decides(after, now.inventory, catalog)
+    }
+  }
 
   prove validity.has_retired_old_items(after)
   prove validity.gives_nothing_retired(after)
