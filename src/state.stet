@@ -218,7 +218,9 @@ pub State is saved_state.Stored {
     State { items, retired, characters, migrations, last_started, receipts } = after
 
     // Saved inventories were checked against these, and trials were valued by them.
-    tx.guard_rule("an item never changes", items.all_old_rows(before.items, _ => false))
+    kept_items =
+      tx.keeps_rule("an item never changes", items.all_old_rows(before.items, _ => false))
+    proved require kept_items
 
     are_sound = characters.all_changes(before.characters, (_, _, now) => {
       now is some(character) and after.flaw_in(character.inventory) is none
@@ -238,13 +240,16 @@ pub State is saved_state.Stored {
       terms.recipes == old_terms.recipes and terms.allowed_loss == old_terms.allowed_loss
     })
 
-    tx.guard_rule("a migration's terms never change", have_same_terms)
+    kept_terms = tx.keeps_rule("a migration's terms never change", have_same_terms)
+    proved require kept_terms
 
     go_forward = migrations.all_changes(before.migrations, (_, was, now) => {
       (now?.progress else :draft).follows(was?.progress else :draft)
     })
 
-    tx.guard_rule("a migration never goes back, and only a draft is removed", go_forward)
+    kept_progress =
+      tx.keeps_rule("a migration never goes back, and only a draft is removed", go_forward)
+    proved require kept_progress
 
     only_one_moves = migrations.all_changes(before.migrations, (id, was, now) => {
       (now?.progress else :draft) == (was?.progress else :draft) or last_started == id
@@ -266,7 +271,9 @@ pub State is saved_state.Stored {
 
     tx.guard_rule("a designer writes items and drafts, and a producer commits", have_roles)
 
-    tx.guard_rule("an item stays retired", retired.all_old_rows(before.retired, _ => false))
+    stay_retired = retired.all_old_rows(before.retired, _ => false)
+    kept_retired = tx.keeps_rule("an item stays retired", stay_retired)
+    proved require kept_retired
 
     gain_none = characters.all_changes(before.characters, (_, was, now) => {
       now is some(character) and after.retired_gain(was?.inventory, character.inventory) is none
@@ -278,7 +285,8 @@ pub State is saved_state.Stored {
       was is none or (was?.outcome == :held and now is not none)
     })
 
-    tx.guard_rule("a receipt is final unless it's a hold", are_final)
+    kept_receipts = tx.keeps_rule("a receipt is final unless it's a hold", are_final)
+    proved require kept_receipts
 
     are_true = receipts.all_changes(before.receipts, ((migration, character), was, now) => {
       now is some(receipt)
@@ -298,7 +306,8 @@ pub State is saved_state.Stored {
       was is none or now?.player == was?.player
     })
 
-    tx.guard_rule("a character stays with their player", keep_players)
+    kept_players = tx.keeps_rule("a character stays with their player", keep_players)
+    proved require kept_players
 
     keep_chests = characters.all_changes(before.characters, (id, was, now) => {
       settles(before, after, id)
@@ -311,6 +320,9 @@ pub State is saved_state.Stored {
     if not tx.skips_proof {
       proved require if is_valid(before) { is_valid(after) }
       proved require if is_valid(before) { are_sound }
+      proved require if is_valid(before) { is_one_open }
+      proved require if is_valid(before) { gain_none }
+      proved require if is_valid(before) { are_newer }
     }
   }
 }
