@@ -6,7 +6,7 @@ import ./inventory { Flaw, Inventory, other_items_are_ignored }
 import ./items { Catalog, Coins, Id, Item }
 import ./recipes { Recipes }
 import ./tally { Tally }
-import ./validity { is_valid }
+import ./validity { has_no_old_items, is_valid }
 import ./verdict { Report }
 
 // `version` goes up with every change, so that the game can't save over one that it hasn't seen.
@@ -178,13 +178,6 @@ pub fn State.is_settled(self, migration: Str, character: Str) -> Bool {
   @receipts.read((migration, character), receipt => receipt.outcome != :held) == true
 }
 
-pub spec fn State.has_no_receipts_ahead(self, migration: Text) -> Bool {
-  every character: Text {
-    @receipts.row((migration, character)) is none
-      or (@migrations.row(migration) is some(terms) and terms.progress.has_passed(character))
-  }
-}
-
 pub type Stage = draft | committing | reviewing | done
 
 pub fn State.stage_of(self, id: Str) -> Stage {
@@ -290,12 +283,16 @@ pub State is saved_state.Stored {
 
     are_true = receipts.all_changes(before.receipts, ((migration, character), was, now) => {
       now is some(receipt)
-        and tx.role == Role.producer.code
         and (was is not none or receipt.outcome is :converted | :held)
         and receipt.is_borne_out(before, after, migration, character)
     })
 
-    tx.guard_rule("a receipt says what a producer's change did, within the allowed loss", are_true)
+    are_producers =
+      receipts.all_changes(before.receipts, (_, _, _) => tx.role == Role.producer.code)
+    tx.guard_rule(
+      "a receipt says what a producer's change did, within the allowed loss",
+      are_true and are_producers,
+    )
 
     have_receipts = tx.role == Role.game.code
       or characters.all_changes(before.characters, (id, _, _) => settles(before, after, id))
@@ -323,6 +320,7 @@ pub State is saved_state.Stored {
       proved require if is_valid(before) { is_one_open }
       proved require if is_valid(before) { gain_none }
       proved require if is_valid(before) { are_newer }
+      proved require if is_valid(before) { are_true }
     }
   }
 }
@@ -358,7 +356,7 @@ fn Receipt.is_borne_out(
   migration = after.migrations.get(migration_id) else return false
   was = before.characters.get(character_id) else return false
   now = after.characters.get(character_id) else return false
-  has_old_items = now.inventory.tally().counts.any((item, _) => migration.recipes.has(item))
+  has_old_items = has_any(now.inventory, migration.recipes)
   allowed_loss = match @outcome {
     :held | :kept => return now == was
     :nothing_left => return now == was and not has_old_items
@@ -368,6 +366,12 @@ fn Receipt.is_borne_out(
 
   loss = before.worth_of(was.inventory) - after.worth_of(now.inventory)
   @report is some(report) and report.loss == loss and loss <= allowed_loss and not has_old_items
+}
+
+fn has_any(owner: Inventory, recipes: Recipes) -> Bool {
+  claim result == not has_no_old_items(owner, recipes)
+
+  owner.tally().counts.any((item, count) => count > 0 and recipes.has(item))
 }
 
 fn State.worth_of(self, owner: Inventory) -> i128 {

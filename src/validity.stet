@@ -41,9 +41,18 @@ pub spec fn leaves_nobody_behind(state: State) -> Bool {
   }
 }
 
-// So a portion never comes to someone who has been dealt with.
+// A migration only has receipts for those whom it has passed, so it never comes to someone who has
+// been dealt with.
 pub spec fn has_no_receipts_ahead(state: State) -> Bool {
-  every id: Text { state.has_no_receipts_ahead(id) }
+  every id: Text {
+    every character: Text {
+      if state.receipts.row((id, character)) is not none {
+        state.characters.row(character) is not none
+          and state.migrations.row(id) is some(migration)
+          and migration.progress.has_passed(character)
+      }
+    }
+  }
 }
 
 pub spec fn has_retired_old_items(state: State) -> Bool {
