@@ -1,6 +1,8 @@
 // Trying a migration on every inventory. Nothing is saved, so a trial is never out of date.
 import json { Json }
+import ./items { Catalog }
 import ./state { Migration, State }
+import ./validity { has_no_old_items }
 import ./verdict { Verdict }
 
 pub type Forecast = unaffected | allowed | loses_too_much | too_rich
@@ -34,11 +36,73 @@ pub data Totals is Json {
 // `players` has everyone who is affected, from the largest loss down.
 pub data Trial { totals: Totals, players: List<PlayerLoss> }
 
+// The entry is for one of this player's characters, and has the verdict that a commit would reach.
+spec fn is_foreseen(
+  entry: CharacterLoss,
+  player: Text,
+  state: State,
+  terms: Migration,
+  catalog: Catalog,
+) -> Bool {
+  state.characters.row(entry.character) is some(character)
+    and character.player == player
+    and verdict.judge(character.inventory, terms.recipes, terms.allowed_loss, catalog) returns _
+    and entry.shows(verdict.judge(character.inventory, terms.recipes, terms.allowed_loss, catalog))
+}
+
+spec fn CharacterLoss.shows(self, judged: Verdict) -> Bool {
+  @loss == judged.change()?.report.loss and match judged {
+    :unaffected => false
+    :allowed(_) => @forecast == :allowed
+    :loses_too_much(_) => @forecast == :loses_too_much
+    :too_rich => @forecast == :too_rich
+  }
+}
+
+// The character has old items, and the migration has yet to settle what becomes of them.
+spec fn is_affected(state: State, id: Text, terms: Migration, character: Text) -> Bool {
+  state.characters.row(character) is some(stored)
+    and not has_no_old_items(stored.inventory, terms.recipes)
+    and state.receipts.row((id, character))?.outcome is none | some(:held)
+}
+
 // Once a commit has begun, this shows what it has left to do.
 pub fn run(state: State, id: Str, migration: Migration) -> Trial {
+  claim every each in result.players {
+    every entry in each.characters {
+      is_foreseen(entry, each.player, state, migration, state.catalog())
+    }
+  }
+
+  claim every character: Text {
+    if is_affected(state, id, migration, character) {
+      any each in result.players {
+        any entry in each.characters { entry.character == character }
+      }
+    }
+  }
+
+  claim every each in result.players {
+    each.loss == each.characters.sum(entry => entry.loss else 0)
+  }
+
+  claim every i in 1..result.players.size { result.players[i - 1].loss >= result.players[i].loss }
+
   catalog = state.catalog()
   var totals = Totals {}, by_player = Map<Text, List<CharacterLoss>>()
   for row in state.characters.all() {
+    invariant every player, entries in by_player {
+      every entry in entries { is_foreseen(entry, player, state, migration, catalog) }
+    }
+
+    invariant every each: Text {
+      if is_affected(state, id, migration, each) and not _rest.rows_left().has(each) {
+        state.characters.row(each) is some(stored)
+          and by_player.get(stored.player) is some(entries)
+          and any entry in entries { entry.character == each }
+      }
+    }
+
     if state.is_settled(id, row.key()) {
       totals.settled += 1
       continue
@@ -58,7 +122,7 @@ pub fn run(state: State, id: Str, migration: Migration) -> Trial {
   }
 
   var players = by_player.map((player, characters) => {
-    PlayerLoss { player, loss: characters.filter_map(each => each.loss).sum(), characters }
+    PlayerLoss { player, loss: characters.sum(each => each.loss else 0), characters }
   })
 
   players.sort_by(each => (-each.loss, each.player[..]))
