@@ -1,5 +1,6 @@
 // These tests run the real server on a simulated network, disk and clock.
 import json
+import random
 import tasks
 import server/access_test { Customer }
 import server/request_search
@@ -8,6 +9,7 @@ import server/scenarios {
 }
 import ./inventory { Inventory }
 import ./items { StackSize }
+import ./model { Kind, Plan, Studio, Who }
 import ./samples { bag, carrying, catalog, nested, stack }
 
 with scenarios
@@ -552,6 +554,124 @@ test "a later migration converts the chest, and its items can't slip to a charac
     expect refusal(claim_herbs("abe", 1, 20)) == "409 retired_item herb"
     _ = commit(migration)
     expect summary("ama") == "v3 750c" and shelves() == "[]"
+  })
+}
+
+fn draft_of(plan: Plan) -> Text {
+  recipe = json.object()
+    .put("batch", plan.batch)
+    .object("gives", json.object().put("item", plan.gives.name).put("count", plan.count))
+    .put("coins_per_leftover", plan.pays)
+  draft(json.object().object(plan.takes.name, recipe).finish(), plan.allows)
+}
+
+fn error_of(reply: Reply) -> Text {
+  if reply.status() < 300 { "" } else { reply.text_at("error") }
+}
+
+fn save_both(edit studio: Studio, who: Who, kind: Kind, count: Int) {
+  owner = studio.owners[Int(who)]
+  var inventory = Inventory { ..carrying(1, []), coins: owner.coins }
+  if count > 0 { inventory.backpack.push(stack(kind.name, count)) }
+  expect error_of(save(who.name, inventory, owner.version, who.player))
+    == studio.save(who, kind, count)
+}
+
+// Takes a random step on both the server and the model. Most steps are ones that could succeed.
+fn step_both(edit studio: Studio, edit rng: random.Rng, paths: [Text]) {
+  (who, other) = (Who.all[rng.below(3)], Who.all[rng.below(3)])
+  (any_plan, any_kind) = (Plan.all[rng.below(3)], Kind.all[rng.below(3)])
+  plan = if rng.below(5) == 0 { any_plan } else { studio.open_plan() else any_plan }
+  path = paths[Int(plan)]
+  held = if studio.is_held(plan, other) { other } else { who }
+  match rng.below(12) {
+    0..=2 => save_both(edit studio, who, any_kind, max(0, rng.below(12) - 4))
+    3..=5 => {
+      kind =
+        Kind.all.first_where(each => studio.owners[Int(other)].shelf[Int(each)] > 0) else any_kind
+      count = 1 + rng.below(6)
+      body = json.object()
+        .put("version", studio.owners[Int(who)].version)
+        .put("item", kind.name)
+        .put("count", count)
+        .put("shelf", other.name)
+      expect error_of(game().post("/characters/{who}/claims", body.finish()))
+        == studio.take_from(other, who, kind, count)
+    }
+    6 | 7 => {
+      size = 1 + rng.below(3)
+      expect error_of(commit(path, size)) == studio.commit(plan, size)
+    }
+    8 | 9 => {
+      accepted = rng.below(12)
+      expect error_of(approve(path, held.name, accepted)) == studio.review(plan, held, accepted)
+    }
+    10 => expect error_of(keep(path, held.name)) == studio.review(plan, held, none)
+    else => {
+      power_loss()
+      start([])
+    }
+  }
+
+  expect_owners_of(studio)
+  expect_migration_of(studio, plan, path)
+}
+
+fn expect_owners_of(studio: Studio) {
+  for who in Who.all {
+    owner = studio.owners[Int(who)]
+    stacks = Kind.all.filter_map(kind => {
+      if owner.carried[Int(kind)] > 0 { some(" {kind}:{owner.carried[Int(kind)]}") } else { none }
+    })
+
+    expect summary(who.name) == "v{owner.version} {owner.coins}c{stacks.join("")}"
+
+    var shelf = [0; 3]
+    chest = json.parse(game().get("/players/{who.player}/chest").body)
+    for each in chest.at("shelves").items() {
+      if each.at("character").text() != who.name { continue }
+      for kind in Kind.all {
+        shelf[Int(kind)] = each.at("items").at(kind.name).opt_int() else 0
+      }
+    }
+
+    expect shelf == owner.shelf
+  }
+}
+
+fn expect_migration_of(studio: Studio, plan: Plan, path: Str) {
+  expect producer().get(path).text_at("stage") == studio.stage(plan)
+  var losses = Map<Text, Int>(), held = 0, lost = 0, gained = 0, coins_paid = 0
+  for who in Who.all {
+    receipt = producer().get("{path}/receipts/{who}")
+    outcome = if receipt.status() == 404 { none } else { some(receipt.text_at("outcome")) }
+    expect outcome == studio.outcomes.get((plan, who))
+    if outcome is not none and outcome != "held" { continue }
+
+    owner = studio.owners[Int(who)]
+    loss = owner.loss(plan) else continue
+    losses.get_or_insert(who.player, 0) += loss
+    if loss > plan.allows { held += 1 }
+    if loss > 0 { lost += loss } else { gained -= loss }
+    coins_paid += owner.converted(plan).coins - owner.coins
+  }
+
+  tried = producer().get("{path}/trial")
+  expect error_of(tried) == if studio.is_out_of_date(plan) { "retired_item" } else { "" }
+  if studio.is_out_of_date(plan) { return }
+  ranking = losses.map((player, loss) => (-loss, copy player)).sorted()
+  expect ranked(tried) == ranking.map(((gain, player)) => "{player} {-gain}").join(", ")
+  expect ["held", "lost", "gained", "coins_paid"].map(name => tried.int_at("totals.{name}"))
+    == [held, lost, gained, coins_paid]
+}
+
+test "the server agrees with a plain model through saves, claims and three migrations" (seed: u64) {
+  set_time_limit(120s)
+  with_catalog(() => {
+    var studio = Studio {}, rng = random.new(seed)
+    paths = Plan.all.map(plan => draft_of(plan))
+    for who in Who.all { save_both(edit studio, who, :old_herb, rng.below(51)) }
+    for _ in 0..30 { step_both(edit studio, edit rng, paths) }
   })
 }
 
