@@ -318,6 +318,18 @@ test "whatever fails while two producers commit, each character is converted onc
   })
 }
 
+test "a portion that's repeated with its idempotency key goes no further, even after a restart" {
+  with_characters(() => {
+    path = "{draft()}/portions"
+    retrying = producer().with_header("idempotency-key", "portion-0123456789abcdef")
+    first = retrying.post(path, `{"size":2}`)
+    power_loss()
+    start([])
+    expect retrying.post(path, `{"size":2}`).body == first.body and first.int_at("converted") == 2
+    expect summary("ama") == "v2 7c herb:2" and summary("che") == "v1 0c old_herb:3"
+  })
+}
+
 test "a save that races a commit is either converted or refused" {
   with_characters(() => {
     migration = draft()
@@ -543,6 +555,19 @@ test "two characters can't both claim the same items" {
     )
     expect [abe.status(), bih.status()].sorted() == [200, 409]
     expect shelves() == `[{"character":"ama","items":{"herb":10}}]`
+  })
+}
+
+test "herbs that are claimed while a migration pays for them are paid for once" {
+  with_overflow(() => {
+    migration = draft(`{"herb":{"coins_per_leftover":15}}`)
+    (claimed, _) = simulate(only: [], () => {
+      tasks.all(() => claim_herbs("bih", 1, 15), () => commit(migration))
+    })
+
+    expect (claimed.status(), summary("ama"), summary("bih")) is (200, "v4 525c", "v3 300c")
+      | (409, "v3 750c", "v2 75c")
+    expect shelves() == "[]"
   })
 }
 
