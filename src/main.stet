@@ -18,6 +18,11 @@ import ./state { database }
 import ./trial_routes
 
 fn add_routes(edit router: http.Router<Text>) {
+  // Every route needs a token, except the health check.
+  claim before http.Router.adds(_, route, _) {
+    route.entry is :credential or route.text == "GET /healthz"
+  }
+
   item_routes.add_routes(edit router)
   character_routes.add_routes(edit router)
   migration_routes.add_routes(edit router)
