@@ -31,6 +31,16 @@ pub fn save(edit state: State, id: Str, sent: Character) -> Character {
     }
   }
 
+  // A save from the latest version is taken if it keeps the limits and gains nothing retired.
+  claim if (old state).characters.row(id) is some(was) {
+    kept = Inventory { ..sent.inventory, chest: was.inventory.chest }
+    succeeds
+      == (was.version == sent.version
+        and was.player == sent.player
+        and (old state).accepts(kept)
+        and (old state).gains_nothing_retired(was.inventory, kept))
+  }
+
   claim if succeeds and is_valid(old state) { is_valid(state) }
 
   was = state.characters.get(id)

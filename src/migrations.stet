@@ -45,6 +45,7 @@ pub data Portion is Json { visited: Int = 0, converted: Int = 0, held: Int = 0 }
 // Commits the next characters in order of id. The first portion also retires the old items, so no
 // character can gain one behind the migration's back.
 pub fn commit_portion(edit state: State, id: Str, size: PortionSize, now: Moment) -> Portion {
+  claim if (old state).migrations.row(id) is some(was) and was.progress is not :draft { succeeds }
   claim if succeeds {
     starts_if_draft(old state, state, id) and advances(old state, state, id)
   }
