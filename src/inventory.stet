@@ -169,12 +169,7 @@ pub fn Inventory.tally(self) -> Tally {
   claim result.counts.values().sum() == @item_count()
 
   var owned = copy @chest
-  for done, item in @worn.values() {
-    invariant owned.counts.values().sum() == @chest.counts.values().sum() + done
-
-    owned.add(item, 1)
-  }
-
+  for item in @worn.values() { owned.add(item, 1) }
   for stack in @backpack { stack.add_to(edit owned) }
   owned
 }

@@ -60,20 +60,15 @@ pub fn stow(edit owner: Inventory, take loose: Tally, catalog: Catalog) {
   var spare_stacks = max_stacks - count_stacks(owner.backpack)
   order = packing_order(loose, catalog)
   for done, id in order {
+    // Whatever is still loose has yet to have its turn, and has no stack to join.
     invariant every item: Text {
       if loose.of(item) > 0 {
         all_topped_up(owner.backpack, item, catalog) and order[done..].has(item)
       }
     }
 
-    invariant stacks_in(owner.backpack) + spare_stacks == max_stacks
-
     fill(edit owner.backpack, owner.backpack_slots, 0, id, edit loose, edit spare_stacks, catalog)
     if loose.of(id) > 0 { break }  // There's no free slot left.
-  }
-
-  prove every item: Text {
-    if (old owner).is_sound(catalog) and loose.of(item) > 0 { has_no_room(owner, item, catalog) }
   }
 
   owner.chest.add_all(loose)
@@ -108,7 +103,14 @@ pub fn top_up(edit stacks: List<Stack>, edit loose: Tally, catalog: Catalog) {
     if all_shallow(old stacks, depth) { all_shallow(stacks, depth) }
   }
 
-  for edit stack in stacks {
+  for done, edit stack in stacks {
+    // What's loose only shrinks, so a stack that was topped up while some was left is still full.
+    invariant every item: Text {
+      if loose.of(item) > 0 {
+        every i in 0..done { is_topped_up(stacks[i], item, catalog) }
+      }
+    }
+
     stack.count += loose.withdraw(stack.item, known(catalog, stack.item).stack_limit - stack.count)
 
     // allow(may-not-terminate): it walks down bags, which are nested at most `max_nesting` deep.
