@@ -1,4 +1,6 @@
 // What one character owns, and what makes that sound.
+part proofs/inventory
+
 import json { Json }
 import ./items { Catalog, Coins, Level, SlotCount, StackSize, price_of }
 import ./tally { Tally }
@@ -115,41 +117,6 @@ pub spec fn Inventory.may_be_saved(self, catalog: Catalog) -> Bool {
   }
 }
 
-pub spec fn agree_on(owner: Inventory, a: Catalog, b: Catalog) -> Bool {
-  every id: Text {
-    if owner.held(id) > 0 { identical(a.get(id), b.get(id)) }
-  }
-}
-
-// Only the part of the catalog that an inventory holds has any bearing on it.
-pub proof fn other_items_are_ignored(owner: Inventory, a: Catalog, b: Catalog) {
-  require agree_on(owner, a, b)
-  claim owner.value(a) == owner.value(b) and owner.is_sound(a) == owner.is_sound(b)
-
-  prove every stack in owner.backpack {
-    stack.value(a) == stack.value(b) and stack.is_sound(a) == stack.is_sound(b)
-  } by {
-    stack_ignores_other_items(stack, a, b)
-  }
-
-  prove owner.chest.value(a) == owner.chest.value(b)
-  prove every _, id in owner.worn { owner.held(id) > 0 }
-}
-
-proof fn stack_ignores_other_items(stack: Stack, a: Catalog, b: Catalog) {
-  require every id: Text {
-    if stack.held(id) > 0 { identical(a.get(id), b.get(id)) }
-  }
-
-  claim stack.value(a) == stack.value(b) and stack.is_sound(a) == stack.is_sound(b)
-
-  prove every inner in stack.contents {
-    inner.value(a) == inner.value(b) and inner.is_sound(a) == inner.is_sound(b)
-  } by {
-    stack_ignores_other_items(inner, a, b)
-  }
-}
-
 // Adds a stack, and all that's inside it, to a tally.
 pub fn Stack.add_to(self, edit tally: Tally) {
   claim every item: Text { tally.of(item) == (old tally).of(item) + @held(item) }
@@ -238,6 +205,7 @@ pub fn Inventory.flaw(self, catalog: Catalog) -> Flaw? {
 
 // `depth` is the number of bags around the stack.
 fn Stack.flaw(self, depth: Size, catalog: Catalog) -> Flaw? {
+  claim if result is none { @is_sound(catalog) }
   claim if depth <= max_nesting {
     (result is none) == (@is_sound(catalog) and @is_shallow(depth))
   }
