@@ -63,18 +63,44 @@ A list takes `limit`, and `from` with the `next` of the page before. A refusal l
 On four cores, 10,000 characters with 64 stacks each took under a second to try, and about 3 seconds to commit. 200,000 took 16 and 68 seconds, and 1.6 GB.
 
 ## How far it can be trusted
-**Proved,** for every conversion of one inventory that returns:
+**Proved of one conversion:**
 - Every item that no recipe retires is still owned, whether it's worn, in a bag at any depth or in the chest. No retired item remains. The character gains exactly the new items and coins that the recipes give for all that they owned.
-- If no stack was over its limit, no bag was overfull and all gear fitted, that's still so.
-- The verdict on a conversion is "allowed" only if the inventory's worth drops by no more than the allowed loss, and "loses too much" only if it drops by more. Adding up that worth is only tested.
+- An inventory that kept the limits on stack sizes, slots, gear, the number of stacks and nesting still does. One that would be over the limits on items or worth is judged `too_rich`, and no other is.
+- The chest keeps all but its retired items, and only gains an item if the finished backpack has no room for one more of it.
+- Gear that isn't retired stays on. A new item that fits the old one's slot is worn there, unless all that were made of it are being worn.
+- Otherwise the verdict is "allowed" if the inventory's value drops by no more than the allowed loss, and "loses too much" if it drops by more. Value is the coins, and the price of all that's worn, carried or in the chest.
+- A report's `loss`, `unequipped` and `to_chest` say just what changed. Its `exchanges` follow the recipes, and account for every difference in items and coins.
 
-**Checked on every saved change,** which is refused otherwise:
-- No stack is over its limit, no bag is overfull and all gear fits. No character gains a retired item.
-- Only the game changes a character without a new receipt. Only a producer issues one, and it's final unless it's a hold.
-- A converted character has none of the old items, and lost no more than was allowed or accepted. Holding a character changes nothing of theirs.
-- Items and a migration's terms never change.
+**Proved of each step:**
+- A portion carries out that verdict, once, on each character whom it passes, and touches nobody else. It always gets further or reaches the end. A held character isn't changed.
+- An approval converts a held character only within the loss that was accepted, and letting them keep their items changes nothing of theirs.
+- A trial lists everyone who has old items and isn't settled, with the verdict that a portion would reach, and ranks players from the largest loss down.
+- A save is made from the latest version, and leaves the chest alone. For a character who exists, it's taken if it also keeps their player and the limits, and gains nothing retired.
+- A claim moves exactly its count from a shelf of the same player's to the backpack, and changes no other items or coins.
+
+**Proved for every route,** including any that's added later:
+- Everyone whom a migration has passed has none of its old items, then or ever after, unless they're held or were let keep them. Nobody whom it hasn't reached has a receipt, and a receipt is final unless it's a hold.
+- A receipt for a conversion has the true loss, which was allowed or accepted.
+- Every saved inventory keeps every limit, and no character gains a retired item. Each change to a character raises their version by one, and they stay with their player.
+- One migration is open at a time. It never goes back, and only a draft is removed. Items and a migration's terms never change, and an item stays retired.
+- Every route but `/healthz` needs a token.
+
+**Where the proofs stop:**
+- They cover calls that return, and so not a panic or a request that runs out of time or memory.
+- They take the store's word for its tables, and for saving a change whole or not at all.
+- Those about stored data assume that it was all saved by these routes, starting from an empty store (src/validity.stet). Nothing checks that at startup.
+- They use the code's own numbers for the limits, such as 1,000 stacks and 8 bags. Tests pin those.
+- The rules for every route are proved as `State.rules` words them. Tests show that each one refuses a bad change.
+
+**Checked on every saved change,** which is refused otherwise, but not proved for every route:
+- Only a conversion adds to a chest. Apart from that, whatever leaves it stays with the same player.
+- Only a designer writes items and drafts, and only a producer commits or issues a receipt. Only the game changes a character without a new receipt.
+
+The proved rules are checked there too, apart from who has been passed and who has a receipt.
 
 **Only tested:**
-- Every character is reached, and converted once, through crashes, power losses, a full disk and racing requests. A script also kills the built server while it commits 5,000 characters.
-- Where items end up, including that the chest only gets what doesn't fit. The figures on receipts are compared with a plain model.
-- The trial's totals and ranking, claims from the chest, refusing stale saves, and who may call each route.
+- That handlers pass on what was sent and reply with what was saved, and that each role's token is told apart. The server is compared with a plain model through saves, claims, reviews and three migrations.
+- Crashes, power losses, a full disk, and racing or repeated requests. A script also kills the built server while it commits 5,000 characters.
+- Which slot an item ends up in, and which items get the last slots.
+- That a new character, a claim that fits, a first portion and a review are accepted.
+- A trial's totals, ties and pages, and that it lists each character once and leaves out those who are settled. The counts in a portion's reply.
