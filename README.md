@@ -90,13 +90,13 @@ On four cores, 10,000 characters with 64 stacks each took under a second to try,
 - They take the store's word for its tables, and for saving a change whole or not at all.
 - Those about stored data assume that it was all saved by these routes, starting from an empty store (src/validity.stet). Nothing checks that at startup.
 - They use the code's own numbers for the limits, such as 1,000 stacks and 8 bags. Tests pin those.
-- The rules for every route are proved as `State.rules` words them. Tests show that each one refuses a bad change.
+- Most rules for every route are proved as `State.rules` words them. That those words refuse a bad change is only tested.
 
 **Checked on every saved change,** which is refused otherwise, but not proved for every route:
 - Only a conversion adds to a chest. Apart from that, whatever leaves it stays with the same player.
 - Only a designer writes items and drafts, and only a producer commits or issues a receipt. Only the game changes a character without a new receipt.
 
-The proved rules are checked there too, apart from who has been passed and who has a receipt.
+The proved rules in `State.rules` are checked there too. That a migration leaves nobody behind, and has no receipts ahead of itself, rests on the proof alone.
 
 **Only tested:**
 - That handlers pass on what was sent and reply with what was saved, and that each role's token is told apart. The server is compared with a plain model through saves, claims, reviews and three migrations.
