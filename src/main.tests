@@ -306,6 +306,17 @@ test "a commit resumes where it stopped, and holds the character who would lose 
   })
 }
 
+test "a portion ends at 10,000 stacks, even if it's the conversion that makes them" {
+  with_catalog(() => {
+    for i in 0..12 { _ = save("c{i}", carrying(1_000, [stack("old_herb", 50)])) }
+    to_rings = draft(`{"old_herb":{"gives":{"item":"ring","count":20},"coins_per_leftover":0}}`)
+    expect [commit(to_rings), commit(to_rings)].map(reply => reply.int_at("visited")) == [10, 2]
+
+    to_coins = draft(`{"ring":{"coins_per_leftover":100}}`)
+    expect [commit(to_coins), commit(to_coins)].map(reply => reply.int_at("visited")) == [10, 2]
+  })
+}
+
 test "whatever fails while two producers commit, each character is converted once" {
   set_time_limit(120s)
   with_characters(() => {
