@@ -5,7 +5,7 @@ part proofs/migrations
 import error
 import json { Json }
 import server/saved_state { Tx }
-import ./inventory { Inventory, count_stacks }
+import ./inventory { Inventory, count_stacks, stacks_in }
 import ./items { Catalog, Coins }
 import ./recipes { Recipes }
 import ./replies { about }
@@ -84,10 +84,17 @@ fn visit_each(
   claim min(1, ids.size) <= result.visited <= ids.size
   claim visits(old state, state, id, migration, ids[..result.visited], catalog)
 
+  // It goes no further once it has read, or saved, a portion's worth of stacks.
+  claim result.visited <= 1
+    or (stacks_of(old state, ids[..result.visited - 1]) < max_portion_work
+      and stacks_of(state, ids[..result.visited - 1]) < max_portion_work)
+
   var portion = Portion {}, work = 0
   for done, character_id in ids {
     invariant portion.visited == done
     invariant visits(old state, state, id, migration, ids[..done], catalog)
+    invariant stacks_of(old state, ids[..done]) <= work < max_portion_work
+    invariant stacks_of(state, ids[..done]) <= work
 
     character = state.characters.get(character_id) else panic("its key was just listed")
     work += work_in(character.inventory)

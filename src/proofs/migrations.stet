@@ -109,6 +109,15 @@ spec fn visits(
     }
 }
 
+// How many stacks these characters carry between them.
+spec fn stacks_of(state: State, ids: [Text]) -> Int {
+  ids.sum(id => if state.characters.row(id) is some(each) {
+    stacks_in(each.inventory.backpack)
+  } else {
+    0
+  })
+}
+
 // The character was held and now has this receipt, and nobody else is affected.
 spec fn is_review(
   before: State,
