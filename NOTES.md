@@ -33,7 +33,7 @@ SPEC.md is a brief, so these were decided here. The owner may want other answers
 **Migrations**
 - A trial is worked out on request from the latest saves, and a commit doesn't require one. A player's loss is the sum of their characters', and ties go by name.
 - The first portion retires the old items, and there's no undoing it. No other migration can start until every held character has been reviewed.
-- A portion goes in order of character id, and ends early at about 10,000 stacks. A character with no old items gets no receipt.
+- A portion goes in order of character id, and ends early at about 10,000 stacks, counting each inventory before or after its conversion, whichever is larger. A character with no old items gets no receipt.
 - A held character can go on playing. An approval applies to what they have then, and its outcome is `nothing_left` if they've used up their old items.
 - A character whose result would be over the limits on items or worth is held as `too_rich`, and can't be approved while that's so.
 

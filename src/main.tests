@@ -317,6 +317,15 @@ test "a portion ends at 10,000 stacks, even if it's the conversion that makes th
   })
 }
 
+test "the stacks that are made for a character who's too rich count toward a portion too" {
+  with_catalog(() => {
+    hoard = Inventory { ..carrying(1_000, [stack("old_herb", 50)]), coins: 999_999_999_000 }
+    for i in 0..12 { _ = save("c{i}", hoard) }
+    to_rings = draft(`{"old_herb":{"gives":{"item":"ring","count":20},"coins_per_leftover":0}}`)
+    expect commit(to_rings).body == `{"visited":10,"converted":0,"held":10,"stage":"committing"}`
+  })
+}
+
 test "whatever fails while two producers commit, each character is converted once" {
   set_time_limit(120s)
   with_characters(() => {

@@ -5,7 +5,7 @@ part proofs/migrations
 import error
 import json { Json }
 import server/saved_state { Tx }
-import ./inventory { Inventory, count_stacks, stacks_in }
+import ./inventory { Inventory, count_stacks, max_stacks, stacks_in }
 import ./items { Catalog, Coins }
 import ./recipes { Recipes }
 import ./replies { about }
@@ -36,7 +36,8 @@ fn check_known(state: State, item: Str) {
   }
 }
 
-// Other writers wait for a portion, so one ends early once it has read about this many stacks.
+// Other writers wait for a portion, so one ends early once it has read or made about this many
+// stacks.
 const max_portion_work = 10_000
 
 pub type PortionSize = Int where 1 <= it <= 1_000
@@ -97,8 +98,9 @@ fn visit_each(
     invariant stacks_of(state, ids[..done]) <= work
 
     character = state.characters.get(character_id) else panic("its key was just listed")
-    work += work_in(character.inventory)
-    receipt = visit(edit state, migration, character_id, character, catalog, now)
+    judged = verdict.judge(character.inventory, migration.recipes, migration.allowed_loss, catalog)
+    work += work_of(character.inventory, judged)
+    receipt = carry_out(edit state, character_id, character, judged, now)
     portion.visited += 1
     if receipt is some(issued) {
       if issued.outcome is :held { portion.held += 1 } else { portion.converted += 1 }
@@ -153,21 +155,29 @@ fn start(edit state: State, id: Str, recipes: Recipes) {
   state.last_started = id
 }
 
+// One stack can become a thousand, so this counts the larger of the inventory and its conversion.
+fn work_of(before: Inventory, judged: Verdict) -> Int {
+  max(work_in(before), match judged {
+    :unaffected => 0
+    :allowed(change) | :loses_too_much(change) => work_in(change.after)
+    :too_rich => max_stacks  // Its conversion was thrown away, and may have been that large.
+  })
+}
+
 fn work_in(inventory: Inventory) -> Int {
   count_stacks(inventory.backpack) + inventory.worn.size + inventory.chest.counts.size
 }
 
 // Converts the character or holds them, and returns their receipt if they have any old items.
-fn visit(
+fn carry_out(
   edit state: State,
-  migration: Migration,
   id: Str,
   character: Character,
-  catalog: Catalog,
+  judged: Verdict,
   now: Moment,
 ) -> Receipt? {
   claim if identical((old state).characters.row(id), some(character)) {
-    was_visited(character, state.characters.row(id), result, migration, catalog)
+    state.characters.row(id) is some(saved) and carries_out(judged, character, saved, result)
   }
 
   claim identical(state, State { ..old state, characters: state.characters })
@@ -175,7 +185,7 @@ fn visit(
     other == id or identical(state.characters.row(other), (old state).characters.row(other))
   }
 
-  match verdict.judge(character.inventory, migration.recipes, migration.allowed_loss, catalog) {
+  match judged {
     :unaffected => none
     :allowed(change) => {
       state.characters.put(id, character.with_inventory(change.after))
