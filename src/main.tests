@@ -478,6 +478,31 @@ test "an approval applies to what the character has now" {
   })
 }
 
+test "a trial shows a held character as held, whatever they have now" {
+  with_characters(() => {
+    migration = draft(allowed_loss: 0)
+    _ = commit(migration)
+    _ = save("ama", old_herbs(3), 1)
+    _ = save("bih", carrying(1, []), 1, "samuel")
+    expect commit(migration).text_at("stage") == "reviewing"
+      and summary("ama") == "v2 0c old_herb:3"
+
+    tried = producer().get("{migration}/trial?held=true")
+    expect ranked(tried) == "samuel 6, nadia 0"
+    expect tried.int_at("totals.held") == 3 and tried.int_at("totals.allowed") == 0
+    ama = producer().get("{migration}/trial/ama")
+    expect ama.text_at("forecast") == "still_held" and ama.int_at("after.backpack.0.count") == 2
+    expect producer().get("{migration}/trial/bih").body == `{"forecast":"still_held"}`
+  })
+}
+
+test "a preview shows no conversion for a character who was let keep their items" {
+  with_eto_held(migration => {
+    _ = keep(migration, "eto")
+    expect producer().get("{migration}/trial/eto").body == `{"forecast":"settled"}`
+  })
+}
+
 test "a character who keeps their old items can be offered better terms later" {
   with_eto_held(migration => {
     expect keep(migration, "eto").text_at("outcome") == "kept"
