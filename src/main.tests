@@ -716,12 +716,15 @@ fn expect_migration_of(studio: Studio, plan: Plan, path: Str) {
     receipt = producer().get("{path}/receipts/{who}")
     outcome = if receipt.status() == 404 { none } else { some(receipt.text_at("outcome")) }
     expect outcome == studio.outcomes.get((plan, who))
-    if outcome is not none and outcome != "held" { continue }
+    if studio.is_out_of_date(plan) { continue }
+    forecast = studio.forecast(plan, who)
+    expect producer().get("{path}/trial/{who}").text_at("forecast") == forecast
+    if forecast is "settled" | "unaffected" { continue }
 
     owner = studio.owners[Int(who)]
-    loss = owner.loss(plan) else continue
+    loss = owner.loss(plan) else 0
     losses.get_or_insert(who.player, 0) += loss
-    if loss > plan.allows { held += 1 }
+    if forecast != "allowed" { held += 1 }
     if loss > 0 { lost += loss } else { gained -= loss }
     coins_paid += owner.converted(plan).coins - owner.coins
   }

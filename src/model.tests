@@ -71,6 +71,14 @@ pub fn Studio.stage(self, plan: Plan) -> Text {
   }
 }
 
+pub fn Studio.forecast(self, plan: Plan, who: Who) -> Text {
+  if @outcomes.has((plan, who)) and not @is_held(plan, who) { return "settled" }
+  loss = @owners[Int(who)].loss(plan)
+  if (loss else 0) > plan.allows { return "loses_too_much" }
+  if @is_held(plan, who) { return "still_held" }
+  if loss is none { "unaffected" } else { "allowed" }
+}
+
 pub fn Studio.open_plan(self) -> Plan? {
   Plan.all.first_where(plan => @stage(plan) is "committing" | "reviewing")
 }

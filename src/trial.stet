@@ -2,7 +2,7 @@
 import json { Json }
 import ./items { Catalog }
 import ./state { Migration, State }
-import ./validity { has_no_old_items }
+import ./validity { has_no_old_items, is_valid }
 import ./verdict { Verdict }
 
 pub type Forecast = unaffected | allowed | loses_too_much | too_rich
@@ -76,6 +76,23 @@ pub fn run(state: State, id: Str, migration: Migration) -> Trial {
 
   claim every character: Text {
     if is_affected(state, id, migration, character) {
+      any each in result.players {
+        any entry in each.characters { entry.character == character }
+      }
+    }
+  }
+
+  // It's only "allowed" for those whom a portion has yet to reach, and it hides nobody who's held.
+  claim if is_valid(state) and identical(state.migrations.row(id), some(migration)) {
+    every each in result.players {
+      every entry in each.characters {
+        if entry.forecast == :allowed { not migration.progress.has_passed(entry.character) }
+      }
+    }
+  }
+
+  claim every character: Text {
+    if is_valid(state) and state.receipts.row((id, character))?.outcome == :held {
       any each in result.players {
         any entry in each.characters { entry.character == character }
       }
