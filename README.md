@@ -58,6 +58,8 @@ Any token may read, and each write belongs to one role.
 | `POST …/receipts/:character/approve` | producer | Converts a held character, if they lose no more than `{accepted_loss}` |
 | `POST …/receipts/:character/keep` | producer | Lets a held character keep their old items |
 
+A trial gives each character a `forecast`: `unaffected`, `allowed`, `loses_too_much` or `too_rich`. Once a commit has begun, it may also be `settled`, if their receipt is final, or `still_held`, if they're no longer over a limit but have yet to be reviewed.
+
 A list takes `limit`, and `from` with the `next` of the page before. A refusal looks like `{"error":"over_stack_limit","message":"…","about":"herb"}`. A write may have an `Idempotency-Key` header.
 
 On four cores, 10,000 characters with 64 stacks each took under a second to try, and about 3 seconds to commit. 200,000 took 16 and 68 seconds, and 1.6 GB.
@@ -72,9 +74,9 @@ On four cores, 10,000 characters with 64 stacks each took under a second to try,
 - A report's `loss`, `unequipped` and `to_chest` say just what changed. Its `exchanges` follow the recipes, and account for every difference in items and coins.
 
 **Proved of each step:**
-- A portion carries out that verdict, once, on each character whom it passes, and touches nobody else. It always gets further or reaches the end. A held character isn't changed.
+- A portion carries out that verdict, once, on each character whom it passes, and touches nobody else. It always gets further or reaches the end. A held character isn't changed. It goes no further once it has read or saved 10,000 stacks.
 - An approval converts a held character only within the loss that was accepted, and letting them keep their items changes nothing of theirs.
-- A trial lists everyone who has old items and isn't settled, with the verdict that a portion would reach, and ranks players from the largest loss down.
+- A trial lists everyone who is held, or has old items and isn't settled, and ranks players from the largest loss down. Each has the verdict on what they own now, and is only shown as `allowed` if a portion has yet to reach them.
 - A save is made from the latest version, and leaves the chest alone. For a character who exists, it's taken if it also keeps their player and the limits, and gains nothing retired.
 - A claim moves exactly its count from a shelf of the same player's to the backpack, and changes no other items or coins.
 
@@ -103,4 +105,4 @@ The proved rules in `State.rules` are checked there too. That a migration leaves
 - Crashes, power losses, a full disk, and racing or repeated requests. A script also kills the built server while it commits 5,000 characters.
 - Which slot an item ends up in, and which items get the last slots.
 - That a new character, a claim that fits, a first portion and a review are accepted.
-- A trial's totals, ties and pages, and that it lists each character once and leaves out those who are settled. The counts in a portion's reply.
+- A trial's totals, ties, pages and `held=true`, and that it lists each character once and leaves out those who are settled. The counts in a portion's reply.

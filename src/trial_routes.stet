@@ -26,7 +26,7 @@ fn migration_to_try(state: State, id: Str) -> Migration {
   migration
 }
 
-// `held` leaves out the players who would have no character held.
+// `held` leaves out the players who have no character that is or would be held.
 data Wanted is http.Query { held: Bool = false, skip: Size = 0, limit: PageSize = 50 }
 
 data Ranking is Json { totals: Totals, player_count: Int, players: List<PlayerLoss> }
@@ -48,19 +48,19 @@ data After is Json { coins: Coins, worn: Map<Text, Text>, backpack: List<Stack> 
 data Preview is Json { forecast: Forecast, report: Report?, after: After? }
 
 fn preview(_: SignedIn<Text>, request: Request, id: Str, character: Str) -> Response {
-  judged = database.read(request, state => {
+  outlook = database.read(request, state => {
     migration = migration_to_try(state, id)
     before = error.found(state.characters.get(character)).inventory
-    verdict.judge(before, migration.recipes, migration.allowed_loss, state.catalog())
+    trial.outlook_of(state, id, migration, character, before, state.catalog())
   })
 
-  after = judged.change().map(change => {
+  after = outlook.change.map(change => {
     After { coins: change.after.coins, worn: change.after.worn, backpack: change.after.backpack }
   })
 
   replies.with_stacks(200, Preview {
-    forecast: Forecast.of(judged),
-    report: judged.change()?.report,
+    forecast: outlook.forecast,
+    report: outlook.change?.report,
     after,
   })
 }
