@@ -138,6 +138,14 @@ test "only the game saves a character, and only for their own player" {
   })
 }
 
+test "a new character is refused if no path could name their player's chest" {
+  with_catalog(() => {
+    for player in [";.;", "..\\nadia", "nadia\u{7f}"] {
+      expect refusal(save("ama", carrying(1, []), player: player)) == "422 bad_player"
+    }
+  })
+}
+
 test "of two saves from the same version, only one is kept" {
   with_catalog(() => {
     _ = save("ama", carrying(1, []))
