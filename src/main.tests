@@ -146,6 +146,30 @@ test "a new character is refused if no path could name their player's chest" {
   })
 }
 
+// Each ASCII character, and every short run of those that mean something in a path.
+fn odd_names() -> Set<Text> {
+  var names = Set.of(List.filled_by(128, byte => "a{Char(u8(byte))}"))
+  pieces = ["", ".", "..", ";", "\\", "%2e", "é"]
+  for first in pieces {
+    for second in pieces {
+      for third in pieces { names.add("{first}{second}{third}") }
+    }
+  }
+
+  names
+}
+
+test "a player can have just the ids that a character can, and their chest is then shown" {
+  with_server(() => {
+    for i, name in odd_names().keys() {
+      in_path = name.percent_encode()
+      is_id = save(in_path, carrying(1, [])).status() == 201
+      expect (save("hero{i}", carrying(1, []), player: name).status() == 201) == is_id
+      expect (game().get("/players/{in_path}/chest").status() == 200) == is_id
+    }
+  })
+}
+
 test "of two saves from the same version, only one is kept" {
   with_catalog(() => {
     _ = save("ama", carrying(1, []))
