@@ -41,3 +41,4 @@ SPEC.md is a brief, so these were decided here. The owner may want other answers
 - There can be 200,000 characters, 50,000 items and 2,000 recipes in a migration. A request may be 1 MB, a portion 1,000 characters, and a trial ten minutes.
 - A character can have 1,000 stacks inside up to 8 bags, a billion items, and a worth of a trillion coins. What a conversion would add beyond those stacks or that depth goes to the chest.
 - A price is up to a billion coins, a stack limit up to a million, a bag up to 1,000 slots, and a recipe's batch and product up to 1,000 each. An id has 1 to 100 bytes and no slash.
+- A new character's id, and their player's, have to fit in a path. So neither can have an ASCII control character, or a `.` or `..` that stands alone or is set off by `;` or `\`.

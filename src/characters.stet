@@ -1,7 +1,7 @@
 // The changes that the game makes to characters, on the stored data.
 import error
 import ./inventory { Inventory, held_in }
-import ./items { Catalog }
+import ./items { Catalog, fits_in_path }
 import ./packing
 import ./replies { about }
 import ./state { Character, State, one_catalog_decides }
@@ -47,6 +47,10 @@ pub fn save(edit state: State, id: Str, sent: Character) -> Character {
   check_version(was, sent.version)
   if was is some(stored) and stored.player != sent.player {
     fail error.conflict("the character belongs to another player", code: "other_player")
+  }
+
+  if was is none and not fits_in_path(sent.player) {
+    fail error.new(422, "no path could name that player's chest", code: "bad_player")
   }
 
   if was is none and state.characters.size() >= max_characters {

@@ -1,12 +1,18 @@
 // What the game's items are: their worth, how they stack, and whether they're bags or gear.
 import json { Json }
 
-// The name of an item, a character, a player or a gear slot. It has to fit in one part of a path.
+// The name of an item, a character, a player or a gear slot.
 pub type Id = Text
   where 1 <= it.size <= 100
       and it.bytes.all(byte => byte >= ' ' and byte != '/')
       and it != "."
       and it != "..", "must have 1 to 100 bytes, with no slash or control character"
+
+// The server refuses a path that has DEL, or dots that a proxy might take for a folder. This isn't
+// part of `Id`, since rows that were saved without it still have to load.
+pub fn fits_in_path(id: Id) -> Bool {
+  not id.has(0x7f) and not id.split_in(ascii_set(";\\")).any(part => part is "." | "..")
+}
 
 pub type Coins = Int where it >= 0
 pub type Price = Int where 0 <= it <= 1_000_000_000
