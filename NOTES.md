@@ -6,6 +6,10 @@ SPEC.md is a brief, so these were decided here. The owner may want other answers
 - **What is the allowed loss?** One number of coins for each migration. It applies to each character, so gains on one recipe offset losses on another. Losing exactly that much is allowed.
 - **When is an old item "kept"?** When no recipe names it, or when a producer reviews a held character and lets them keep their old items.
 - **Does the game go on during a migration?** Yes. But once the first portion is committed, a save that gains a retired item is refused, so the game has to stop handing those out by then, and old saves have to be loaded before then.
+- **Can retired items be traded?** No, and the game has to stop that before the first portion. Otherwise the giver's save is taken and the receiver's is refused, so the items are gone, unpaid. The alternative is a route that saves both characters at once.
+- **Can a player have two characters online?** A claim from another character's shelf raises that one's version, so their next save is refused until they're loaded again. The alternative is a version that leaves out the chest.
+- **Can a migration be stopped?** No. If a bad recipe holds thousands, each needs a review of their own before another migration can start. The alternative is a review of many at once.
+- **Does the game send an `Idempotency-Key` with every save?** It's assumed not to, since the version already stops a repeat. One name's writes with a key get 429 after 100,000 in a day. That can be raised, but each key keeps its reply in memory for the day.
 
 ## Rules that must always hold
 1. Each of my old items is kept, converted or paid for exactly once, even if the service restarts or a request is repeated.

@@ -60,7 +60,7 @@ Any token may read, and each write belongs to one role.
 
 A trial gives each character a `forecast`: `unaffected`, `allowed`, `loses_too_much` or `too_rich`. Once a commit has begun, it may also be `settled`, if their receipt is final, or `still_held`, if they're no longer over a limit but have yet to be reviewed.
 
-A list takes `limit`, and `from` with the `next` of the page before. A refusal looks like `{"error":"over_stack_limit","message":"…","about":"herb"}`. A write may have an `Idempotency-Key` header.
+A list takes `limit`, and `from` with the `next` of the page before. A refusal looks like `{"error":"over_stack_limit","message":"…","about":"herb"}`. A write may have an `Idempotency-Key` header, but each name gets only 100,000 keys a day. Saves and claims are safe to repeat without one.
 
 On four cores, 10,000 characters with 64 stacks each took under a second to try, and about 3 seconds to commit. 200,000 took 16 and 68 seconds, and 1.6 GB.
 
@@ -91,6 +91,7 @@ On four cores, 10,000 characters with 64 stacks each took under a second to try,
 - They cover calls that return, and so not a panic or a request that runs out of time or memory.
 - They take the store's word for its tables, and for saving a change whole or not at all.
 - Those about stored data assume that it was all saved by these routes, starting from an empty store (src/validity.stet). Nothing checks that at startup.
+- A portion retires just its recipes' old items, but no rule would stop a new route from retiring others.
 - They use the code's own numbers for the limits, such as 1,000 stacks and 8 bags. Tests pin those.
 - Most rules for every route are proved as `State.rules` words them. That those words refuse a bad change is only tested.
 
@@ -103,6 +104,6 @@ The proved rules in `State.rules` are checked there too. That a migration leaves
 **Only tested:**
 - That handlers pass on what was sent and reply with what was saved, and that each role's token is told apart. The server is compared with a plain model through saves, claims, reviews and three migrations.
 - Crashes, power losses, a full disk, and racing or repeated requests. A script also kills the built server while it commits 5,000 characters.
-- Which slot an item ends up in, and which items get the last slots.
-- That a new character, a claim that fits, a first portion and a review are accepted.
-- A trial's totals, ties, pages and `held=true`, and that it lists each character once and leaves out those who are settled. The counts in a portion's reply.
+- Which slot an item ends up in, and which items get the last slots. So it isn't proved that a stack outside any retired bag stays where it is, and out of the chest.
+- That a new character, a claim that fits, a first portion and a review are accepted, and that a new character's player has an id that fits in a path.
+- A trial's totals, ties, pages and `held=true`, and that it lists each character once and leaves out those who are settled. The counts in a portion's reply, and that it keeps to its `size` and doesn't end too soon.
