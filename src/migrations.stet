@@ -9,7 +9,7 @@ import ./inventory { Inventory, count_stacks, max_stacks, stacks_in }
 import ./items { Catalog, Coins }
 import ./recipes { Recipes }
 import ./replies { about }
-import ./state { Character, Migration, Progress, Receipt, State, one_catalog_decides }
+import ./state { Character, Migration, Original, Progress, Receipt, State, one_catalog_decides }
 import ./validity { is_valid }
 import ./verdict { Verdict }
 
@@ -100,7 +100,7 @@ fn visit_each(
     character = state.characters.get(character_id) else panic("its key was just listed")
     judged = verdict.judge(character.inventory, migration.recipes, migration.allowed_loss, catalog)
     work += work_of(character.inventory, judged)
-    receipt = carry_out(edit state, character_id, character, judged, now)
+    receipt = carry_out(edit state, id, character_id, character, judged, now)
     portion.visited += 1
     if receipt is some(issued) {
       if issued.outcome is :held { portion.held += 1 } else { portion.converted += 1 }
@@ -171,6 +171,7 @@ fn work_in(inventory: Inventory) -> Int {
 // Converts the character or holds them, and returns their receipt if they have any old items.
 fn carry_out(
   edit state: State,
+  migration: Str,
   id: Str,
   character: Character,
   judged: Verdict,
@@ -180,7 +181,12 @@ fn carry_out(
     state.characters.row(id) is some(saved) and carries_out(judged, character, saved, result)
   }
 
-  claim identical(state, State { ..old state, characters: state.characters })
+  claim identical(state, State {
+    ..old state,
+    characters: state.characters,
+    originals: state.originals,
+  })
+
   claim every other: Text {
     other == id or identical(state.characters.row(other), (old state).characters.row(other))
   }
@@ -188,12 +194,20 @@ fn carry_out(
   match judged {
     :unaffected => none
     :allowed(change) => {
-      state.characters.put(id, character.with_inventory(change.after))
+      save_converted(edit state, migration, id, character, change.after)
       Receipt { outcome: :converted, report: change.report, at: now }
     }
     :loses_too_much(change) => Receipt { outcome: :held, report: change.report, at: now }
     :too_rich => Receipt { outcome: :held, report: none, at: now }
   }
+}
+
+// Keeps the inventory that's replaced, in case the migration is rolled back.
+fn save_converted(edit state: State, migration: Str, id: Str, was: Character, after: Inventory) {
+  now = was.with_inventory(after)
+  original = Original { migration, converted_version: now.version, inventory: was.inventory }
+  state.originals.put(id, original)
+  state.characters.put(id, now)
 }
 
 // Converts a held character. They may have played since they were held, so this works the loss out
@@ -239,7 +253,7 @@ pub fn approve(
     :unaffected => receipt.outcome = :nothing_left
     :allowed(change) => {
       proof one_catalog_decides(state, change.after, (old state).catalog())
-      state.characters.put(character_id, character.with_inventory(change.after))
+      save_converted(edit state, id, character_id, character, change.after)
       receipt.report = change.report
     }
     :loses_too_much(change) => {

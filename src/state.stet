@@ -73,6 +73,9 @@ pub data Receipt {
   accepted_loss: Coins? = none,
 }
 
+// What a character had before a migration converted them, and the version that it left them at.
+pub data Original { migration: Text, converted_version: Size, inventory: Inventory }
+
 pub data ReceiptIndexes { outcome: store.Index<(Text, Text)> }  // by migration and outcome
 
 ReceiptIndexes is store.Indexes<(Text, Text), Receipt> {
@@ -90,6 +93,10 @@ pub type State {
 
   // by migration and character
   pub receipts: store.Table<(Text, Text), Receipt, store.InMemory, ReceiptIndexes> = store.Table(),
+
+  // By character, for their latest conversion, since no earlier one can be rolled back. There's
+  // none for a conversion from before this table was added.
+  pub originals: store.Table<Text, Original> = store.Table(),
 }
 
 pub State is store.Tables
@@ -208,7 +215,7 @@ pub fn State.open_migration(self) -> Text? {
 pub State is saved_state.Stored {
   fn rules(before: State, after: State, edit tx: Tx) {
     // A new table won't compile until it's listed here.
-    State { items, retired, characters, migrations, last_started, receipts } = after
+    State { items, retired, characters, migrations, last_started, receipts, originals } = after
 
     // Saved inventories were checked against these, and trials were valued by them.
     kept_items =
@@ -294,6 +301,20 @@ pub State is saved_state.Stored {
       are_true and are_producers,
     )
 
+    are_originals = originals.all_changes(before.originals, (id, _, now) => {
+      now is some(original) and original.is_borne_out(before, after, id)
+    })
+
+    have_originals = receipts.all_changes(before.receipts, ((migration, character), _, now) => {
+      now?.outcome is not some(:converted | :approved)
+        or originals.read(character, original => original.migration == migration) == true
+    })
+
+    tx.guard_rule(
+      "a conversion keeps the inventory that it replaced",
+      are_originals and have_originals,
+    )
+
     have_receipts = tx.role == Role.game.code
       or characters.all_changes(before.characters, (id, _, _) => settles(before, after, id))
 
@@ -366,6 +387,14 @@ fn Receipt.is_borne_out(
 
   loss = before.worth_of(was.inventory) - after.worth_of(now.inventory)
   @report is some(report) and report.loss == loss and loss <= allowed_loss and not has_old_items
+}
+
+// Whether this change converted the character from this inventory.
+fn Original.is_borne_out(self, before: State, after: State, id: Str) -> Bool {
+  after.last_started == @migration
+    and settles(before, after, id)
+    and before.characters.read(id, was => was.inventory == @inventory) == true
+    and after.characters.read(id, now => now.version == @converted_version) == true
 }
 
 fn has_any(owner: Inventory, recipes: Recipes) -> Bool {

@@ -102,9 +102,15 @@ test "a receipt is final unless it's a hold" {
   expect broken_by(kept, state => issue(edit state, :held, 8), :producer) == rule
 }
 
+fn original_of_ama(state: State) -> Original {
+  ama = state.characters.get("ama") else panic("she's in the sample")
+  Original { migration: "m", converted_version: 2, inventory: ama.inventory }
+}
+
 // Whether the rules let a producer take Ama's herbs for 2 coins, with this receipt.
 fn may_convert(before: State, outcome: Outcome, loss: Int, accepted_loss: Coins? = none) -> Bool {
   broken = broken_by(before, role: :producer, make_edit: state => {
+    state.originals.put("ama", original_of_ama(before))
     pay_ama(edit state, 2)
     issue(edit state, outcome, loss, accepted_loss)
   })
@@ -128,6 +134,36 @@ test "a receipt says what a producer's change did, within the allowed loss" {
   expect broken_by(migrating(2), state => issue(edit state, :converted, 0), :producer) == rule
   expect broken_by(migrating(2), state => issue(edit state, :held, 8), :designer) == rule
   expect broken_by(held, state => issue(edit state, :nothing_left, 0), :producer) == rule
+}
+
+// Converts Ama's two herbs, and keeps this as what she had.
+fn convert_ama(edit state: State, original: Original?) {
+  if original is some(kept) { state.originals.put("ama", kept) }
+  pay_ama(edit state, 2)
+  issue(edit state, :converted, 8)
+}
+
+test "a conversion keeps the inventory that it replaced" {
+  rule = "a conversion keeps the inventory that it replaced"
+  (before, original) = (migrating(2), original_of_ama(migrating(2)))
+  expect broken_by(before, state => convert_ama(edit state, original), :producer) is none
+
+  wrong: Original? = each(
+    none,
+    original_of_ama(migrating(3)),
+    Original { ..original, migration: "n" },
+    Original { ..original, converted_version: 3 },
+  )
+  expect broken_by(before, state => convert_ama(edit state, wrong), :producer) == rule
+
+  var converted = copy before
+  convert_ama(edit converted, original)
+  expect broken_by(converted, state => state.originals.remove("ama"), :producer) == rule
+  expect broken_by(
+    converted,
+    state => state.originals.put("ama", original_of_ama(state)),
+    :producer,
+  ) == rule
 }
 
 test "only the game changes a character without a new receipt" {

@@ -95,7 +95,12 @@ spec fn visits(
   ids: [Text],
   catalog: Catalog,
 ) -> Bool {
-  identical(after, State { ..before, characters: after.characters, receipts: after.receipts })
+  identical(after, State {
+    ..before,
+    characters: after.characters,
+    receipts: after.receipts,
+    originals: after.originals,
+  })
     and has_same_other_receipts(before, after, id)
     and every each: Text {
       (had, has) = (before.characters.row(each), after.characters.row(each))
@@ -129,7 +134,12 @@ spec fn is_review(
   before.receipts.row((id, character))?.outcome == :held
     and identical(after.receipts.row((id, character)), some(receipt))
     and after.receipts.differs_only_at(before.receipts, (id, character))
-    and identical(after, State { ..before, characters: after.characters, receipts: after.receipts })
+    and identical(after, State {
+      ..before,
+      characters: after.characters,
+      receipts: after.receipts,
+      originals: after.originals,
+    })
     and every other: Text {
       other == character or identical(after.characters.row(other), before.characters.row(other))
     }
