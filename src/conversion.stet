@@ -229,7 +229,7 @@ fn successor_of(
 }
 
 // Makes loose whatever is past the first `slots` stacks. A bag among those is emptied too.
-fn spill(edit stacks: List<Stack>, slots: Size, edit loose: Tally) {
+pub fn spill(edit stacks: List<Stack>, slots: Size, edit loose: Tally) {
   claim every item: Text {
     held_in(stacks, item) + loose.of(item) == held_in(old stacks, item) + (old loose).of(item)
   }

@@ -1,0 +1,97 @@
+import ./items { Level }
+import ./samples { bag, carrying, catalog, stack }
+
+fn exchange(old_item: Str, converted: Size, new_item: Str, new_count: Size) -> Exchange {
+  Exchange { item: old_item, converted, compensated: 0, coins: 0, new_item, new_count }
+}
+
+fn reversed(
+  owner: Inventory,
+  exchanges: [Exchange],
+  take once_worn: List<(Text, Text)> = [],
+) -> Inventory {
+  expect owner.flaw(catalog()) is none
+  :reversed(after) =
+    judge(owner, exchanges, Map.of_pairs(once_worn), catalog()) else panic("it wasn't reversed")
+  expect after.flaw(catalog()) is none
+  after
+}
+
+fn wearing(take worn: List<(Text, Text)>, level: Level = 10) -> Inventory {
+  Inventory { level, backpack_slots: 2, worn: Map.of_pairs(worn) }
+}
+
+test "items are taken from the shelf, then from the backpack, and last from what's worn" {
+  var owner = wearing([("left", "ring")])
+  owner.backpack.push(stack("ring"))
+  owner.chest.add("ring", 1)
+  rings = each(1..=3)
+  after = reversed(owner, [exchange("stone", 1, "ring", rings)])
+  expect after.chest.counts.is_empty()
+  expect after.backpack.has(stack("ring")) == (rings < 2) and after.worn.has("left") == (rings < 3)
+}
+
+test "the last stack is taken first, and a bag's contents come just after it" {
+  pouch = bag("pouch", [stack("herb", 6), stack("herb", 7)])
+  owner = carrying(3, [stack("herb", 5), pouch, stack("herb", 8)])
+  expect reversed(owner, [exchange("stone", 1, "herb", 16)]).backpack
+    == [stack("herb", 5), bag("pouch", [stack("herb", 5)]), stack("stone")]
+
+  nested = carrying(2, [bag("pouch", [bag("pouch", []), stack("ring")])])
+  expect reversed(nested, [exchange("stone", 1, "pouch", 1)]).backpack
+    == [bag("pouch", [stack("ring")]), stack("stone")]
+}
+
+test "a bag that's taken is emptied at every depth, and all of that is packed again" {
+  owner = carrying(1, [bag("pouch", [bag("old_sack", [stack("stone", 2)]), stack("herb", 3)])])
+  after = reversed(owner, [exchange("old_ring", 3, "pouch", 1)])
+  expect after.backpack == [bag("old_sack", List.filled(3, stack("old_ring")) + [stack("herb", 3)])]
+  expect after.chest.counts == Map.of_pairs([("stone", 2)])
+}
+
+test "old gear goes back on if its slot is empty and it still fits" {
+  exchanges = [exchange("royal_ring", 1, "ring", 1)]
+  once_worn: List<(Text, Text)> = [("left", "royal_ring")]
+  expect reversed(wearing([("right", "ring")], 20), exchanges, once_worn).worn
+    == Map.of_pairs(once_worn)
+
+  owner =
+    each(wearing([("left", "ring")], 19), wearing([("left", "old_ring"), ("right", "ring")], 20))
+  after = reversed(owner, exchanges, once_worn)
+  expect after.backpack == [stack("royal_ring")] and after.worn.size == owner.worn.size - 1
+}
+
+test "of two worn rings, the one in the old ring's slot is taken" {
+  (slot, other) = each(("left", "right"), ("right", "left"))
+  owner = wearing([("left", "ring"), ("right", "ring")])
+  after =
+    reversed(owner, [exchange("old_ring", 1, "ring", 1)], [(slot, "old_ring"), (other, "ring")])
+  expect after.worn == Map.of_pairs([(slot, "old_ring"), (other, "ring")])
+}
+
+test "gear that the player took off stays off, even if its bag is emptied" {
+  owner = carrying(2, [bag("pouch", [stack("amulet")])])
+  after = reversed(owner, [exchange("stone", 1, "pouch", 1)], [("neck", "amulet")])
+  expect after.worn.is_empty() and after.backpack == [stack("amulet"), stack("stone")]
+}
+
+test "a shortfall counts what all the exchanges gave" {
+  exchanges = [
+    Exchange { ..exchange("old_herb", 3, "herb", 2), compensated: 1, coins: 7 },
+    Exchange { ..exchange("stone", 3, "herb", 2), compensated: 1, coins: 1 },
+    Exchange { ..exchange("old_ring", 0, "ring", 0), compensated: 1 },
+  ]
+
+  owner = Inventory { ..carrying(1, [stack("herb", 3)]), coins: 7 }
+  expect judge(owner, exchanges, Map(), catalog())
+    == :short(Shortfall { coins: 1, items: Map.of_pairs([("herb", 1)]) })
+}
+
+test "a reversal may reach the limits on items and worth, but not pass them" {
+  over = each(0, 1)
+  var hoarder = carrying(1, [stack("herb")])
+  hoarder.chest.add("stone", 1_000_000_000 - 3 + over)
+  miser = Inventory { ..carrying(1, [stack("herb")]), coins: 1_000_000_000_000 - 30 + over }
+  reversal = judge(each(hoarder, miser), [exchange("old_herb", 3, "herb", 1)], Map(), catalog())
+  expect if over == 0 { reversal is :reversed(_) } else { reversal is :too_rich }
+}
