@@ -1,5 +1,6 @@
+import random
 import ./items { Level }
-import ./samples { bag, carrying, catalog, stack }
+import ./samples { any_inventory, any_recipes, bag, carrying, catalog, singles, stack }
 
 fn exchange(old_item: Str, converted: Size, new_item: Str, new_count: Size) -> Exchange {
   Exchange { item: old_item, converted, compensated: 0, coins: 0, new_item, new_count }
@@ -94,4 +95,76 @@ test "a reversal may reach the limits on items and worth, but not pass them" {
   miser = Inventory { ..carrying(1, [stack("herb")]), coins: 1_000_000_000_000 - 30 + over }
   reversal = judge(each(hoarder, miser), [exchange("old_herb", 3, "herb", 1)], Map(), catalog())
   expect if over == 0 { reversal is :reversed(_) } else { reversal is :too_rich }
+}
+
+// A stack in the model, which lists them all in a row, with each bag's contents just after it.
+data Listed { item: Text, count: Int, depth: Int }
+
+fn in_a_row(stacks: [Stack], depth: Int = 0) -> List<Listed> {
+  stacks.flat_map(each => {
+    [Listed { item: each.item, count: each.count, depth }] + in_a_row(each.contents, depth + 1)
+  })
+}
+
+// Takes one item at a time, and returns the stacks that stay where they were.
+fn model_backpack(owner: Inventory, given: [Text]) -> List<Listed> {
+  var row = in_a_row(owner.backpack), shelf = copy owner.chest
+  for item in given {
+    if shelf.withdraw(item, 1) == 1 { continue }
+    at = row.find_last_where(each => each.item == item and each.count > 0) else continue
+    row[at].count -= 1
+  }
+
+  while row.find_where(each => each.count == 0) is some(at) {
+    depth = row.remove(at).depth
+    while at < row.size and row[at].depth > depth { _ = row.remove(at) }
+  }
+
+  row
+}
+
+test "a reversal agrees with a model that takes one item at a time" (seed: u64) {
+  var rng = random.new(seed)
+  (before, recipes) = (any_inventory(edit rng), any_recipes(edit rng))
+  converted = conversion.convert(before, recipes, catalog())
+
+  // Since then, they've done nothing, or have come by other things.
+  var owner = copy converted.inventory
+  if rng.below(4) > 0 {
+    owner = any_inventory(edit rng)
+    owner.coins += rng.below(200)
+    for item, count in converted.inventory.tally().counts {
+      owner.chest.add(item, max(0, count - owner.tally().of(item) - rng.below(20) / 19))
+    }
+  }
+
+  old_items = singles(before).filter(item => recipes.has(item))
+  var given = singles(converted.inventory), owned = singles(owner), missing = Map<Text, Size>()
+  for item in singles(before) {
+    if given.find(item) is some(at) { _ = given.remove(at) }
+  }
+
+  for item in given {
+    if owned.find(item) is some(at) {
+      _ = owned.remove(at)
+    } else {
+      missing.get_or_insert(item, 0) += 1
+    }
+  }
+
+  coins = owner.coins - (converted.inventory.coins - before.coins)
+  reversal = judge(owner, converted.exchanges, before.worn, catalog())
+  if coins < 0 or not missing.is_empty() {
+    expect reversal == :short(Shortfall { coins: max(-coins, 0), items: missing })
+    return
+  }
+
+  :reversed(after) = reversal else panic("nobody here is that rich")
+  expect singles(after) == (owned + old_items).sorted() and after.coins == coins
+  expect after.flaw(catalog()) is none
+
+  var due = Trade.of(converted.exchanges).new_items, shelf = copy owner.chest, loose = Tally {}
+  take_shelved(edit shelf, edit due)
+  expect in_a_row(take_carried(owner.backpack, edit due, edit loose))
+    == model_backpack(owner, given)
 }

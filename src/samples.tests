@@ -1,7 +1,8 @@
 // A small game that the tests share.
+import random
 import ./inventory { Inventory, Stack }
 import ./items { Catalog, Gear, GearSlots, Item, Level, Price, SlotCount, StackSize }
-import ./recipes { BatchSize, Product, Recipe }
+import ./recipes { BatchSize, Product, Recipe, Recipes }
 
 fn gear(value: Price, slots: GearSlots, min_level: Level = 0) -> Item {
   Item { value, gear: Gear { slots, min_level } }
@@ -41,4 +42,58 @@ pub fn recipe(
   coins_per_leftover: Price = 0,
 ) -> Recipe {
   Recipe { batch, gives: Product { item, count }, coins_per_leftover }
+}
+
+fn any_stacks(edit rng: random.Rng, slots: Int, depth: Int) -> List<Stack> {
+  var stacks = List<Stack>()
+  for _ in 0..min(slots, rng.below(slots + 3)) {
+    at = rng.below(catalog().size)
+    (id, item) = (copy catalog().key_at(at), copy catalog().value_at(at))
+    contents = any_stacks(edit rng, if depth < 8 { item.bag_slots } else { 0 }, depth + 1)
+    stacks.push(Stack { item: id, count: 1 + rng.below(item.stack_limit), contents })
+  }
+
+  stacks
+}
+
+pub fn any_inventory(edit rng: random.Rng) -> Inventory {
+  slots = rng.below(10)
+  var owner = carrying(slots, any_stacks(edit rng, slots, 0))
+  owner.coins = rng.below(100)
+  for slot in ["left", "right"] {
+    if rng.below(3) > 0 {
+      owner.worn[slot] = if rng.below(2) == 0 { "ring" } else { "old_ring" }
+    }
+  }
+
+  for id, _ in catalog() {
+    if rng.below(4) == 0 { owner.chest.add(id, rng.below(60)) }
+  }
+
+  owner
+}
+
+// Any item may become any other, so bags turn into herbs and herbs into bags.
+pub fn any_recipes(edit rng: random.Rng) -> Recipes {
+  var ids = catalog().keys(), recipes = Map<Text, Recipe>()
+  rng.shuffle(edit ids)
+  retired = 1 + rng.below(ids.size - 1)
+  for id in ids[..retired] {
+    product = ids[retired + rng.below(ids.size - retired)]
+    recipes[id] = recipe(1 + rng.below(3), product, 1 + rng.below(3), rng.below(40))
+    if rng.below(5) == 0 { recipes[id].gives = none }
+  }
+
+  recipes
+}
+
+// A model keeps one entry for every single item, and knows nothing of stacks or bags.
+fn singles_in(stacks: [Stack]) -> List<Text> {
+  stacks.flat_map(each => List.filled(each.count, copy each.item) + singles_in(each.contents))
+}
+
+pub fn singles(owner: Inventory) -> List<Text> {
+  var all = owner.worn.values() + singles_in(owner.backpack)
+  for item, count in owner.chest.counts { all.grow_by(count, copy item) }
+  all.sorted()
 }
