@@ -1,14 +1,16 @@
-// Committing a migration, which a producer does a portion at a time.
+// Committing a migration and rolling it back, which a producer does a portion at a time.
 import format
 import json { Json }
 import server/http { Request, Response }
 import server/verbs { Verbs }
 import ./access { Producer }
 import ./migrations { Portion, PortionSize }
+import ./rollbacks { Counts }
 import ./state { Stage, database }
 
 pub fn add_routes(edit router: http.Router<Text>) {
   router.write("POST /migrations/:id/portions", commit)
+  router.write("POST /migrations/:id/rollback", roll_back)
 }
 
 data NextPortion is Json { size: PortionSize = 200 }
@@ -19,5 +21,14 @@ fn commit(producer: Producer, request: Request, id: Str, next: NextPortion) -> R
   database.write(request, producer.caller, (state, tx) => {
     portion = migrations.commit_portion(edit state, id, next.size, tx.now)
     http.json_of(200, Committed { portion: format.Flat(portion), stage: state.stage_of(id) })
+  })
+}
+
+data Undone is Json { counts: format.Flat<Counts>, stage: Stage }
+
+fn roll_back(producer: Producer, request: Request, id: Str, next: NextPortion) -> Response {
+  database.write(request, producer.caller, (state, _) => {
+    counts = rollbacks.roll_back(edit state, id, next.size)
+    http.json_of(200, Undone { counts: format.Flat(counts), stage: state.stage_of(id) })
   })
 }

@@ -8,7 +8,7 @@ import server/scenarios {
   Reply, TestClient, anonymous, as_user, kill, power_loss, start, stored_rows,
 }
 import ./inventory { Inventory }
-import ./items { StackSize }
+import ./items { Coins, StackSize }
 import ./model { Kind, Plan, Studio, Who }
 import ./samples { bag, carrying, catalog, nested, stack }
 
@@ -656,6 +656,153 @@ test "a later migration converts the chest, and its items can't slip to a charac
     expect refusal(claim_herbs("abe", 1, 20)) == "409 retired_item herb"
     _ = commit(migration)
     expect summary("ama") == "v3 750c" and shelves() == "[]"
+  })
+}
+
+// The catalog of the rollback's cases.
+fn with_workshop(scene: fn()) {
+  with_server(() => {
+    items = """
+      \{"items": \{
+        "old_herb": \{"value": 10, "stack_limit": 50},
+        "herb": \{"value": 15, "stack_limit": 20},
+        "rock": \{"value": 1, "stack_limit": 10},
+        "sack": \{"value": 30, "bag_slots": 1},
+        "pack": \{"value": 30, "bag_slots": 2},
+        "ring": \{"value": 100, "gear": \{"slots": ["left", "right"], "min_level": 5}},
+        "band": \{"value": 100, "gear": \{"slots": ["left", "right"], "min_level": 5}}}}
+      """
+    expect designer().post("/items", items).status() == 200
+    scene()
+  })
+}
+
+// Saves a character who has a player to themselves.
+fn save_own(id: Str, inventory: Inventory, version: Int = 0) {
+  expect save(id, inventory, version, player: id).int_at("version") == version + 1
+}
+
+fn expect_own(id: Str, version: Int, inventory: Inventory, shelf: Str = "") {
+  loaded = json.decode<json.Tree>(game().get("/characters/{id}").body)
+  expect loaded == json.decode<json.Tree>(save_body(inventory, version, id))
+  chest = game().get("/players/{id}/chest")
+  expect shelf
+    == if chest.int_at("shelves.size") == 0 { "" } else { chest.json_at("shelves.0.items") }
+}
+
+fn sack_of(item: Str, count: StackSize, coins: Coins = 0) -> Inventory {
+  Inventory { ..carrying(1, [bag("sack", [stack(item, count)])]), coins }
+}
+
+// Converts Ama and everyone else, and returns the migration's path.
+fn convert_ama() -> Text {
+  save_own("ama", sack_of("old_herb", 35))
+  migration = draft(allowed_loss: 10)
+  expect commit(migration).text_at("stage") == "done"
+  expect_own("ama", 2, sack_of("herb", 20, coins: 14), shelf: `{"herb":2}`)
+  migration
+}
+
+fn roll_back(migration: Str, size: Int = 100) -> Reply {
+  producer().post("{migration}/rollback", json.object().put("size", size).finish())
+}
+
+// A rollback's stage, and its counts of restored, reversed, stands and untouched.
+fn counts(reply: Reply) -> Text {
+  numbers = ["restored", "reversed", "stands", "untouched"].map(name => "{reply.int_at(name)}")
+  "{reply.text_at("stage")} {numbers.join(" ")}"
+}
+
+fn is_anything_retired() -> Bool { game().get("/items").contains("retired_by") }
+
+test "a rollback restores those who haven't changed, with every stack in its place" {
+  with_workshop(() => {
+    bih = carrying(3, [stack("old_herb"), stack("rock"), stack("old_herb", 2)])
+    save_own("bih", bih)
+    migration = convert_ama()
+    expect counts(roll_back(migration)) == "rolled_back 2 0 0 0"
+    expect not is_anything_retired()
+    expect counts(roll_back(migration)) == "rolled_back 0 0 0 0"
+    for (id, inventory) in [("ama", sack_of("old_herb", 35)), ("bih", bih)] {
+      for stale in [1, 2] {
+        expect refusal(save(id, inventory, stale, id)) == "409 stale_version"
+      }
+
+      expect_own(id, 3, inventory)
+    }
+  })
+}
+
+test "a rollback reverses a conversion, and leaves what was earned since" {
+  with_workshop(() => {
+    migration = convert_ama()
+    save_own("ama", sack_of("herb", 20, coins: 114), 2)
+    expect counts(roll_back(migration)) == "rolled_back 0 1 0 0"
+    expect_own("ama", 4, sack_of("old_herb", 35, coins: 100))
+    receipt = game().get("{migration}/receipts/ama")
+    expect receipt.text_at("outcome") == "converted" and receipt.int_at("report.loss") == 6
+    expect receipt.text_at("rollback") == "reversed" and not receipt.contains("short_of")
+  })
+}
+
+test "a conversion stands if the character no longer owns what they were given" {
+  with_workshop(() => {
+    migration = convert_ama()
+    save_own("ama", sack_of("herb", 19, coins: 10), 2)
+    expect counts(roll_back(migration)) == "rolled_back 0 0 1 0"
+    expect_own("ama", 3, sack_of("herb", 19, coins: 10), shelf: `{"herb":2}`)
+    receipt = game().get("{migration}/receipts/ama")
+    expect receipt.text_at("rollback") == "stands"
+    expect receipt.json_at("short_of") == `{"coins":4,"items":{"herb":1}}`
+  })
+}
+
+test "a rollback can stop a migration midway, and make way for a better one" {
+  with_workshop(() => {
+    for (id, count) in [("a", 3), ("b", 2), ("c", 3)] { save_own(id, old_herbs(count)) }
+    (migration, better) = (draft(allowed_loss: 0), draft(herb_recipes.replace(":7", ":10"), 0))
+    expect commit(migration, 2).body == `{"visited":2,"converted":1,"held":1,"stage":"committing"}`
+    expect counts(roll_back(migration, 1)) == "rolling_back 1 0 0 0" and not is_anything_retired()
+    expect_closed(migration, "b")
+    expect commit(better).status() == 409
+
+    power_loss()
+    start([])
+    expect counts(roll_back(migration, 1)) == "rolled_back 0 0 0 1"
+    expect ["a", "b"].map(id => summary(id)) == ["v3 0c old_herb:3", "v1 0c old_herb:2"]
+    expect game().get("{migration}/receipts/b").text_at("rollback") == "untouched"
+    expect game().get("{migration}/receipts/c").status() == 404
+
+    expect commit(better).text_at("stage") == "done"
+    expect ["a", "b", "c"].map(id => summary(id)) == ["v4 0c herb:2", "v2 20c", "v2 0c herb:2"]
+    expect_closed(migration, "b")
+    expect refusal(roll_back(migration)) == "409 not_last"
+  })
+}
+
+fn expect_closed(migration: Str, once_held: Str) {
+  for reply in [
+    commit(migration),
+    producer().get("{migration}/trial"),
+    producer().get("{migration}/trial/{once_held}"),
+    approve(migration, once_held, 100),
+    keep(migration, once_held),
+  ] {
+    expect refusal(reply) == "409 rolled_back"
+  }
+}
+
+test "only a producer rolls back, and only a migration that has started" {
+  with_workshop(() => {
+    expect refusal(roll_back(draft())) == "409 not_last"
+    expect roll_back("/migrations/none").status() == 404
+    migration = convert_ama()
+    for other in [game(), designer()] {
+      expect other.post("{migration}/rollback", "\{}").status() == 403
+    }
+
+    expect roll_back(migration, 0).status() == 400 and roll_back(migration, 1_001).status() == 400
+    expect producer().get(migration).text_at("stage") == "done"
   })
 }
 

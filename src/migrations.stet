@@ -36,9 +36,16 @@ fn check_known(state: State, item: Str) {
   }
 }
 
+// A migration can't be tried, committed or reviewed once its rollback has begun.
+pub fn check_not_undoing(state: State, id: Str) {
+  if state.is_undoing(id) {
+    fail error.conflict("the migration's rollback has begun", code: "rolled_back")
+  }
+}
+
 // Other writers wait for a portion, so one ends early once it has read or made about this many
 // stacks.
-const max_portion_work = 10_000
+pub const max_portion_work = 10_000
 
 pub type PortionSize = Int where 1 <= it <= 1_000
 pub data Portion is Json { visited: Int = 0, converted: Int = 0, held: Int = 0 }
@@ -46,7 +53,11 @@ pub data Portion is Json { visited: Int = 0, converted: Int = 0, held: Int = 0 }
 // Commits the next characters in order of id. The first portion also retires the old items, so no
 // character can gain one behind the migration's back.
 pub fn commit_portion(edit state: State, id: Str, size: PortionSize, now: Moment) -> Portion {
-  claim if (old state).migrations.row(id) is some(was) and was.progress is not :draft { succeeds }
+  claim if (old state).migrations.row(id) is some(was)
+      and was.progress is :reached(_) | :visited_all {
+    succeeds
+  }
+
   claim if succeeds {
     starts_if_draft(old state, state, id) and advances(old state, state, id)
   }
@@ -59,6 +70,7 @@ pub fn commit_portion(edit state: State, id: Str, size: PortionSize, now: Moment
     portion_keeps_valid(old state, state, id, (old state).catalog())
   }
 
+  check_not_undoing(state, id)
   var migration = error.found(state.migrations.get(id))
   if migration.progress is :visited_all { return Portion {} }
 
@@ -115,6 +127,7 @@ fn visit_each(
 
 // The first characters that a migration hasn't passed, up to `most` of them.
 fn next_characters(state: State, progress: Progress, most: Int) -> List<Text> {
+  proved require not progress.is_undoing()
   claim every id in result {
     state.characters.row(id) is not none and not progress.has_passed(id)
   }
@@ -130,7 +143,7 @@ fn next_characters(state: State, progress: Progress, most: Int) -> List<Text> {
   match progress {
     :draft => state.characters.all().limit(most).keys()
     :reached(last) => state.characters.all().after(last).limit(most).keys()
-    :visited_all => []
+    :visited_all | :rolling_back(_) | :rolled_back => []
   }
 }
 
@@ -164,7 +177,7 @@ fn work_of(before: Inventory, judged: Verdict) -> Int {
   })
 }
 
-fn work_in(inventory: Inventory) -> Int {
+pub fn work_in(inventory: Inventory) -> Int {
   count_stacks(inventory.backpack) + inventory.worn.size + inventory.chest.counts.size
 }
 
@@ -280,6 +293,7 @@ pub fn keep(edit state: State, tx: Tx, id: Str, character_id: Str) -> Receipt {
 }
 
 fn check_held(state: State, id: Str, character_id: Str) {
+  check_not_undoing(state, id)
   if error.found(state.receipts.get((id, character_id))).outcome != :held {
     fail error.conflict("the character isn't held", code: "not_held")
   }

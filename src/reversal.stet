@@ -46,6 +46,16 @@ pub fn Trade.of(exchanges: [Exchange]) -> Trade {
   trade
 }
 
+// Whether `now` differs from `was` by just the old items' return, and the loss of what was given.
+pub fn Trade.is_undone(self, was: Inventory, now: Inventory) -> Bool {
+  var with_old = was.tally(), with_new = now.tally()
+  with_old.add_all(@old_items)
+  with_new.add_all(@new_items)
+  now.coins == was.coins - @coins
+    and with_old.counts.all((item, count) => with_new.of(item) == count)
+    and with_new.counts.all((item, count) => with_old.of(item) == count)
+}
+
 fn Trade.shortfall(self, owner: Inventory) -> Shortfall {
   owned = owner.tally()
   var missing = Map<Text, Size>()

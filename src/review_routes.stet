@@ -7,7 +7,8 @@ import ./access { Producer }
 import ./items { Coins }
 import ./migrations
 import ./paging { PageSize }
-import ./state { Outcome, Receipt, database }
+import ./reversal { Shortfall }
+import ./state { Outcome, Receipt, Rollback, database }
 import ./verdict { Report }
 
 pub fn add_routes(edit router: http.Router<Text>) {
@@ -24,11 +25,13 @@ data ReceiptView is Json {
   reviewer: Text?,
   accepted_loss: Coins?,
   report: Report?,
+  rollback: Rollback?,
+  short_of: Shortfall?,
 }
 
 fn ReceiptView.of(character: Str, receipt: Receipt) -> ReceiptView {
-  Receipt { outcome, report, at, reviewer, accepted_loss } = receipt
-  ReceiptView { character, outcome, at, reviewer, accepted_loss, report }
+  Receipt { outcome, report, at, reviewer, accepted_loss, rollback, short_of } = receipt
+  ReceiptView { character, outcome, at, reviewer, accepted_loss, report, rollback, short_of }
 }
 
 data Wanted is http.Query { outcome: Outcome?, from: Text = "", limit: PageSize = 50 }

@@ -5,6 +5,7 @@ import ./access { Role }
 import ./inventory { Flaw, Inventory, other_items_are_ignored }
 import ./items { Catalog, Coins, Id, Item }
 import ./recipes { Recipes }
+import ./reversal { Shortfall, Trade }
 import ./tally { Tally }
 import ./validity { has_no_old_items, is_valid }
 import ./verdict { Report }
@@ -28,12 +29,17 @@ CharacterIndexes is store.Indexes<Text, Character> {
 
 pub type Title = Text where 1 <= it.char_count() <= 200
 
-// Characters are visited in order of id, and `reached` has the last one that was.
-pub type Progress = draft | reached(Text) | visited_all
+// Characters are visited in order of id, and `reached` has the last one that was. A rollback goes
+// through their receipts in the same way.
+pub type Progress = draft | reached(Text) | visited_all | rolling_back(Text) | rolled_back
 
+// Whether a rollback has begun. It may have finished too.
+pub fn Progress.is_undoing(self) -> Bool { self is :rolling_back(_) | :rolled_back }
+
+// Once a rollback has begun, the migration no longer counts as having passed anyone.
 pub spec fn Progress.has_passed(self, character: Text) -> Bool {
   match self {
-    :draft => false
+    :draft | :rolling_back(_) | :rolled_back => false
     :reached(last) => character <= last
     :visited_all => true
   }
@@ -42,8 +48,9 @@ pub spec fn Progress.has_passed(self, character: Text) -> Bool {
 // Whether this is `earlier`, or is further on.
 fn Progress.follows(self, earlier: Progress) -> Bool {
   match (earlier, self) {
-    (:draft, _) | (_, :visited_all) => true
-    (:reached(was), :reached(now)) => was <= now
+    (:draft, _) => not @is_undoing()
+    (:reached(was), :reached(now)) | (:rolling_back(was), :rolling_back(now)) => was <= now
+    (:reached(_) | :visited_all, :visited_all | :rolling_back(_)) | (_, :rolled_back) => true
     else => false
   }
 }
@@ -63,6 +70,14 @@ pub type Outcome =
   | kept          // They were held, and a producer let them keep their old items.
   | nothing_left  // They were held, and had used up their old items by the time of the approval.
 
+pub fn Outcome.is_conversion(self) -> Bool { self is :converted | :approved }
+
+pub type Rollback =
+  | restored   // They hadn't changed since their conversion, and have just what they had before it.
+  | reversed   // They had, so they gave back what they were given, and got their old items.
+  | stands     // They no longer own what they were given, or a reversal would make them too rich.
+  | untouched  // They were never converted. Any hold has lapsed.
+
 // What a migration did to a character who had old items. While they're held, `report` is what it
 // would have done, unless that would have made them too rich to save.
 pub data Receipt {
@@ -71,6 +86,17 @@ pub data Receipt {
   at: Moment,
   reviewer: Text? = none,
   accepted_loss: Coins? = none,
+  rollback: Rollback? = none,
+  short_of: Shortfall? = none,  // for a conversion that stands
+}
+
+// Whether this says what `earlier` did, apart from any rollback.
+fn Receipt.repeats(self, earlier: Receipt) -> Bool {
+  @outcome == earlier.outcome
+    and @report == earlier.report
+    and @at == earlier.at
+    and @reviewer == earlier.reviewer
+    and @accepted_loss == earlier.accepted_loss
 }
 
 // What a character had before a migration converted them, and the version that it left them at.
@@ -185,7 +211,17 @@ pub fn State.is_settled(self, migration: Str, character: Str) -> Bool {
   @receipts.read((migration, character), receipt => receipt.outcome != :held) == true
 }
 
-pub type Stage = draft | committing | reviewing | done
+// What the character had before this migration converted them, if that was kept.
+pub fn State.original_of(self, migration: Str, character: Str) -> Original? {
+  original = try @originals.get(character)
+  if original.migration == migration { original } else { none }
+}
+
+pub fn State.is_undoing(self, id: Str) -> Bool {
+  @migrations.read(id, migration => migration.progress.is_undoing()) == true
+}
+
+pub type Stage = draft | committing | reviewing | done | rolling_back | rolled_back
 
 pub fn State.stage_of(self, id: Str) -> Stage {
   match @migrations.read(id, migration => copy migration.progress)
@@ -193,23 +229,26 @@ pub fn State.stage_of(self, id: Str) -> Stage {
     :draft => :draft
     :reached(_) => :committing
     :visited_all => if @count_of(id, :held) > 0 { :reviewing } else { :done }
+    :rolling_back(_) => :rolling_back
+    :rolled_back => :rolled_back
   }
 }
 
-// The last migration to start has nobody left to visit or to review.
+// The last migration to start has nobody left to visit, to review or to roll back.
 pub spec fn State.has_none_open(self) -> Bool {
   if @last_started is some(last) {
-    @migrations.row(last)?.progress == :visited_all
-      and every character: Text { @receipts.row((last, character))?.outcome != :held }
+    @migrations.row(last)?.progress == :rolled_back
+      or (@migrations.row(last)?.progress == :visited_all
+        and every character: Text { @receipts.row((last, character))?.outcome != :held })
   }
 }
 
-// The migration that has started and isn't done.
+// The migration that has started, and isn't done or rolled back.
 pub fn State.open_migration(self) -> Text? {
   claim if result is none { @has_none_open() }
 
   last = try @last_started
-  if @stage_of(last) == :done { none } else { copy last }
+  if @stage_of(last) is :done | :rolled_back { none } else { copy last }
 }
 
 pub State is saved_state.Stored {
@@ -271,27 +310,36 @@ pub State is saved_state.Stored {
 
     tx.guard_rule("a designer writes items and drafts, and a producer commits", have_roles)
 
-    stay_retired = retired.all_old_rows(before.retired, _ => false)
-    kept_retired = tx.keeps_rule("an item stays retired", stay_retired)
-    proved require kept_retired
-
-    gain_none = characters.all_changes(before.characters, (_, was, now) => {
-      now is some(character) and after.retired_gain(was?.inventory, character.inventory) is none
+    stay_retired = retired.all_changes(before.retired, (_, was, now) => {
+      if was is some(migration) { now is none and after.is_undoing(migration) } else { true }
     })
 
-    tx.guard_rule("no character gains a retired item", gain_none)
+    kept_retired =
+      tx.keeps_rule("an item stays retired, unless its migration is rolled back", stay_retired)
+    proved require kept_retired
+
+    gain_none = characters.all_changes(before.characters, (id, was, now) => {
+      gives_back(before, after, id)
+        or (now is some(character)
+          and after.retired_gain(was?.inventory, character.inventory) is none)
+    })
+
+    tx.guard_rule("only a rollback gives a character a retired item", gain_none)
 
     are_final = receipts.all_changes(before.receipts, (_, was, now) => {
-      was is none or (was?.outcome == :held and now is not none)
+      earlier = was else return true
+      now is some(receipt) and (earlier.outcome == :held or receipt.repeats(earlier))
     })
 
     kept_receipts = tx.keeps_rule("a receipt is final unless it's a hold", are_final)
     proved require kept_receipts
 
     are_true = receipts.all_changes(before.receipts, ((migration, character), was, now) => {
-      now is some(receipt)
-        and (was is not none or receipt.outcome is :converted | :held)
-        and receipt.is_borne_out(before, after, migration, character)
+      now?.rollback is not none
+        or (now is some(receipt)
+          and not after.is_undoing(migration)
+          and (was?.outcome == :held or (was is none and receipt.outcome is :converted | :held))
+          and receipt.is_borne_out(before, after, migration, character))
     })
 
     are_producers =
@@ -301,12 +349,24 @@ pub State is saved_state.Stored {
       are_true and are_producers,
     )
 
+    are_undone_once = receipts.all_changes(before.receipts, ((migration, character), was, now) => {
+      was?.rollback is none
+        and (now?.rollback is none
+          or (was is some(earlier)
+            and now is some(receipt)
+            and receipt.repeats(earlier)
+            and receipt.rollback_is_borne_out(before, after, migration, character)))
+    })
+
+    tx.guard_rule("a rollback undoes a whole conversion or none of it, once", are_undone_once)
+
     are_originals = originals.all_changes(before.originals, (id, _, now) => {
       now is some(original) and original.is_borne_out(before, after, id)
     })
 
     have_originals = receipts.all_changes(before.receipts, ((migration, character), _, now) => {
-      now?.outcome is not some(:converted | :approved)
+      now?.outcome.is_conversion() != true
+        or now?.rollback is not none
         or originals.read(character, original => original.migration == migration) == true
     })
 
@@ -316,7 +376,9 @@ pub State is saved_state.Stored {
     )
 
     have_receipts = tx.role == Role.game.code
-      or characters.all_changes(before.characters, (id, _, _) => settles(before, after, id))
+      or characters.all_changes(before.characters, (id, _, _) => {
+        settles(before, after, id) or gives_back(before, after, id)
+      })
 
     tx.guard_rule("only the game changes a character without a new receipt", have_receipts)
 
@@ -329,11 +391,15 @@ pub State is saved_state.Stored {
 
     keep_chests = characters.all_changes(before.characters, (id, was, now) => {
       settles(before, after, id)
+        or gives_back(before, after, id)
         or (now is some(character)
           and only_claims(before, after, was?.inventory.chest else Tally {}, character))
     })
 
-    tx.guard_rule("a chest only changes by a conversion or its player's claim", keep_chests)
+    tx.guard_rule(
+      "a chest only changes by a conversion, a rollback or its player's claim",
+      keep_chests,
+    )
 
     if not tx.skips_proof {
       proved require if is_valid(before) { is_valid(after) }
@@ -351,6 +417,13 @@ fn settles(before: State, after: State, id: Str) -> Bool {
   after.last_started is some(open)
     and after.is_settled(open, id)
     and not before.is_settled(open, id)
+}
+
+// Whether this change undoes the character's conversion, going by their receipt.
+fn gives_back(before: State, after: State, id: Str) -> Bool {
+  after.last_started is some(last)
+    and after.receipts.read((last, id), now => now.rollback is some(:restored | :reversed)) == true
+    and before.receipts.read((last, id), was => was.rollback is none) == true
 }
 
 // Whether the character's shelf has gained nothing since it was `shelf`, and their player still
@@ -387,6 +460,30 @@ fn Receipt.is_borne_out(
 
   loss = before.worth_of(was.inventory) - after.worth_of(now.inventory)
   @report is some(report) and report.loss == loss and loss <= allowed_loss and not has_old_items
+}
+
+// Whether a change did to the character what this receipt's `rollback` says.
+fn Receipt.rollback_is_borne_out(
+  self,
+  before: State,
+  after: State,
+  migration: Str,
+  id: Str,
+) -> Bool {
+  if after.last_started != migration or not after.is_undoing(migration) { return false }
+  was = before.characters.get(id) else return false
+  now = after.characters.get(id) else return false
+  if not @outcome.is_conversion() { return @rollback == :untouched and now == was }
+
+  if before.original_of(migration, id) is some(original)
+      and original.converted_version == was.version {
+    return @rollback == :restored and now.inventory == original.inventory
+  }
+
+  if @rollback == :stands { return now == was }
+  @rollback == :reversed
+    and @report is some(report)
+    and Trade.of(report.exchanges).is_undone(was.inventory, now.inventory)
 }
 
 // Whether this change converted the character from this inventory.

@@ -86,10 +86,11 @@ fn pay_ama(edit state: State, coins: Coins) {
 }
 
 test "an item stays retired, and no character gains one" {
-  expect broken_by(migrating(2), state => state.retired.remove("herb")) == "an item stays retired"
+  expect broken_by(migrating(2), state => state.retired.remove("herb"))
+    == "an item stays retired, unless its migration is rolled back"
   expect broken_by(migrating(2), state => save_ama(edit state, 2, [stack("herb", 2)])) is none
   expect broken_by(migrating(2), state => save_ama(edit state, 2, [stack("herb", 3)]))
-    == "no character gains a retired item"
+    == "only a rollback gives a character a retired item"
 }
 
 test "a receipt is final unless it's a hold" {
@@ -206,8 +207,8 @@ fn broken_by_move(left: Size, taker: Str, carried: StackSize) -> Text? {
   })
 }
 
-test "a chest only changes by a conversion or its player's claim" {
-  rule = "a chest only changes by a conversion or its player's claim"
+test "a chest only changes by a conversion, a rollback or its player's claim" {
+  rule = "a chest only changes by a conversion, a rollback or its player's claim"
   expect broken_by_move(2, each("ama", "bih"), 3) is none
   expect broken_by_move(2, each("ama", "bih"), each(2, 4)) == rule
   expect broken_by_move(2, "che", 3) == rule

@@ -50,7 +50,7 @@ spec fn advances(before: State, after: State, id: Text) -> Bool {
     and after.migrations.row(id) is some(moved)
     and identical(moved, Migration { ..was, progress: moved.progress })
     and match moved.progress {
-      :draft => false
+      :draft | :rolling_back(_) | :rolled_back => false
       :reached(last) =>
         before.characters.row(last) is not none and not was.progress.has_passed(last)
       :visited_all => true
