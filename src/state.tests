@@ -2,7 +2,7 @@
 // notice if a rule were weakened.
 import ./inventory { Stack }
 import ./items { StackSize }
-import ./recipes { Recipe }
+import ./recipes { Exchange, Recipe }
 import ./samples { carrying, stack }
 
 // Returns the name of the rule that refuses this edit.
@@ -269,4 +269,133 @@ test "a designer writes items and drafts, and a producer commits" {
 
   expect broken_by(before, state => move_to(edit state, "m", :reached("abe")), role)
     == if role == :producer { none } else { rule }
+}
+
+test "a rollback only goes forward, from a migration that has started" {
+  rule = "a migration never goes back, and only a draft is removed"
+  order: List<Progress> = [
+    :reached("ama"),
+    :visited_all,
+    :rolling_back("aba"),
+    :rolling_back("ama"),
+    :rolled_back,
+  ]
+  (from, to) = (each(0..order.size), each(0..order.size))
+  expect broken_by(
+    migrated_to(order[from]),
+    state => move_to(edit state, "m", order[to]),
+    :producer,
+  ) == if from <= to { none } else { rule }
+  expect broken_by(migrated_to(:draft), state => move_to(edit state, "m", :rolled_back), :producer)
+    == rule
+}
+
+test "another migration can start once a rollback ends, even if someone was held" {
+  var midway = migrated_to(:rolling_back("aba"))
+  issue(edit midway, :held, 8)
+  expect broken_by(midway, start_second, :producer) == "one migration is open at a time"
+  move_to(edit midway, "m", :rolled_back)
+  expect broken_by(midway, start_second, :producer) is none
+}
+
+test "a rollback only frees the items that its own migration retired" {
+  rule = "an item stays retired, unless its migration is rolled back"
+  var before = migrated_to(:rolled_back)
+  before.retired.insert("moss", "earlier")
+  expect broken_by(before, state => state.retired.remove("herb"), :producer) is none
+  expect broken_by(before, state => state.retired.put("herb", "n"), :producer) == rule
+  expect broken_by(before, state => state.retired.remove("moss"), :producer) == rule
+}
+
+test "nobody is held or reviewed once a rollback has begun" {
+  rule = "a receipt says what a producer's change did, within the allowed loss"
+  var before = migrated_to(:rolling_back("aba"))
+  expect broken_by(before, state => issue(edit state, :held, 8), :producer) == rule
+  issue(edit before, :held, 8)
+  expect broken_by(before, state => issue(edit state, :kept, 8), :producer) == rule
+}
+
+// Ama's two herbs were paid for with 2 coins, and the rollback has begun. An earlier migration
+// retired herbs. If she has `played` since, she has 10 coins.
+fn undoing(played: Bool) -> State {
+  var state = migrated_to(:rolling_back("aba"))
+  state.retired.put("herb", "earlier")
+  convert_ama(edit state, original_of_ama(state))
+  paid = Exchange {
+    item: "herb",
+    converted: 0,
+    compensated: 2,
+    coins: 2,
+    new_item: none,
+    new_count: 0,
+  }
+
+  _ = state.receipts.update(("m", "ama"), receipt => {
+    receipt.report = Report { loss: 8, exchanges: [paid], unequipped: [], to_chest: Map() }
+  })
+
+  if played { change(edit state, "ama", ama => ama.inventory.coins = 10) }
+  state
+}
+
+// Gives Ama's receipt this rollback, and her the inventory if there is one.
+fn undo(edit state: State, rollback: Rollback?, inventory: Inventory? = none) {
+  _ = state.receipts.update(("m", "ama"), receipt => receipt.rollback = rollback)
+  if inventory is some(given) { change(edit state, "ama", ama => ama.inventory = given) }
+}
+
+fn broken_by_undo(before: State, rollback: Rollback?, inventory: Inventory? = none) -> Text? {
+  broken_by(before, state => undo(edit state, rollback, inventory), :producer)
+}
+
+fn owning(herbs: StackSize, coins: Coins, shelved: Size = 0) -> Inventory {
+  var inventory = Inventory { ..carrying(1, [stack("herb", herbs)]), coins }
+  inventory.chest.add("herb", shelved)
+  inventory
+}
+
+const undo_rule = "a rollback undoes a whole conversion or none of it, once"
+
+test "a character who hasn't changed can only be restored, and exactly" {
+  before = undoing(played: false)
+  expect broken_by_undo(before, :restored, owning(2, 0)) is none
+  expect broken_by_undo(before, :restored, each(owning(1, 0, shelved: 1), owning(2, 2)))
+    == undo_rule
+  expect broken_by_undo(before, :reversed, owning(2, 0)) == undo_rule
+  expect broken_by_undo(before, each(Rollback.all)) == undo_rule
+}
+
+test "a character who has changed gets the whole exchange back, or keeps what they have" {
+  before = undoing(played: true)
+  expect broken_by_undo(before, :reversed, each(owning(2, 8), owning(1, 8, shelved: 1))) is none
+  expect broken_by_undo(before, :stands) is none
+  for wrong in [owning(1, 8), owning(3, 8), owning(2, 7), owning(2, 10)] {
+    expect broken_by_undo(before, :reversed, wrong) == undo_rule
+  }
+
+  expect broken_by_undo(before, :restored, owning(2, 0)) == undo_rule
+  expect broken_by_undo(before, :stands, carrying(1, [])) == undo_rule
+  expect broken_by_undo(before, :untouched) == undo_rule
+}
+
+test "a receipt is rolled back once, by a producer, in a rollback, and keeps what it said" {
+  var before = undoing(played: true)
+  expect broken_by(before, state => undo(edit state, :stands), each(Role.game, :designer))
+    == "a receipt says what a producer's change did, within the allowed loss"
+
+  var stood = copy before, committed = copy before
+  undo(edit stood, :stands)
+  expect broken_by_undo(stood, :reversed, owning(2, 8))
+    == "only a rollback gives a character a retired item"
+  stood.retired.remove("herb")
+  expect broken_by_undo(stood, :reversed, owning(2, 8)) == undo_rule
+  move_to(edit committed, "m", :visited_all)
+  expect broken_by_undo(committed, :stands) == undo_rule
+
+  issue(edit before, :held, 8)
+  expect broken_by_undo(before, :untouched) is none and broken_by_undo(before, :stands) == undo_rule
+  expect broken_by(before, role: :producer, make_edit: state => {
+    issue(edit state, :kept, 8)
+    undo(edit state, :untouched)
+  }) == undo_rule
 }
