@@ -1,7 +1,7 @@
 // Committing a migration and rolling it back, which a producer does a portion at a time.
 import format
 import json { Json }
-import server/http { Request, Response }
+import server/http { Request, Response, SignedIn }
 import server/verbs { Verbs }
 import ./access { Producer }
 import ./migrations { Portion, PortionSize }
@@ -11,6 +11,9 @@ import ./state { Stage, database }
 pub fn add_routes(edit router: http.Router<Text>) {
   router.write("POST /migrations/:id/portions", commit)
   router.write("POST /migrations/:id/rollback", roll_back)
+  router.with(http.Options { slow: :finish }, group => {
+    group.read("GET /migrations/:id/rollback", look_first)
+  })
 }
 
 data NextPortion is Json { size: PortionSize = 200 }
@@ -30,5 +33,12 @@ fn roll_back(producer: Producer, request: Request, id: Str, next: NextPortion) -
   database.write(request, producer.caller, (state, _) => {
     counts = rollbacks.roll_back(edit state, id, next.size)
     http.json_of(200, Undone { counts: format.Flat(counts), stage: state.stage_of(id) })
+  })
+}
+
+fn look_first(_: SignedIn<Text>, request: Request, id: Str) -> Undone {
+  database.read(request, state => {
+    counts = rollbacks.forecast(state, id)
+    Undone { counts: format.Flat(counts), stage: state.stage_of(id) }
   })
 }

@@ -713,6 +713,13 @@ fn counts(reply: Reply) -> Text {
   "{reply.text_at("stage")} {numbers.join(" ")}"
 }
 
+fn look_first(migration: Str) -> Reply { producer().get("{migration}/rollback") }
+
+fn listed(migration: Str, query: Str) -> Text {
+  page = json.parse(game().get("{migration}/receipts?{query}").body)
+  page.at("receipts").items().map(each => copy each.at("character").text()).join(" ")
+}
+
 fn is_anything_retired() -> Bool { game().get("/items").contains("retired_by") }
 
 test "a rollback restores those who haven't changed, with every stack in its place" {
@@ -720,7 +727,9 @@ test "a rollback restores those who haven't changed, with every stack in its pla
     bih = carrying(3, [stack("old_herb"), stack("rock"), stack("old_herb", 2)])
     save_own("bih", bih)
     migration = convert_ama()
+    expect counts(look_first(migration)) == "done 2 0 0 0" and is_anything_retired()
     expect counts(roll_back(migration)) == "rolled_back 2 0 0 0"
+    expect counts(look_first(migration)) == "rolled_back 0 0 0 0"
     expect not is_anything_retired()
     expect counts(roll_back(migration)) == "rolled_back 0 0 0 0"
     for (id, inventory) in [("ama", sack_of("old_herb", 35)), ("bih", bih)] {
@@ -754,6 +763,7 @@ test "a conversion stands if the character no longer owns what they were given" 
     receipt = game().get("{migration}/receipts/ama")
     expect receipt.text_at("rollback") == "stands"
     expect receipt.json_at("short_of") == `{"coins":4,"items":{"herb":1}}`
+    expect listed(migration, "rollback=stands") == "ama"
   })
 }
 
@@ -765,6 +775,7 @@ test "a rollback can stop a migration midway, and make way for a better one" {
     expect counts(roll_back(migration, 1)) == "rolling_back 1 0 0 0" and not is_anything_retired()
     expect_closed(migration, "b")
     expect commit(better).status() == 409
+    expect counts(look_first(migration)) == "rolling_back 0 0 0 1"
 
     power_loss()
     start([])
@@ -776,7 +787,9 @@ test "a rollback can stop a migration midway, and make way for a better one" {
     expect commit(better).text_at("stage") == "done"
     expect ["a", "b", "c"].map(id => summary(id)) == ["v4 0c herb:2", "v2 20c", "v2 0c herb:2"]
     expect_closed(migration, "b")
-    expect refusal(roll_back(migration)) == "409 not_last"
+    for reply in [roll_back(migration), look_first(migration)] {
+      expect refusal(reply) == "409 not_last"
+    }
   })
 }
 
@@ -795,14 +808,37 @@ fn expect_closed(migration: Str, once_held: Str) {
 test "only a producer rolls back, and only a migration that has started" {
   with_workshop(() => {
     expect refusal(roll_back(draft())) == "409 not_last"
+    expect refusal(look_first(draft())) == "409 not_last"
     expect roll_back("/migrations/none").status() == 404
+    expect look_first("/migrations/none").status() == 404
     migration = convert_ama()
     for other in [game(), designer()] {
       expect other.post("{migration}/rollback", "\{}").status() == 403
+      expect counts(other.get("{migration}/rollback")) == "done 1 0 0 0"
     }
 
     expect roll_back(migration, 0).status() == 400 and roll_back(migration, 1_001).status() == 400
     expect producer().get(migration).text_at("stage") == "done"
+  })
+}
+
+test "receipts can be listed by their rollback, their outcome or both" {
+  with_characters(() => {
+    migration = draft(allowed_loss: 0)
+    _ = commit(migration)
+    _ = approve(migration, "ama", 3)
+    _ = keep(migration, "bih")
+    expect counts(look_first(migration)) == "reviewing 2 0 0 2"
+    expect listed(migration, "rollback=restored") == ""
+
+    _ = roll_back(migration)
+    expect listed(migration, "rollback=restored") == "ama che"
+    expect listed(migration, "rollback=restored&outcome=converted&limit=1") == "che"
+    expect listed(migration, "rollback=untouched") == "bih eto"
+    expect listed(migration, "outcome=held") == "eto"
+    next = game().get("{migration}/receipts?rollback=untouched&limit=1").text_at("next")
+    expect listed(migration, "rollback=untouched&from={next}") == "eto"
+    expect game().get("{migration}/receipts?rollback=held").status() == 400
   })
 }
 

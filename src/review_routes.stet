@@ -34,17 +34,33 @@ fn ReceiptView.of(character: Str, receipt: Receipt) -> ReceiptView {
   ReceiptView { character, outcome, at, reviewer, accepted_loss, report, rollback, short_of }
 }
 
-data Wanted is http.Query { outcome: Outcome?, from: Text = "", limit: PageSize = 50 }
+data Wanted is http.Query {
+  outcome: Outcome?,
+  rollback: Rollback?,
+  from: Text = "",
+  limit: PageSize = 50,
+}
+
 data Receipts is Json { receipts: List<ReceiptView>, next: Text? }
 
 fn list(_: SignedIn<Text>, request: Request, id: Str, wanted: Wanted) -> Receipts {
   database.read(request, state => {
     if not state.migrations.has(id) { fail error.not_found() }
-    page = match wanted.outcome {
-      none => state.receipts.all().under(id).page(wanted.from, wanted.limit, list_entry)
-      some(outcome) => {
+    page = match (wanted.rollback, wanted.outcome) {
+      (none, none) => state.receipts.all().under(id).page(wanted.from, wanted.limit, list_entry)
+      (none, some(outcome)) => {
         rows = state.receipts.all_with_key(it => it.outcome, (id, outcome.name))
         rows.page(wanted.from, wanted.limit, list_entry)
+      }
+      (some(rollback), outcome) => {
+        rows = state.receipts.all_with_key(it => it.rollback, (id, rollback.name))
+        rows.page(wanted.from, wanted.limit, (key, receipt) => {
+          if outcome is none or outcome == receipt.outcome {
+            list_entry(key, receipt)
+          } else {
+            none
+          }
+        })
       }
     }
 

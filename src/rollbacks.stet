@@ -48,6 +48,23 @@ pub fn roll_back(edit state: State, id: Str, size: PortionSize) -> Counts {
   counts
 }
 
+// Counts what a rollback would do with the receipts that it has yet to reach.
+pub fn forecast(state: State, id: Str) -> Counts {
+  _ = migration_to_roll_back(state, id)
+  catalog = state.catalog()
+  var counts = Counts {}
+  for row in state.receipts.all().under(id) {
+    (character_id, receipt) = (row.key().1, row.value())
+    if receipt.rollback is not none { continue }
+    character = state.characters.get(character_id) else panic("a character is never removed")
+    counts.add(
+      Undoing.of(receipt, character, state.original_of(id, character_id), catalog).rollback
+    )
+  }
+
+  counts
+}
+
 // A later migration may have converted what an earlier one gave, so only the last can be undone.
 fn migration_to_roll_back(state: State, id: Str) -> Migration {
   migration = error.found(state.migrations.get(id))

@@ -102,11 +102,13 @@ fn Receipt.repeats(self, earlier: Receipt) -> Bool {
 // What a character had before a migration converted them, and the version that it left them at.
 pub data Original { migration: Text, converted_version: Size, inventory: Inventory }
 
-pub data ReceiptIndexes { outcome: store.Index<(Text, Text)> }  // by migration and outcome
+// Each is by migration, and then by the name of the case.
+pub data ReceiptIndexes { outcome: store.Index<(Text, Text)>, rollback: store.Index<(Text, Text)> }
 
 ReceiptIndexes is store.Indexes<(Text, Text), Receipt> {
   fn add_keys(edit self, key: (Text, Text), receipt: Receipt) {
     @outcome.add((key.0, receipt.outcome.name))
+    if receipt.rollback is some(rollback) { @rollback.add((key.0, rollback.name)) }
   }
 }
 
