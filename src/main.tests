@@ -7,7 +7,7 @@ import server/request_search
 import server/scenarios {
   Reply, TestClient, anonymous, as_user, kill, power_loss, start, stored_rows,
 }
-import ./inventory { Inventory }
+import ./inventory { Inventory, Stack }
 import ./items { Coins, StackSize }
 import ./model { Kind, Plan, Studio, Who }
 import ./samples { bag, carrying, catalog, nested, stack }
@@ -839,6 +839,140 @@ test "receipts can be listed by their rollback, their outcome or both" {
     next = game().get("{migration}/receipts?rollback=untouched&limit=1").text_at("next")
     expect listed(migration, "rollback=untouched&from={next}") == "eto"
     expect game().get("{migration}/receipts?rollback=held").status() == 400
+  })
+}
+
+test "old items that there's no room for go to the shelf" {
+  with_workshop(() => {
+    save_own("bih", old_herbs(3))
+    migration = convert_ama()
+    save_own("bih", carrying(2, [stack("herb", 20), stack("herb", 5)]), 2)
+    expect counts(roll_back(migration)) == "rolled_back 1 1 0 0"
+    expect_own("bih", 4, carrying(2, [stack("herb", 20), stack("herb", 3)]), `{"old_herb":3}`)
+  })
+}
+
+fn eto_with(ring: Str, take satchel: Stack) -> Inventory {
+  Inventory { ..carrying(1, [satchel]), worn: Map.of_pairs([("left", copy ring)]) }
+}
+
+const gear_recipes = """
+  \{"ring": \{"gives": \{"item": "band", "count": 1}, "coins_per_leftover": 0},
+   "sack": \{"gives": \{"item": "pack", "count": 1}, "coins_per_leftover": 0}}
+  """
+
+test "a reversal puts old gear back on, and repacks the bag that it takes" {
+  with_workshop(() => {
+    eto = eto_with("ring", bag("sack", [stack("herb", 5)]))
+    save_own("eto", eto)
+    migration = draft(gear_recipes, 10)
+    _ = commit(migration)
+    save_own("eto", eto_with("band", bag("pack", [stack("herb", 5), stack("rock")])), 2)
+    expect counts(roll_back(migration)) == "rolled_back 0 1 0 0"
+    expect_own("eto", 4, eto, shelf: `{"rock":1}`)
+  })
+}
+
+test "an item that an earlier migration retired comes back, and stays retired" {
+  with_workshop(() => {
+    save_own("b", old_herbs(2))
+    (first, second) = (draft(allowed_loss: 0), draft(`{"old_herb":{"coins_per_leftover":10}}`, 0))
+    _ = commit(first)
+    _ = keep(first, "b")
+    expect commit(second).text_at("stage") == "done" and summary("b") == "v2 20c"
+    has_played = each(false, true)
+    if has_played { save_own("b", Inventory { ..carrying(2, []), coins: 20 }, 2) }
+
+    expect roll_back(second).int_at(if has_played { "reversed" } else { "restored" }) == 1
+    version = if has_played { 4 } else { 3 }
+    expect_own("b", version, old_herbs(2))
+    listed = game().get("/items")
+    expect listed.text_at("items.2.id") == "old_herb"
+    expect "/migrations/{listed.text_at("items.2.retired_by")}" == first
+    expect refusal(save("b", old_herbs(3), version, "b")) == "409 retired_item old_herb"
+    expect refusal(roll_back(first)) == "409 not_last"
+  })
+}
+
+test "a conversion stands if reversing it would make the character too rich" {
+  with_workshop(() => {
+    migration = convert_ama()
+    rich = sack_of("herb", 20, coins: 1_000_000_000_000 - 360)
+    save_own("ama", rich, 2)
+    expect counts(roll_back(migration)) == "rolled_back 0 0 1 0"
+    expect_own("ama", 3, rich, shelf: `{"herb":2}`)
+    expect game().get("{migration}/receipts/ama").json_at("short_of") == `{"coins":0,"items":{}}`
+  })
+}
+
+test "a rollback ends at 10,000 stacks, whether the character had them before or has them now" {
+  with_catalog(() => {
+    (rings, amulets) = each((1_000, 0), (1, 1_000))
+    for i in 0..12 {
+      save_own("c{i}", carrying(1_000, List.filled(rings, stack("ring"))))
+    }
+
+    migration = draft(`{"ring":{"coins_per_leftover":100}}`)
+    while commit(migration).text_at("stage") != "done" {}
+    now = Inventory { ..carrying(1_000, List.filled(amulets, stack("amulet"))), coins: 100 }
+    for i in 0..12 { save_own("c{i}", now, 2) }
+    dealt_with = [roll_back(migration), roll_back(migration)].map(
+      reply => reply.int_at("reversed") + reply.int_at("stands")
+    )
+    expect dealt_with == [10, 2]
+  })
+}
+
+test "whatever fails while two producers roll back, each conversion is undone once" {
+  set_time_limit(120s)
+  with_eto_held(migration => {
+    _ = save("bih", Inventory { ..carrying(2, []), coins: 20 }, 2, "samuel")
+    _ = simulate(() => tasks.map_index(2, _ => roll_back(migration, 1)))
+    expect roll_back(migration).text_at("stage") == "rolled_back"
+    power_loss()
+    start([])
+    expect ["ama", "bih", "che", "eto"].map(id => summary(id))
+      == ["v3 0c old_herb:4", "v4 13c old_herb:1", "v3 0c old_herb:3", "v1 0c old_herb:5"]
+  })
+}
+
+test "a save that races a rollback is either reversed or refused" {
+  with_workshop(() => {
+    migration = convert_ama()
+    (saved, _) = simulate(only: [], () => {
+      tasks.all(() => save("ama", sack_of("herb", 20, 114), 2, "ama"), () => roll_back(migration))
+    })
+
+    (version, coins) = if saved.status() == 200 { (4, 100) } else { (3, 0) }
+    expect saved.status() is 200 | 409
+    expect_own("ama", version, sack_of("old_herb", 35, coins))
+  })
+}
+
+test "an approval that races a rollback is either undone or refused" {
+  with_eto_held(migration => {
+    (approved, _) = simulate(only: [], () => {
+      tasks.all(() => approve(migration, "eto", 6), () => roll_back(migration, 1))
+    })
+
+    _ = roll_back(migration)
+    expect (approved.status(), summary("eto")) is (200, "v3 0c old_herb:5")
+      | (409, "v1 0c old_herb:5")
+  })
+}
+
+test "herbs that another character claims during a rollback aren't also taken back" {
+  with_overflow(() => {
+    migration = "/migrations/{game().get("/migrations").text_at("migrations.0.id")}"
+    (claimed, _) = simulate(only: [], () => {
+      tasks.all(() => claim_herbs("bih", 1, 15), () => roll_back(migration))
+    })
+
+    expect (claimed.status(), summary("ama"), summary("bih")) is (
+      200,
+      "v3 0c herb:20",
+      "v2 0c herb:20",
+    ) | (409, "v3 0c old_herb:25", "v1 0c herb:5")
   })
 }
 

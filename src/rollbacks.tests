@@ -1,0 +1,56 @@
+// Rollbacks of conversions from before earlier inventories were kept.
+import ./recipes { Recipe }
+import ./samples { carrying, catalog, recipe, stack }
+
+// Eto, who has this inventory, is converted by these recipes. His original is then lost.
+fn converted_long_ago(take inventory: Inventory, take recipes: List<(Text, Recipe)>) -> State {
+  var state = State {}
+  for id, item in catalog() { state.items.insert(id, item) }
+  state.characters.insert("eto", Character { player: "samuel", version: 1, inventory })
+  state.migrations.insert("m", Migration {
+    title: "Rework",
+    designer: "dina",
+    allowed_loss: 1_000_000,
+    recipes: Map.of_pairs(recipes),
+  })
+
+  expect migrations.commit_portion(edit state, "m", 1, Moment.epoch()).converted == 1
+  state.originals.remove("eto")
+  state
+}
+
+test "a character with no original counts as changed, and gets their old items back unworn" {
+  wearing = Inventory { ..carrying(1, []), worn: Map.of_pairs([("left", "old_ring")]) }
+  var state = converted_long_ago(wearing, [("old_ring", recipe(1, "ring", 1))])
+
+  // One that's left from another migration is no use.
+  if each(false, true) {
+    state.originals.put("eto", Original {
+      migration: "n",
+      converted_version: 2,
+      inventory: wearing,
+    })
+  }
+
+  expect forecast(state, "m") == Counts { reversed: 1 }
+  expect roll_back(edit state, "m", 1) == Counts { reversed: 1 }
+  expect state.characters.get("eto")
+    == Character { player: "samuel", version: 3, inventory: carrying(1, [stack("old_ring")]) }
+}
+
+test "the stacks that a reversal makes count toward its work, even if it's then too rich" {
+  var shelved = carrying(1_000, [])
+  shelved.chest.add("ring", 1_000)
+  state = converted_long_ago(shelved, [("ring", Recipe { coins_per_leftover: 1 })])
+  receipt = state.receipts.get(("m", "eto")) else panic("he was converted")
+
+  (coins, rollback) = each((1_000, Rollback.reversed), (1_000_000_000_000, :stands))
+  eto = Character {
+    player: "samuel",
+    version: 3,
+    inventory: Inventory { ..carrying(1_000, []), coins },
+  }
+
+  undoing = Undoing.of(receipt, eto, none, catalog())
+  expect undoing.rollback == rollback and work_of(receipt, eto, none, undoing) == 1_000
+}
