@@ -997,13 +997,13 @@ fn save_both(edit studio: Studio, who: Who, kind: Kind, count: Int) {
 }
 
 // Takes a random step on both the server and the model. Most steps are ones that could succeed.
-fn step_both(edit studio: Studio, edit rng: random.Rng, paths: [Text]) {
+fn step_both(edit studio: Studio, edit rng: random.Rng, paths: [Text], may_roll_back: Bool) {
   (who, other) = (Who.all[rng.below(3)], Who.all[rng.below(3)])
   (any_plan, any_kind) = (Plan.all[rng.below(3)], Kind.all[rng.below(3)])
   plan = if rng.below(5) == 0 { any_plan } else { studio.open_plan() else any_plan }
   path = paths[Int(plan)]
   held = if studio.is_held(plan, other) { other } else { who }
-  match rng.below(12) {
+  match rng.below(if may_roll_back { 14 } else { 12 }) {
     0..=2 => save_both(edit studio, who, any_kind, max(0, rng.below(12) - 4))
     3..=5 => {
       kind =
@@ -1026,14 +1026,28 @@ fn step_both(edit studio: Studio, edit rng: random.Rng, paths: [Text]) {
       expect error_of(approve(path, held.name, accepted)) == studio.review(plan, held, accepted)
     }
     10 => expect error_of(keep(path, held.name)) == studio.review(plan, held, none)
-    else => {
+    11 => {
       power_loss()
       start([])
+    }
+    else => {
+      (last, size) = (studio.last_started else plan, 1 + rng.below(3))
+      expect_counts(roll_back(paths[Int(last)], size), studio.roll_back(last, size))
+      expect_migration_of(studio, last, paths[Int(last)])
     }
   }
 
   expect_owners_of(studio)
   expect_migration_of(studio, plan, path)
+}
+
+fn expect_counts(reply: Reply, expected: List<Int>?) {
+  numbers = expected else {
+    expect error_of(reply) == "not_last"
+    return
+  }
+
+  expect counts(reply) == "{reply.text_at("stage")} {numbers.map(each => "{each}").join(" ")}"
 }
 
 fn expect_owners_of(studio: Studio) {
@@ -1060,12 +1074,16 @@ fn expect_owners_of(studio: Studio) {
 
 fn expect_migration_of(studio: Studio, plan: Plan, path: Str) {
   expect producer().get(path).text_at("stage") == studio.stage(plan)
+  var undone = copy studio
+  expect_counts(look_first(path), undone.roll_back(plan, 3))
+
   var losses = Map<Text, Int>(), held = 0, lost = 0, gained = 0, coins_paid = 0
   for who in Who.all {
     receipt = producer().get("{path}/receipts/{who}")
     outcome = if receipt.status() == 404 { none } else { some(receipt.text_at("outcome")) }
     expect outcome == studio.outcomes.get((plan, who))
-    if studio.is_out_of_date(plan) { continue }
+    expect json.parse(receipt.body).at("rollback").opt_text() == studio.rollbacks.get((plan, who))
+    if studio.trial_refusal(plan) != "" { continue }
     forecast = studio.forecast(plan, who)
     expect producer().get("{path}/trial/{who}").text_at("forecast") == forecast
     if forecast is "settled" | "unaffected" { continue }
@@ -1079,33 +1097,48 @@ fn expect_migration_of(studio: Studio, plan: Plan, path: Str) {
   }
 
   tried = producer().get("{path}/trial")
-  expect error_of(tried) == if studio.is_out_of_date(plan) { "retired_item" } else { "" }
-  if studio.is_out_of_date(plan) { return }
+  expect error_of(tried) == studio.trial_refusal(plan)
+  if studio.trial_refusal(plan) != "" { return }
   ranking = losses.map((player, loss) => (-loss, copy player)).sorted()
   expect ranked(tried) == ranking.map(((gain, player)) => "{player} {-gain}").join(", ")
   expect ["held", "lost", "gained", "coins_paid"].map(name => tried.int_at("totals.{name}"))
     == [held, lost, gained, coins_paid]
 }
 
-test "the server agrees with a plain model through saves, claims and three migrations" (seed: u64) {
-  set_time_limit(120s)
+fn compare_with_model(seed: u64, may_roll_back: Bool) {
   with_catalog(() => {
     var studio = Studio {}, rng = random.new(seed)
     paths = Plan.all.map(plan => draft_of(plan))
     for who in Who.all { save_both(edit studio, who, :old_herb, rng.below(51)) }
-    for _ in 0..30 { step_both(edit studio, edit rng, paths) }
+    for _ in 0..30 { step_both(edit studio, edit rng, paths, may_roll_back) }
   })
 }
 
-// Passes through each stage of a migration, and leaves it open, for the search to start from.
+test "the server agrees with a plain model through saves, claims and three migrations" (seed: u64) {
+  set_time_limit(120s)
+  compare_with_model(seed, may_roll_back: false)
+}
+
+test "the server agrees with a plain model when those migrations are rolled back" (seed: u64) {
+  set_time_limit(120s)
+  compare_with_model(seed, may_roll_back: true)
+}
+
+// Rolls one migration back, passes through each stage of another, and leaves that open, for the
+// search to start from.
 fn set_up_studio(name: Str) -> Customer {
   _ = designer().post("/items", json.object().put("items", catalog()).finish())
   for id in ["ama", "bih", "eto"] { _ = save(id, old_herbs(5), player: name) }
   _ = save("abe", carrying(1, [stack("old_herb", 36)]), player: name)
+  mistake = draft(allowed_loss: 6)
+  _ = commit(mistake, 2)
+  _ = save("ama", Inventory { ..carrying(2, [stack("herb", 2)]), coins: 14 }, 2, name)
+  _ = roll_back(mistake, 1)
+  _ = roll_back(mistake, 1)
   migration = draft()
   _ = commit(migration, 3)
   _ = approve(migration, "ama", 6)
-  _ = claim_herbs("ama", 2, 1, "abe")
+  _ = claim_herbs("ama", 5, 1, "abe")
   _ = keep(migration, "bih")
   _ = draft(`{"herb":{"gives":{"item":"stone","count":9},"coins_per_leftover":0}}`)
   Customer { people: [producer(), designer(), game()] }

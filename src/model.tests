@@ -51,19 +51,43 @@ pub fn Owner.loss(self, plan: Plan) -> Int? {
   if @owned(plan.takes) == 0 { none } else { @worth() - @converted(plan).worth() }
 }
 
+// This is none unless they still own all that the plan gave them for what they had `before`.
+fn Owner.reversed(self, plan: Plan, before: Owner) -> Owner? {
+  old_count = before.owned(plan.takes)
+  (made, paid) = (old_count / plan.batch * plan.count, old_count % plan.batch * plan.pays)
+  if @owned(plan.gives) < made or @coins < paid { return none }
+
+  var after = Owner { ..self, version: @version + 1, coins: @coins - paid }
+  from_shelf = min(made, @shelf[Int(plan.gives)])
+  after.shelf[Int(plan.gives)] -= from_shelf
+  after.carried[Int(plan.gives)] -= made - from_shelf
+  fitting = min(old_count, after.room_for(plan.takes))
+  after.carried[Int(plan.takes)] += fitting
+  after.shelf[Int(plan.takes)] += old_count - fitting
+  after
+}
+
 pub data Studio {
   owners: [Owner; 3] = [Owner {}; 3],
   passed: [Int; 3] = [0; 3],  // how many characters each Plan has visited
   outcomes: Map<(Plan, Who), Text> = Map(),
+  before: Map<(Plan, Who), Owner> = Map(),  // for each conversion
+  last_started: Plan? = none,
+  undone: Set<Plan> = Set(),  // those whose rollback has begun
+  rollbacks: Map<(Plan, Who), Text> = Map(),
 }
 
 fn Studio.is_retired(self, kind: Kind) -> Bool {
-  Plan.all.any(plan => plan.takes == kind and @passed[Int(plan)] > 0)
+  Plan.all.any(plan => plan.takes == kind and @passed[Int(plan)] > 0 and not @undone.has(plan))
 }
 
 pub fn Studio.is_held(self, plan: Plan, who: Who) -> Bool { @outcomes.get((plan, who)) == "held" }
 
 pub fn Studio.stage(self, plan: Plan) -> Text {
+  if @undone.has(plan) {
+    return if @left_to_undo(plan).is_empty() { "rolled_back" } else { "rolling_back" }
+  }
+
   match @passed[Int(plan)] {
     0 => "draft"
     1 | 2 => "committing"
@@ -80,11 +104,13 @@ pub fn Studio.forecast(self, plan: Plan, who: Who) -> Text {
 }
 
 pub fn Studio.open_plan(self) -> Plan? {
-  Plan.all.first_where(plan => @stage(plan) is "committing" | "reviewing")
+  Plan.all.first_where(plan => @stage(plan) is "committing" | "reviewing" | "rolling_back")
 }
 
-pub fn Studio.is_out_of_date(self, plan: Plan) -> Bool {
-  @stage(plan) == "draft" and @is_retired(plan.gives)
+// Why the plan can't be tried, or "".
+pub fn Studio.trial_refusal(self, plan: Plan) -> Text {
+  if @undone.has(plan) { return "rolled_back" }
+  if @stage(plan) == "draft" and @is_retired(plan.gives) { "retired_item" } else { "" }
 }
 
 pub fn Studio.save(edit self, who: Who, kind: Kind, count: Int) -> Text {
@@ -113,21 +139,28 @@ pub fn Studio.take_from(edit self, shelf: Who, who: Who, kind: Kind, count: Int)
 
 pub fn Studio.commit(edit self, plan: Plan, size: Int) -> Text {
   if @stage(plan) == "draft" and @open_plan() is not none { return "migration_open" }
-  if @is_out_of_date(plan) { return "retired_item" }
+  if @trial_refusal(plan) != "" { return @trial_refusal(plan) }
+  if @stage(plan) == "draft" { @last_started = plan }
 
   from = @passed[Int(plan)]
   for who in Who.all[from..].first_items(size) {
     @passed[Int(plan)] += 1
     loss = @owners[Int(who)].loss(plan) else continue
-    if loss <= plan.allows { @owners[Int(who)] = @owners[Int(who)].converted(plan) }
+    if loss <= plan.allows { @convert(plan, who) }
     @outcomes[(plan, who)] = if loss <= plan.allows { "converted" } else { "held" }
   }
 
   ""
 }
 
+fn Studio.convert(edit self, plan: Plan, who: Who) {
+  @before[(plan, who)] = @owners[Int(who)]
+  @owners[Int(who)] = @owners[Int(who)].converted(plan)
+}
+
 // With no `accepted` loss, the character keeps their items.
 pub fn Studio.review(edit self, plan: Plan, who: Who, accepted: Int?) -> Text {
+  if @undone.has(plan) { return "rolled_back" }
   if not @outcomes.has((plan, who)) { return "not_found" }
   if not @is_held(plan, who) { return "not_held" }
 
@@ -136,10 +169,42 @@ pub fn Studio.review(edit self, plan: Plan, who: Who, accepted: Int?) -> Text {
     (some(_), none) => "nothing_left"
     (some(most), some(loss)) => {
       if loss > most { return "loses_too_much" }
-      @owners[Int(who)] = @owners[Int(who)].converted(plan)
+      @convert(plan, who)
       "approved"
     }
   }
 
   ""
+}
+
+fn Studio.left_to_undo(self, plan: Plan) -> List<Who> {
+  Who.all.filter(who => @outcomes.has((plan, who)) and not @rollbacks.has((plan, who)))
+}
+
+// Returns the counts of restored, reversed, stands and untouched, or none if it's refused.
+pub fn Studio.roll_back(edit self, plan: Plan, size: Int) -> List<Int>? {
+  if @last_started != plan { return none }
+  @undone.add(plan)
+
+  var results = List<Text>()
+  left = @left_to_undo(plan)
+  for who in left.first_items(size) {
+    rollback = @undo(plan, who)
+    results.push(rollback)
+    @rollbacks[(plan, who)] = rollback
+  }
+
+  ["restored", "reversed", "stands", "untouched"].map(name => results.count(each => each == name))
+}
+
+fn Studio.undo(edit self, plan: Plan, who: Who) -> Text {
+  before = @before.get((plan, who)) else return "untouched"
+  now = @owners[Int(who)]
+  if now.version == before.version + 1 {
+    @owners[Int(who)] = Owner { ..before, version: now.version + 1 }
+    return "restored"
+  }
+
+  @owners[Int(who)] = now.reversed(plan, before) else return "stands"
+  "reversed"
 }
