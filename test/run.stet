@@ -1,5 +1,5 @@
 // Migrates thousands of characters through the built server, some of them as large as a save can
-// be, and kills it partway. Then it adds up what everyone owns.
+// be, and kills it partway. Then it adds up what everyone owns, and does the same for a rollback.
 import exec
 import json { Json }
 import settings
@@ -14,6 +14,7 @@ data Stack is Json { item: Text, count: Int = 1, contents: List<Stack> = [] }
 
 data Save is Json {
   player: Text,
+  version: Int = 0,
   level: Int,
   backpack_slots: Int,
   coins: Int,
@@ -101,11 +102,34 @@ data Draft is Json { id: Text }
 data Totals is Json { allowed: Int, lost: Int, gained: Int }
 data Trial is Json { totals: Totals }
 data Portion is Json { stage: Text }
+data Counts is Json { restored: Int, reversed: Int }
 data Shelf is Json { items: Map<Text, Int> }
 data Chest is Json { shelves: List<Shelf> }
 
-fn commit_portion(id: Str) -> Text {
-  client("producer").post_json<Portion>("/migrations/{id}/portions", `{"size":1000}`).stage
+fn next_portion(id: Str, route: Str) -> Text {
+  client("producer").post_json<Portion>("/migrations/{id}/{route}", `{"size":1000}`).stage
+}
+
+// Each kill lands in a portion, or just before or after one.
+fn finish_with_kills(edit server: exec.Child, id: Str, route: Str, last_stage: Str) {
+  for delay in [5ms, 20ms, 40ms, 80ms] {
+    _ = tasks.all(
+      () => next_portion(id, route) catch _ { "cut off" },
+      () => {
+        _ = tasks.sleep(delay)
+        _ = exec.stop(server, :kill, 0s)
+      },
+    )
+
+    server = start()
+  }
+
+  while next_portion(id, route) != last_stage {}
+}
+
+fn save(game: web.Client, number: Int, sent: Save) {
+  body = json.encode_deep(sent)
+  _ = game.request("/characters/c{number}", web.Request { method: "PUT", body: :json(body) })
 }
 
 // These recipes neither make nor destroy value, so an item that's lost or paid twice would show.
@@ -120,15 +144,38 @@ fn check_character(game: web.Client, number: Int) {
   if total != worth(character(number).backpack) { panic("c{number}'s worth has changed") }
 }
 
+// Every other character earns a coin between their conversion and its rollback.
+fn earned_by(number: Int) -> Int { number % 2 }
+
+fn add_up(stacks: [Stack], edit owned: Map<Text, Int>) {
+  for stack in stacks {
+    owned.get_or_insert(stack.item, 0) += stack.count
+    add_up(stack.contents, edit owned)
+  }
+}
+
+fn check_rolled_back(game: web.Client, number: Int) {
+  (first, now) = (character(number), game.get_json<Save>("/characters/c{number}"))
+  var had = Map<Text, Int>(), has = Map<Text, Int>()
+  add_up(first.backpack, edit had)
+  add_up(now.backpack, edit has)
+  for shelf in game.get_json<Chest>("/players/p{number}/chest").shelves {
+    for item, count in shelf.items { has.get_or_insert(item, 0) += count }
+  }
+
+  if has != had or now.coins != earned_by(number) { panic("c{number} doesn't own what they did") }
+  if now.version != 3 + earned_by(number) { panic("c{number} wasn't rolled back just once") }
+  if earned_by(number) == 0 and now.backpack != first.backpack {
+    panic("c{number} wasn't restored")
+  }
+}
+
 fn main() {
   var server = start()
   (game, designer) = (client("game"), client("designer"))
   _ = designer.post("/items", :json(catalog()))
   characters = ordinary_characters + largest_characters
-  _ = tasks.map_index(characters, max_tasks: 16, number => {
-    body = json.encode_deep(character(number))
-    _ = game.request("/characters/c{number}", web.Request { method: "PUT", body: :json(body) })
-  })
+  _ = tasks.map_index(characters, max_tasks: 16, number => save(game, number, character(number)))
 
   id = designer.post_json<Draft>("/migrations", migration()).id
   totals = designer.get_json<Trial>("/migrations/{id}/trial").totals
@@ -136,20 +183,20 @@ fn main() {
     panic("the trial found {totals}")
   }
 
-  // Each kill lands in a portion, or just before or after one.
-  for delay in [5ms, 20ms, 40ms, 80ms] {
-    _ = tasks.all(
-      () => commit_portion(id) catch _ { "cut off" },
-      () => {
-        _ = tasks.sleep(delay)
-        _ = exec.stop(server, :kill, 0s)
-      },
-    )
+  finish_with_kills(edit server, id, "portions", "done")
+  _ = tasks.map_index(characters, max_tasks: 16, number => {
+    check_character(game, number)
+    if earned_by(number) == 0 { return }
+    loaded = game.get_json<Save>("/characters/c{number}")
+    save(game, number, Save { ..loaded, coins: loaded.coins + earned_by(number) })
+  })
 
-    server = start()
+  counts = designer.get_json<Counts>("/migrations/{id}/rollback")
+  if counts != (Counts { restored: characters / 2, reversed: characters / 2 }) {
+    panic("looking first found {counts}")
   }
 
-  while commit_portion(id) != "done" {}
-  _ = tasks.map_index(characters, max_tasks: 16, number => check_character(game, number))
+  finish_with_kills(edit server, id, "rollback", "rolled_back")
+  _ = tasks.map_index(characters, max_tasks: 16, number => check_rolled_back(game, number))
   if exec.stop(server, :term, 10s) is not :exited(0) { panic("the server didn't stop cleanly") }
 }
