@@ -5,7 +5,7 @@ import ./access { Role }
 import ./inventory { Flaw, Inventory, other_items_are_ignored }
 import ./items { Catalog, Coins, Id, Item }
 import ./recipes { Recipes }
-import ./reversal { Shortfall, Trade }
+import ./reversal { Shortfall, is_undone }
 import ./tally { Tally }
 import ./validity { has_no_old_items, is_valid }
 import ./verdict { Report }
@@ -485,7 +485,7 @@ fn Receipt.rollback_is_borne_out(
   if @rollback == :stands { return now == was }
   @rollback == :reversed
     and @report is some(report)
-    and Trade.of(report.exchanges).is_undone(was.inventory, now.inventory)
+    and is_undone(report.exchanges, was.inventory, now.inventory)
 }
 
 // Whether this change converted the character from this inventory.
