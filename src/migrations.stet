@@ -53,13 +53,11 @@ pub data Portion is Json { visited: Int = 0, converted: Int = 0, held: Int = 0 }
 // Commits the next characters in order of id. The first portion also retires the old items, so no
 // character can gain one behind the migration's back.
 pub fn commit_portion(edit state: State, id: Str, size: PortionSize, now: Moment) -> Portion {
-  claim if (old state).migrations.row(id) is some(was)
-      and was.progress is :reached(_) | :visited_all {
-    succeeds
-  }
-
+  claim if (old state).migrations.row(id) is some(was) and was.progress.is_in_force() { succeeds }
   claim if succeeds {
-    starts_if_draft(old state, state, id) and advances(old state, state, id)
+    starts_if_draft(old state, state, id)
+      and advances(old state, state, id)
+      and keeps_originals(old state, state, id)
   }
 
   claim if succeeds and is_valid(old state) {
@@ -191,7 +189,9 @@ fn carry_out(
   now: Moment,
 ) -> Receipt? {
   claim if identical((old state).characters.row(id), some(character)) {
-    state.characters.row(id) is some(saved) and carries_out(judged, character, saved, result)
+    state.characters.row(id) is some(saved)
+      and carries_out(judged, character, saved, result)
+      and keeps_originals(old state, state, migration)
   }
 
   claim identical(state, State {

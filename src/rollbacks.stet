@@ -1,13 +1,18 @@
 // Rolling a migration back, on the stored data. As in a portion, a character's inventory, their
 // receipt and the rollback's place are saved together or not at all.
+part proofs/rollbacks
+
 import error
 import json { Json }
 import ./inventory { Inventory, max_stacks }
 import ./items { Catalog }
-import ./migrations { PortionSize, max_portion_work, work_in }
+import ./migrations { PortionSize, has_same_other_receipts, max_portion_work, stacks_of, work_in }
 import ./recipes { Recipes }
-import ./reversal { Shortfall }
-import ./state { Character, Migration, Original, Progress, Receipt, Rollback, State }
+import ./reversal { Shortfall, undoes }
+import ./state {
+  Character, Migration, Original, Progress, Receipt, Rollback, State, one_catalog_decides,
+}
+import ./validity { is_valid }
 
 pub data Counts is Json {
   restored: Int = 0,
@@ -30,6 +35,20 @@ fn Counts.add(edit self, rollback: Rollback) {
 // Deals with the next receipts in order of character id. The first call also brings the old items
 // out of retirement.
 pub fn roll_back(edit state: State, id: Str, size: PortionSize) -> Counts {
+  claim succeeds
+    == ((old state).migrations.row(id) is some(was)
+      and was.progress is not :draft
+      and (old state).last_started == id)
+  claim if succeeds { retreats(old state, state, id) }
+  claim if succeeds {
+    undoes_those_passed(old state, state, id, (old state).catalog())
+  }
+
+  claim if succeeds and is_valid(old state) { reinstates(old state, state, id) }
+  claim if succeeds and is_valid(old state) { is_valid(state) } by {
+    rollback_keeps_valid(old state, state, id, (old state).catalog())
+  }
+
   var migration = migration_to_roll_back(state, id)
   if migration.progress is :rolled_back { return Counts {} }
 
@@ -68,7 +87,7 @@ pub fn forecast(state: State, id: Str) -> Counts {
 // A later migration may have converted what an earlier one gave, so only the last can be undone.
 fn migration_to_roll_back(state: State, id: Str) -> Migration {
   migration = error.found(state.migrations.get(id))
-  if state.last_started != id {
+  if migration.progress is :draft or state.last_started != id {
     fail error.conflict("only the last migration to start can be rolled back", code: "not_last")
   }
 
@@ -77,17 +96,39 @@ fn migration_to_roll_back(state: State, id: Str) -> Migration {
 
 // The first characters whose receipts a rollback hasn't reached, up to `most` of them.
 fn next_receipts(state: State, id: Str, progress: Progress, most: Int) -> List<Text> {
+  proved require progress is not :rolled_back
+  claim every each in result {
+    state.receipts.row((id, each)) is not none and not progress.has_undone(each)
+  }
+
+  claim every i in 1..result.size { result[i - 1] < result[i] }
+  claim result.size <= max(most, 0)
+  claim every each: Text {
+    if state.receipts.row((id, each)) is not none and not progress.has_undone(each) {
+      result.has(each) or (result.size >= most and every listed in result { listed < each })
+    }
+  }
+
   keys = if progress is :rolling_back(last) {
     state.receipts.all().under(id).after((id, last)).limit(most).keys()
   } else {
     state.receipts.all().under(id).limit(most).keys()
   }
 
+  prove every key in keys { key.0 == id }
+  prove every i in 1..keys.size { keys[i - 1] < keys[i] }
+  prove every i in 1..keys.size { keys[i - 1].1 < keys[i].1 }
   keys.map(key => copy key.1)
 }
 
 // An old item that an earlier migration retired stays so.
 fn reinstate(edit state: State, id: Str, recipes: Recipes) {
+  claim identical(state, State { ..old state, retired: state.retired })
+  claim every item: Text {
+    was = (old state).retired.row(item)
+    state.retired.row(item) == if recipes.has(item) and was == id { none } else { was }
+  }
+
   for old_item, _ in recipes {
     if state.retired.get(old_item) == id { state.retired.remove(old_item) }
   }
@@ -95,8 +136,22 @@ fn reinstate(edit state: State, id: Str, recipes: Recipes) {
 
 // Deals with these characters in turn, until it has done a portion's work.
 fn undo_each(edit state: State, id: Str, ids: [Text], catalog: Catalog) -> Counts {
+  proved require every i in 1..ids.size { ids[i - 1] < ids[i] }
+  claim min(1, ids.size) <= result.total() <= ids.size
+  claim undoes_just(old state, state, id, ids[..result.total()], catalog)
+
+  // It goes no further once it has read, or saved, a portion's worth of stacks.
+  claim result.total() <= 1
+    or (stacks_of(old state, ids[..result.total() - 1]) < max_portion_work
+      and stacks_of(state, ids[..result.total() - 1]) < max_portion_work)
+
   var counts = Counts {}, work = 0
-  for character_id in ids {
+  for done, character_id in ids {
+    invariant counts.total() == done
+    invariant undoes_just(old state, state, id, ids[..done], catalog)
+    invariant stacks_of(old state, ids[..done]) <= work < max_portion_work
+    invariant stacks_of(state, ids[..done]) <= work
+
     receipt = state.receipts.get((id, character_id)) else panic("its key was just listed")
     character = state.characters.get(character_id) else panic("a character is never removed")
     original = state.original_of(id, character_id)
@@ -125,19 +180,32 @@ fn Undoing.of(
   original: Original?,
   catalog: Catalog,
 ) -> Undoing {
+  claim (result.after is none) == (result.rollback is :stands | :untouched)
+  claim is_due(
+    result.rollback,
+    result.short_of,
+    result.after else character.inventory,
+    receipt,
+    character,
+    original,
+    catalog,
+  )
+
   if not receipt.outcome.is_conversion() { return Undoing { rollback: :untouched } }
   if original is some(kept) and kept.converted_version == character.version {
     return Undoing { rollback: :restored, after: kept.inventory }
   }
 
   report = receipt.report else panic("a conversion has a report")
-  once_worn = original?.inventory.worn else Map()
-  match take reversal.judge(character.inventory, report.exchanges, once_worn, catalog) {
+  match take reversal.judge(character.inventory, report.exchanges, worn_in(original), catalog) {
     :reversed(after) => Undoing { rollback: :reversed, after }
     :short(short_of) => Undoing { rollback: :stands, short_of }
     :too_rich => Undoing { rollback: :stands, short_of: Shortfall {} }
   }
 }
+
+// With no original, the old items come back unworn.
+fn worn_in(original: Original?) -> Map<Text, Text> { original?.inventory.worn else Map() }
 
 // The largest thing that was read or made. A character may have sold all that they had, and their
 // original and their receipt be as large as ever.

@@ -45,6 +45,17 @@ pub spec fn Progress.has_passed(self, character: Text) -> Bool {
   }
 }
 
+// Whether the migration has started, and its rollback hasn't.
+pub spec fn Progress.is_in_force(self) -> Bool { self is :reached(_) | :visited_all }
+
+pub spec fn Progress.has_undone(self, character: Text) -> Bool {
+  match self {
+    :draft | :reached(_) | :visited_all => false
+    :rolling_back(last) => character <= last
+    :rolled_back => true
+  }
+}
+
 // Whether this is `earlier`, or is further on.
 fn Progress.follows(self, earlier: Progress) -> Bool {
   match (earlier, self) {
@@ -410,6 +421,8 @@ pub State is saved_state.Stored {
       proved require if is_valid(before) { gain_none }
       proved require if is_valid(before) { are_newer }
       proved require if is_valid(before) { are_true }
+      proved require if is_valid(before) { are_undone_once }
+      proved require if is_valid(before) { are_originals and have_originals }
     }
   }
 }
@@ -477,15 +490,14 @@ fn Receipt.rollback_is_borne_out(
   now = after.characters.get(id) else return false
   if not @outcome.is_conversion() { return @rollback == :untouched and now == was }
 
+  report = @report else return false
+  is_returned = is_undone(report.exchanges, was.inventory, now.inventory)
   if before.original_of(migration, id) is some(original)
       and original.converted_version == was.version {
-    return @rollback == :restored and now.inventory == original.inventory
+    return @rollback == :restored and is_returned and now.inventory == original.inventory
   }
 
-  if @rollback == :stands { return now == was }
-  @rollback == :reversed
-    and @report is some(report)
-    and is_undone(report.exchanges, was.inventory, now.inventory)
+  if @rollback == :stands { now == was } else { @rollback == :reversed and is_returned }
 }
 
 // Whether this change converted the character from this inventory.

@@ -1,6 +1,7 @@
 // What's true of the stored data as a whole. `State.rules` proves that every change keeps it so.
 import ./inventory { Inventory }
-import ./recipes { Recipes }
+import ./recipes { Recipes, taken_by }
+import ./reversal { undoes }
 import ./state { State }
 
 pub spec fn is_valid(state: State) -> Bool {
@@ -10,6 +11,10 @@ pub spec fn is_valid(state: State) -> Bool {
     and has_retired_old_items(state)
     and has_one_open(state)
     and gives_nothing_retired(state)
+    and retires_nothing_else(state)
+    and has_undone_those_passed(state)
+    and has_true_originals(state)
+    and took_retired_items_from_keepers(state)
 }
 
 pub proof fn new_state_is_valid() { claim is_valid(State {}) }
@@ -27,7 +32,8 @@ pub spec fn has_no_old_items(owner: Inventory, recipes: Recipes) -> Bool {
 }
 
 // Everyone whom a migration has passed has none of its old items, then or ever after, unless their
-// receipt says that they're held or that a producer let them keep those.
+// receipt says that they're held or that a producer let them keep those. That ends with its
+// rollback.
 pub spec fn leaves_nobody_behind(state: State) -> Bool {
   every id: Text {
     every character: Text {
@@ -42,39 +48,54 @@ pub spec fn leaves_nobody_behind(state: State) -> Bool {
 }
 
 // A migration only has receipts for those whom it has passed, so it never comes to someone who has
-// been dealt with.
+// been dealt with. Once its rollback has begun, it comes to nobody.
 pub spec fn has_no_receipts_ahead(state: State) -> Bool {
   every id: Text {
     every character: Text {
       if state.receipts.row((id, character)) is not none {
         state.characters.row(character) is not none
           and state.migrations.row(id) is some(migration)
-          and migration.progress.has_passed(character)
+          and (migration.progress.has_passed(character) or migration.progress.is_undoing())
       }
     }
   }
 }
 
+// Rolling the last migration back can't free an item that an earlier one still needs retired.
 pub spec fn has_retired_old_items(state: State) -> Bool {
   every id: Text {
     every item: Text {
       if state.migrations.row(id) is some(migration)
-          and migration.progress is not :draft
+          and migration.progress.is_in_force()
           and migration.recipes.has(item) {
-        state.retired.row(item) is not none
+        state.retired.row(item) is some(first) and (first == id or state.last_started != first)
       }
     }
   }
 }
 
-// Only the last migration to start has anyone left to visit or to review.
+pub spec fn retires_nothing_else(state: State) -> Bool {
+  every item: Text {
+    if state.retired.row(item) is some(id) {
+      state.migrations.row(id) is some(migration)
+        and migration.progress.is_in_force()
+        and migration.recipes.has(item)
+    }
+  }
+}
+
+// Only the last migration to start has anyone left to visit, to review or to roll back.
 pub spec fn has_one_open(state: State) -> Bool {
   (every id: Text {
-    if state.migrations.row(id)?.progress is some(:reached(_)) { state.last_started == id }
+    if state.migrations.row(id)?.progress is some(:reached(_) | :rolling_back(_)) {
+      state.last_started == id
+    }
   })
     and every id: Text {
       every character: Text {
-        if state.receipts.row((id, character))?.outcome == :held { state.last_started == id }
+        if state.receipts.row((id, character))?.outcome == :held {
+          state.last_started == id or state.migrations.row(id)?.progress == :rolled_back
+        }
       }
     }
 }
@@ -85,5 +106,57 @@ pub spec fn gives_nothing_retired(state: State) -> Bool {
     state.migrations.row(id) is some(migration)
       and migration.progress is not :draft
       and state.can_give_all(migration.recipes)
+  }
+}
+
+// A rollback has dealt with just the receipts that it has passed, so it comes to each one once.
+pub spec fn has_undone_those_passed(state: State) -> Bool {
+  every id: Text {
+    every character: Text {
+      if state.receipts.row((id, character)) is some(receipt)
+          and state.migrations.row(id) is some(migration) {
+        (receipt.rollback is not none) == migration.progress.has_undone(character)
+      }
+    }
+  }
+}
+
+// An original may be saved again. Until its character changes, doing so undoes just the exchanges
+// on their receipt.
+pub spec fn has_true_originals(state: State) -> Bool {
+  every id: Text {
+    if state.originals.row(id) is some(original) {
+      state.accepts(original.inventory)
+        and state.characters.row(id) is some(character)
+        and state.receipts.row((original.migration, id)) is some(receipt)
+        and receipt.outcome.is_conversion()
+        and receipt.report is some(report)
+        and original.converted_version <= character.version
+        and if original.converted_version == character.version {
+          undoes(report.exchanges, character.inventory, original.inventory)
+        }
+    }
+  }
+}
+
+// If the last migration took an earlier one's old item from a character, they had been let keep it.
+// So a rollback can return it without undoing the earlier migration's work.
+pub spec fn took_retired_items_from_keepers(state: State) -> Bool {
+  every earlier: Text {
+    every character: Text {
+      every item: Text {
+        if state.last_started is some(last)
+            and earlier != last
+            and state.migrations.row(earlier) is some(migration)
+            and migration.progress.is_in_force()
+            and migration.recipes.has(item)
+            and state.receipts.row((last, character)) is some(receipt)
+            and receipt.outcome.is_conversion()
+            and receipt.report is some(report)
+            and taken_by(report.exchanges, item) > 0 {
+          state.receipts.row((earlier, character))?.outcome == :kept
+        }
+      }
+    }
   }
 }

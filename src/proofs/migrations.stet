@@ -3,11 +3,13 @@ part of migrations
 
 // The verdict was carried out on the character, and `receipt` records that.
 spec fn carries_out(judged: Verdict, was: Character, now: Character, receipt: Receipt?) -> Bool {
-  identical(receipt?.report, judged.change()?.report) and match judged {
-    :unaffected => identical(now, was) and receipt is none
-    :allowed(change) => receipt?.outcome == :converted and now.is_next_of(was, change.after)
-    :loses_too_much(_) | :too_rich => identical(now, was) and receipt?.outcome == :held
-  }
+  identical(receipt?.report, judged.change()?.report)
+    and receipt?.rollback is none
+    and match judged {
+      :unaffected => identical(now, was) and receipt is none
+      :allowed(change) => receipt?.outcome == :converted and now.is_next_of(was, change.after)
+      :loses_too_much(_) | :too_rich => identical(now, was) and receipt?.outcome == :held
+    }
 }
 
 // The character, if there is one, was judged by the migration's terms and dealt with accordingly.
@@ -29,6 +31,23 @@ spec fn was_visited(
     )
 }
 
+// Each character who was changed has their earlier inventory kept, and no other original has
+// changed.
+spec fn keeps_originals(before: State, after: State, id: Text) -> Bool {
+  every each: Text {
+    if before.characters.row(each) is some(was)
+        and after.characters.row(each) is some(now)
+        and now.version != was.version {
+      after.originals.row(each) is some(original)
+        and original.migration == id
+        and original.converted_version == now.version
+        and identical(original.inventory, was.inventory)
+    } else {
+      identical(after.originals.row(each), before.originals.row(each))
+    }
+  }
+}
+
 // Just those whom the migration has passed between the two states were visited, each of them once.
 spec fn visits_those_passed(before: State, after: State, id: Text, catalog: Catalog) -> Bool {
   before.migrations.row(id) is some(was)
@@ -48,6 +67,7 @@ spec fn visits_those_passed(before: State, after: State, id: Text, catalog: Cata
 spec fn advances(before: State, after: State, id: Text) -> Bool {
   before.migrations.row(id) is some(was)
     and after.migrations.row(id) is some(moved)
+    and not was.progress.is_undoing()
     and identical(moved, Migration { ..was, progress: moved.progress })
     and match moved.progress {
       :draft | :rolling_back(_) | :rolled_back => false
@@ -61,7 +81,7 @@ spec fn advances(before: State, after: State, id: Text) -> Bool {
     and has_same_other_receipts(before, after, id)
 }
 
-spec fn has_same_other_receipts(before: State, after: State, id: Text) -> Bool {
+pub spec fn has_same_other_receipts(before: State, after: State, id: Text) -> Bool {
   every key: (Text, Text) {
     key.0 == id or identical(after.receipts.row(key), before.receipts.row(key))
   }
@@ -73,8 +93,8 @@ spec fn starts(before: State, after: State, id: Text, recipes: Recipes) -> Bool 
     and after.last_started == id
     and after.can_give_all(recipes)
     and every item: Text {
-      (after.retired.row(item) is not none)
-        == (recipes.has(item) or before.retired.row(item) is not none)
+      is_new = recipes.has(item) and before.retired.row(item) is none
+      after.retired.row(item) == if is_new { some(id) } else { before.retired.row(item) }
     }
 }
 
@@ -102,6 +122,7 @@ spec fn visits(
     originals: after.originals,
   })
     and has_same_other_receipts(before, after, id)
+    and keeps_originals(before, after, id)
     and every each: Text {
       (had, has) = (before.characters.row(each), after.characters.row(each))
       receipt = after.receipts.row((id, each))
@@ -115,7 +136,7 @@ spec fn visits(
 }
 
 // How many stacks these characters carry between them.
-spec fn stacks_of(state: State, ids: [Text]) -> Int {
+pub spec fn stacks_of(state: State, ids: [Text]) -> Int {
   ids.sum(id => if state.characters.row(id) is some(each) {
     stacks_in(each.inventory.backpack)
   } else {
@@ -132,7 +153,10 @@ spec fn is_review(
   receipt: Receipt,
 ) -> Bool {
   before.receipts.row((id, character))?.outcome == :held
+    and not before.is_undoing(id)
+    and receipt.rollback is none
     and identical(after.receipts.row((id, character)), some(receipt))
+    and keeps_originals(before, after, id)
     and after.receipts.differs_only_at(before.receipts, (id, character))
     and identical(after, State {
       ..before,
@@ -148,6 +172,7 @@ spec fn is_review(
 proof fn portion_keeps_valid(before: State, after: State, id: Text, catalog: Catalog) {
   require is_valid(before), starts_if_draft(before, after, id), advances(before, after, id)
   require visits_those_passed(before, after, id, catalog), identical(after.items, before.items)
+  require keeps_originals(before, after, id)
   require every item: Text { identical(catalog.get(item), before.items.row(item)) }
   claim is_valid(after)
 
@@ -171,4 +196,8 @@ proof fn portion_keeps_valid(before: State, after: State, id: Text, catalog: Cat
   }
 
   prove validity.leaves_nobody_behind(after)
+  prove validity.retires_nothing_else(after)
+  prove validity.has_undone_those_passed(after)
+  prove validity.has_true_originals(after)
+  prove validity.took_retired_items_from_keepers(after)
 }
