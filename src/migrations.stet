@@ -276,6 +276,10 @@ pub fn approve(
   }
 
   state.receipts.put((id, character_id), receipt)
+  prove if is_valid(old state) { validity.keeps_every_limit(state) }
+  prove if is_valid(old state) { validity.has_true_originals(state) }
+  prove if is_valid(old state) { validity.took_retired_items_from_keepers(state) }
+  prove if is_valid(old state) { validity.leaves_nobody_behind(state) }
   receipt
 }
 
