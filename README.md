@@ -1,6 +1,6 @@
 # Player inventory migration
 
-An HTTP service that converts retired items across every saved inventory in a game. A designer uploads recipes, a producer tries them on everyone and sees who loses most, and then commits them in portions that survive a restart. Items are restacked, retired bags are emptied, gear that no longer fits comes off, and what there's no room for goes to the player's claim chest. A character who would lose too much is held for review. NOTES.md has the finer rules.
+An HTTP service that converts retired items across every saved inventory in a game. A designer uploads recipes, a producer tries them on everyone and sees who loses most, and then commits them in portions that survive a restart. Items are restacked, retired bags are emptied, gear that no longer fits comes off, and what there's no room for goes to the player's claim chest. A character who would lose too much is held for review, and the last migration can be rolled back. NOTES.md has the finer rules.
 
 ## Running it
 Build it with `stet build`, and give each role a comma-separated list of `name:token` pairs. Use random tokens, and a different one for each role.
@@ -35,7 +35,12 @@ call producer POST /migrations/$id/portions '{"size": 200}'   # so she's held.
 call producer POST /migrations/$id/receipts/ama/approve '{"accepted_loss": 6}'
 call game GET /characters/ama       # She has 14 coins, and 20 herbs in the sack.
 call game GET /players/nadia/chest  # The other 2 are here.
+
+call producer GET /migrations/$id/rollback                    # One would be restored,
+call producer POST /migrations/$id/rollback '{"size": 200}'   # and now she has her 35 old herbs.
 ```
+
+**For the game's programmers:** stop all trades of a migration's old items before its first portion. From then on, a save that gains one is refused. In a trade, the giver's save would be taken and the receiver's refused, so the items would be gone, unpaid.
 
 ## Routes
 Any token may read, and each write belongs to one role.
@@ -50,19 +55,29 @@ Any token may read, and each write belongs to one role.
 | `POST /characters/:id/claims` | game | Moves `{version, item, count}` from the chest to the backpack. Add `shelf` to take from another of the player's characters |
 | `POST /migrations` | designer | Uploads a draft. A recipe with no `gives` pays for every item |
 | `DELETE /migrations/:id` | designer | Discards a draft |
-| `GET /migrations`, `GET /migrations/:id` | | Shows the `stage`: `draft`, `committing`, `reviewing` or `done` |
+| `GET /migrations`, `GET /migrations/:id` | | Shows the `stage`: `draft`, `committing`, `reviewing`, `done`, `rolling_back` or `rolled_back` |
 | `GET /migrations/:id/trial` | | Tries it on everyone, and ranks players by loss. It takes `skip`, `limit` and `held=true` |
 | `GET /migrations/:id/trial/:character` | | Shows what one character would end up with |
 | `POST /migrations/:id/portions` | producer | Commits up to `{size}` more characters. Repeat it while the stage is `committing` |
-| `GET /migrations/:id/receipts`, `…/receipts/:character` | | Shows what was done to each character. `outcome=held` lists those to review |
+| `GET /migrations/:id/receipts`, `…/receipts/:character` | | Shows what was done to each character. `outcome=held` lists the holds, and `rollback=stands` those whose conversion stands |
 | `POST …/receipts/:character/approve` | producer | Converts a held character, if they lose no more than `{accepted_loss}` |
 | `POST …/receipts/:character/keep` | producer | Lets a held character keep their old items |
+| `POST /migrations/:id/rollback` | producer | Rolls back up to `{size}` more receipts of the last migration to start. Repeat it while the stage is `rolling_back` |
+| `GET /migrations/:id/rollback` | | Counts what that would do with the receipts that are left, and shows the `stage` |
 
 A trial gives each character a `forecast`: `unaffected`, `allowed`, `loses_too_much` or `too_rich`. Once a commit has begun, it may also be `settled`, if their receipt is final, or `still_held`, if they're no longer over a limit but have yet to be reviewed.
 
+A rollback gives each receipt a `rollback`, and replies with a count of each:
+- `restored`: They hadn't changed since their conversion, and have exactly their earlier inventory.
+- `reversed`: They gave back the new items and coins, got all their old items, and kept everything else.
+- `stands`: Nothing of theirs changed. `short_of` has the `coins` and `items` that they lack, and has none if a reversal would have made them too rich.
+- `untouched`: They were never converted, and any hold has lapsed.
+
+Once it has begun, the migration's portions, trials and reviews get 409 `rolled_back`. A rollback of any migration but the last to start gets 409 `not_last`.
+
 A list takes `limit`, and `from` with the `next` of the page before. A refusal looks like `{"error":"over_stack_limit","message":"…","about":"herb"}`. A write may have an `Idempotency-Key` header, but each name gets only 100,000 keys a day. Saves and claims are safe to repeat without one.
 
-On four cores, 10,000 characters with 64 stacks each took under a second to try, and about 3 seconds to commit. 200,000 took 16 and 68 seconds, and 1.6 GB.
+On four cores, 10,000 characters with 64 stacks each took under a second to try, and about 3 seconds each to commit and to roll back. 200,000 took 16 seconds to try, 72 to commit, 10 to 17 to look at a rollback, and 51 to 61 to carry it out. They took 1 GB before the commit and 4.8 GB after it, with a recipe for every stack. Of that, 1 GB is the inventory that's kept from before each character's latest conversion.
 
 ## How far it can be trusted
 **Proved of one conversion:**
@@ -73,37 +88,46 @@ On four cores, 10,000 characters with 64 stacks each took under a second to try,
 - Otherwise the verdict is "allowed" if the inventory's value drops by no more than the allowed loss, and "loses too much" if it drops by more. Value is the coins, and the price of all that's worn, carried or in the chest.
 - A report's `loss`, `unequipped` and `to_chest` say just what changed. Its `exchanges` follow the recipes, and account for every difference in items and coins.
 
+**Proved of one reversal:**
+- It returns all the old items on the receipt, and takes just the new items and coins. An inventory that kept the limits still does.
+- It's refused only if the character owns less than they were given, and then `short_of` is exact, or if the result would be over the limits on items or worth.
+- Items come off the shelf first, and gear is taken only if the shelf and the backpack have too few. The shelf only gets what the finished backpack has no room for. Nothing is put on but an old item, in the slot that it had.
+
 **Proved of each step:**
 - A portion carries out that verdict, once, on each character whom it passes, and touches nobody else. It always gets further or reaches the end. A held character isn't changed. It goes no further once it has read or saved 10,000 stacks.
 - An approval converts a held character only within the loss that was accepted, and letting them keep their items changes nothing of theirs.
+- A rollback is accepted just for the last migration to start. It deals once with each receipt that it passes, and touches nobody else. It restores those who haven't changed and whose earlier inventory was kept, and reverses the other conversions unless that's refused. It always gets further or reaches the end, and goes no further once it has read or saved 10,000 of its characters' stacks.
 - A trial lists everyone who is held, or has old items and isn't settled, and ranks players from the largest loss down. Each has the verdict on what they own now, and is only shown as `allowed` if a portion has yet to reach them.
 - A save is made from the latest version, and leaves the chest alone. For a character who exists, it's taken if it also keeps their player and the limits, and gains nothing retired.
 - A claim moves exactly its count from a shelf of the same player's to the backpack, and changes no other items or coins.
 
 **Proved for every route,** including any that's added later:
-- Everyone whom a migration has passed has none of its old items, then or ever after, unless they're held or were let keep them. Nobody whom it hasn't reached has a receipt, and a receipt is final unless it's a hold.
+- Everyone whom a migration has passed has none of its old items, then or ever after, unless they're held or were let keep them, or its own rollback has begun. Nobody whom it hasn't reached gets a receipt, and what a receipt says is final unless it's a hold.
 - A receipt for a conversion has the true loss, which was allowed or accepted.
-- Every saved inventory keeps every limit, and no character gains a retired item. Each change to a character raises their version by one, and they stay with their player.
-- One migration is open at a time. It never goes back, and only a draft is removed. Items and a migration's terms never change, and an item stays retired.
+- A conversion keeps the inventory that it replaced, and a character who hasn't changed since can only be rolled back to that.
+- A rollback returns all of a character's old items and takes just what they were given, or changes nothing of theirs. It comes to each receipt once, and `rolled_back` means that it has come to them all. Nobody is converted, held or reviewed once it has begun.
+- Every saved inventory keeps every limit, and only a rollback gives a character a retired item. Each change to a character raises their version by one, and they stay with their player.
+- One migration is open at a time. Its stage never goes back, and only a draft is removed. Items and a migration's terms never change. An item is retired just while a migration that names it has started, and its rollback hasn't.
 - Every route but `/healthz` needs a token.
 
 **Where the proofs stop:**
 - They cover calls that return, and so not a panic or a request that runs out of time or memory.
 - They take the store's word for its tables, and for saving a change whole or not at all.
-- Those about stored data assume that it was all saved by these routes, starting from an empty store (src/validity.stet). Nothing checks that at startup.
-- A portion retires just its recipes' old items, but no rule would stop a new route from retiring others.
+- Those about stored data assume that it was all saved by these routes, starting from an empty store (src/validity.stet). Nothing checks that at startup. Data from before rollbacks were added is taken to be valid too.
 - They use the code's own numbers for the limits, such as 1,000 stacks and 8 bags. Tests pin those.
 - Most rules for every route are proved as `State.rules` words them. That those words refuse a bad change is only tested.
 
 **Checked on every saved change,** which is refused otherwise, but not proved for every route:
-- Only a conversion adds to a chest. Apart from that, whatever leaves it stays with the same player.
-- Only a designer writes items and drafts, and only a producer commits or issues a receipt. Only the game changes a character without a new receipt.
+- Only a conversion or a rollback adds to a chest. Apart from those, whatever leaves it stays with the same player.
+- Only a designer writes items and drafts, and only a producer commits, rolls back or issues a receipt. Only the game changes a character without a new receipt, or a rollback on one.
 
-The proved rules in `State.rules` are checked there too. That a migration leaves nobody behind, and has no receipts ahead of itself, rests on the proof alone.
+The proved rules in `State.rules` are checked there too. That a migration or a rollback leaves nobody behind, that there are no receipts ahead of a migration, and which items are retired, rest on the proof alone.
 
 **Only tested:**
-- That handlers pass on what was sent and reply with what was saved, and that each role's token is told apart. The server is compared with a plain model through saves, claims, reviews and three migrations.
-- Crashes, power losses, a full disk, and racing or repeated requests. A script also kills the built server while it commits 5,000 characters.
+- That handlers pass on what was sent and reply with what was saved, and that each role's token is told apart. The server is compared with a plain model through saves, claims, reviews, three migrations and their rollbacks.
+- Crashes, power losses, a full disk, and racing or repeated requests. A script also kills the built server while it commits 5,000 characters, and while it rolls them back.
 - Which slot an item ends up in, and which items get the last slots. So it isn't proved that a stack outside any retired bag stays where it is, and out of the chest.
+- Which stack or gear slot a reversal takes from, and that old gear goes back on where it fits.
+- That looking at a rollback gives the counts that it will have, and the filters on receipts. That a trial is refused once a rollback has begun.
 - That a new character, a claim that fits, a first portion and a review are accepted, and that a new character's player has an id that fits in a path.
-- A trial's totals, ties, pages and `held=true`, and that it lists each character once and leaves out those who are settled. The counts in a portion's reply, and that it keeps to its `size` and doesn't end too soon.
+- A trial's totals, ties, pages and `held=true`, and that it lists each character once and leaves out those who are settled. The counts in the reply to a portion or a rollback, and that it keeps to its `size` and doesn't end too soon.
