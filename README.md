@@ -107,7 +107,7 @@ On four cores, 10,000 characters with 64 stacks each took under a second to try,
 - A conversion keeps the inventory that it replaced, and a character who hasn't changed since can only be rolled back to that.
 - A rollback returns all of a character's old items and takes just what they were given, or changes nothing of theirs. It comes to each receipt once, and `rolled_back` means that it has come to them all. Nobody is converted, held or reviewed once it has begun.
 - Every saved inventory keeps every limit, and only a rollback gives a character a retired item. Each change to a character raises their version by one, and they stay with their player.
-- One migration is open at a time. Its stage never goes back, and only a draft is removed. Items and a migration's terms never change. An item is retired just while a migration that names it has started, and its rollback hasn't.
+- One migration is open at a time. It only goes forward, with any rollback as its last step, and only a draft is removed. Items and a migration's terms never change. An item is retired just while a migration that names it has started, and its rollback hasn't.
 - Every route but `/healthz` needs a token.
 
 **Where the proofs stop:**
