@@ -1,7 +1,7 @@
 # Notes
 
 ## Open questions about the spec
-- **Does the allowed loss apply to a rollback?** It's assumed not to. Undoing a recipe that was too generous lowers a character's value, but only by what the conversion added, and a producer asked for it. The alternative is to let such a conversion stand.
+- **Does a rollback take back an approval's extra coins?** It's assumed to, since they were paid for the old items, and rule 8 takes back all that was given for those. So a character who has spent them is short, and their conversion stands. The alternative is to leave the coins with those who have played since, who would then have both their old items and the payment.
 
 ## Rules that must always hold
 1. Each of my old items is kept, converted or paid for exactly once, even if the service restarts or a request is repeated.
@@ -14,6 +14,8 @@
 8. A rollback gives me back all my old items and takes back exactly what I was given for them, or it changes nothing of mine. It does so once at most, even across restarts and repeated requests.
 9. If I haven't changed since my conversion, a rollback gives me back exactly the inventory that I had.
 10. These rules hold during and after a rollback, which is the only way that a retired item returns.
+11. I'm paid an approval's extra coins together with my conversion, and once at most, even across restarts and repeated requests.
+12. My receipt gives just what I was paid and what I really lost, which is no more than the producer accepted.
 
 ## Other rules
 **Items and saves**
@@ -39,14 +41,16 @@
 - The first portion retires the old items. No other migration can start until every held character has been reviewed, or this one is `rolled_back`.
 - A portion goes in order of character id, and ends early at about 10,000 stacks, counting each inventory before or after its conversion, whichever is larger. A character with no old items gets no receipt.
 - A held character can go on playing. An approval applies to what they have then, and its outcome is `nothing_left` if they've used up their old items.
+- An approval's extra coins, of which up to a trillion may be offered, are cut to what the character would lose then. So someone who would lose nothing, or has no old items left, gets none. The accepted loss is compared with the loss that's left.
 - A character whose result would be over the limits on items or worth is held as `too_rich`, and can't be approved while that's so.
 
 **Rolling back**
 - Only the migration that started last can be rolled back. Further calls succeed and change nothing, until another migration starts.
 - From the first call on, its portions, trials, previews and reviews are refused, and its old items are no longer retired. Those that an earlier migration retired stay so, though their owners still get them back.
 - A call goes through the receipts in order of character id, and ends early as a portion does. It counts the largest of a character's inventory now, after the rollback and before the conversion, and the lists in their receipt.
+- The allowed loss doesn't apply to a rollback. Undoing a recipe that was too generous takes the gain back, with no hold.
 - A receipt keeps what it said, so a hold that has lapsed still has the outcome `held`.
-- A converted character is `restored` if their version hasn't risen since. Otherwise they're `reversed` if they own all the new items and coins that they were given, counting gear, bags and their own shelf.
+- A converted character is `restored` if their version hasn't risen since. Otherwise they're `reversed` if they own all the new items and coins that they were given, counting gear, bags and their own shelf. The coins that they were given include any extra ones.
 - A conversion `stands` if they own less, or if reversing it would put them over the limits on items or worth. In the second case, `short_of` has no coins and no items.
 - A reversal takes items from the shelf, then from the backpack, and last from what's worn. In the backpack it starts at the last stack, and a bag's contents come just after the bag. In what's worn, it starts with the slots that had old items.
 - A bag that's taken is emptied, and so is any bag inside it. An old item that was worn goes back in its slot, if that's now empty and the item fits. The rest join a stack of their kind, take a free slot or go to the chest, as in a conversion. Stacks that stay keep their order, and new ones come after them.
