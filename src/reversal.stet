@@ -19,21 +19,36 @@ pub type Reversal =
   | short(Shortfall)
   | too_rich  // The result would have too many items or too much value to save.
 
+spec fn coins_given(exchanges: [Exchange], extra_coins: Coins) -> Int {
+  exchanges.sum(each => each.coins) + extra_coins
+}
+
 // In going from `was` to `now`, all the old items came back, and just what was given for them left.
-pub spec fn undoes(exchanges: [Exchange], was: Inventory, now: Inventory) -> Bool {
-  now.coins == was.coins - exchanges.sum(each => each.coins) and every item: Text {
+// `extra_coins` is what an approval paid for them on top of the exchanges.
+pub spec fn undoes(
+  exchanges: [Exchange],
+  extra_coins: Coins,
+  was: Inventory,
+  now: Inventory,
+) -> Bool {
+  now.coins == was.coins - coins_given(exchanges, extra_coins) and every item: Text {
     now.held(item) == was.held(item) + taken_by(exchanges, item) - given_by(exchanges, item)
   }
 }
 
-pub spec fn owns_all_given(owner: Inventory, exchanges: [Exchange]) -> Bool {
-  owner.coins >= exchanges.sum(each => each.coins)
+pub spec fn owns_all_given(owner: Inventory, exchanges: [Exchange], extra_coins: Coins) -> Bool {
+  owner.coins >= coins_given(exchanges, extra_coins)
     and every item: Text { owner.held(item) >= given_by(exchanges, item) }
 }
 
-// Whether this lists just what the exchanges gave and the owner lacks.
-pub spec fn Shortfall.is_true_of(self, owner: Inventory, exchanges: [Exchange]) -> Bool {
-  @coins == max(exchanges.sum(each => each.coins) - owner.coins, 0) and every item: Text {
+// Whether this lists just what the owner was given and lacks.
+pub spec fn Shortfall.is_true_of(
+  self,
+  owner: Inventory,
+  exchanges: [Exchange],
+  extra_coins: Coins,
+) -> Bool {
+  @coins == max(coins_given(exchanges, extra_coins) - owner.coins, 0) and every item: Text {
     lacking = given_by(exchanges, item) - owner.held(item)
     if lacking > 0 {
       @items.get(item) is some(count) and count == lacking
@@ -47,39 +62,41 @@ pub spec fn Shortfall.is_true_of(self, owner: Inventory, exchanges: [Exchange]) 
 pub fn judge(
   owner: Inventory,
   exchanges: [Exchange],
+  extra_coins: Coins,
   once_worn: Map<Text, Text>,
   catalog: Catalog,
 ) -> Reversal {
-  claim (result is :short(_)) == not owns_all_given(owner, exchanges)
-  claim if result is :short(shortfall) { shortfall.is_true_of(owner, exchanges) }
+  claim (result is :short(_)) == not owns_all_given(owner, exchanges, extra_coins)
+  claim if result is :short(shortfall) { shortfall.is_true_of(owner, exchanges, extra_coins) }
   claim if result is not :short(_) {
     (result is :too_rich)
-      == undo(owner, exchanges, once_worn, catalog).is_over_wealth_limits(catalog)
+      == undo(owner, exchanges, extra_coins, once_worn, catalog).is_over_wealth_limits(catalog)
   }
 
   claim if result is :reversed(after) {
-    identical(after, undo(owner, exchanges, once_worn, catalog)) and undoes(exchanges, owner, after)
+    identical(after, undo(owner, exchanges, extra_coins, once_worn, catalog))
+      and undoes(exchanges, extra_coins, owner, after)
   }
 
   // A result that the store refused would stop the rollback for good.
   claim if owner.is_sound(catalog) and result is :reversed(after) { after.may_be_saved(catalog) }
 
-  shortfall = shortfall_of(owner, exchanges)
+  shortfall = shortfall_of(owner, exchanges, extra_coins)
   if not shortfall.is_empty() { return :short(shortfall) }
 
-  after = undo(owner, exchanges, once_worn, catalog)
+  after = undo(owner, exchanges, extra_coins, once_worn, catalog)
   if after.is_too_rich(catalog) { :too_rich } else { :reversed(after) }
 }
 
-// A conversion's exchanges, added up. It took the old items, and gave the new ones and the coins.
+// A whole conversion, added up. It took the old items, and gave the new ones and the coins.
 data Trade { old_items: Tally = Tally {}, new_items: Tally = Tally {}, coins: Coins = 0 }
 
-fn Trade.of(exchanges: [Exchange]) -> Trade {
-  claim result.coins == exchanges.sum(each => each.coins)
+fn Trade.of(exchanges: [Exchange], extra_coins: Coins) -> Trade {
+  claim result.coins == coins_given(exchanges, extra_coins)
   claim every item: Text { result.old_items.of(item) == taken_by(exchanges, item) }
   claim every item: Text { result.new_items.of(item) == given_by(exchanges, item) }
 
-  var trade = Trade {}
+  var trade = Trade { coins: extra_coins }
   for each in exchanges {
     trade.old_items.add(each.item, each.converted + each.compensated)
     if each.new_item is some(new_item) { trade.new_items.add(new_item, each.new_count) }
@@ -90,10 +107,15 @@ fn Trade.of(exchanges: [Exchange]) -> Trade {
 }
 
 // Whether `now` differs from `was` by just the old items' return, and the loss of what was given.
-pub fn is_undone(exchanges: [Exchange], was: Inventory, now: Inventory) -> Bool {
-  claim result == undoes(exchanges, was, now)
+pub fn is_undone(
+  exchanges: [Exchange],
+  extra_coins: Coins,
+  was: Inventory,
+  now: Inventory,
+) -> Bool {
+  claim result == undoes(exchanges, extra_coins, was, now)
 
-  trade = Trade.of(exchanges)
+  trade = Trade.of(exchanges, extra_coins)
   var with_old = was.tally(), with_new = now.tally()
   with_old.add_all(trade.old_items)
   with_new.add_all(trade.new_items)
@@ -102,11 +124,11 @@ pub fn is_undone(exchanges: [Exchange], was: Inventory, now: Inventory) -> Bool 
     and with_new.counts.all((item, count) => with_old.of(item) == count)
 }
 
-fn shortfall_of(owner: Inventory, exchanges: [Exchange]) -> Shortfall {
-  claim result.is_true_of(owner, exchanges)
-  claim result.is_empty() == owns_all_given(owner, exchanges)
+fn shortfall_of(owner: Inventory, exchanges: [Exchange], extra_coins: Coins) -> Shortfall {
+  claim result.is_true_of(owner, exchanges, extra_coins)
+  claim result.is_empty() == owns_all_given(owner, exchanges, extra_coins)
 
-  (trade, owned) = (Trade.of(exchanges), owner.tally())
+  (trade, owned) = (Trade.of(exchanges, extra_coins), owner.tally())
   var missing = Map<Text, Size>()
   for item, count in trade.new_items.counts {
     if count > owned.of(item) { missing[item] = count - owned.of(item) }
@@ -119,11 +141,12 @@ fn shortfall_of(owner: Inventory, exchanges: [Exchange]) -> Shortfall {
 fn undo(
   owner: Inventory,
   exchanges: [Exchange],
+  extra_coins: Coins,
   once_worn: Map<Text, Text>,
   catalog: Catalog,
 ) -> Inventory {
-  proved require owns_all_given(owner, exchanges)
-  claim undoes(exchanges, owner, result)
+  proved require owns_all_given(owner, exchanges, extra_coins)
+  claim undoes(exchanges, extra_coins, owner, result)
   claim result.level == owner.level and result.backpack_slots == owner.backpack_slots
   claim if owner.is_sound(catalog) { result.is_sound(catalog) }
 
@@ -147,7 +170,7 @@ fn undo(
     owner.worn.get(slot) == id or (once_worn.get(slot) == id and taken_by(exchanges, id) > 0)
   }
 
-  trade = Trade.of(exchanges)
+  trade = Trade.of(exchanges, extra_coins)
   var after = copy owner, due = copy trade.new_items, loose = Tally {}
   after.coins -= trade.coins
   take_shelved(edit after.chest, edit due)

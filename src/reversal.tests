@@ -13,7 +13,7 @@ fn reversed(
 ) -> Inventory {
   expect owner.flaw(catalog()) is none
   :reversed(after) =
-    judge(owner, exchanges, Map.of_pairs(once_worn), catalog()) else panic("it wasn't reversed")
+    judge(owner, exchanges, 0, Map.of_pairs(once_worn), catalog()) else panic("it wasn't reversed")
   expect after.flaw(catalog()) is none
   after
 }
@@ -84,8 +84,16 @@ test "a shortfall counts what all the exchanges gave" {
   ]
 
   owner = Inventory { ..carrying(1, [stack("herb", 3)]), coins: 7 }
-  expect judge(owner, exchanges, Map(), catalog())
+  expect judge(owner, exchanges, 0, Map(), catalog())
     == :short(Shortfall { coins: 1, items: Map.of_pairs([("herb", 1)]) })
+}
+
+test "extra coins are taken back with those of the exchanges, and count toward a shortfall" {
+  exchanges = [Exchange { ..exchange("old_herb", 3, "herb", 2), compensated: 2, coins: 14 }]
+  owner = Inventory { ..carrying(1, [stack("herb", 2)]), coins: 20 }
+  expect judge(owner, exchanges, 6, Map(), catalog())
+    == :reversed(carrying(1, [stack("old_herb", 5)]))
+  expect judge(owner, exchanges, 7, Map(), catalog()) == :short(Shortfall { coins: 1 })
 }
 
 test "a reversal may reach the limits on items and worth, but not pass them" {
@@ -93,7 +101,7 @@ test "a reversal may reach the limits on items and worth, but not pass them" {
   var hoarder = carrying(1, [stack("herb")])
   hoarder.chest.add("stone", 1_000_000_000 - 3 + over)
   miser = Inventory { ..carrying(1, [stack("herb")]), coins: 1_000_000_000_000 - 30 + over }
-  reversal = judge(each(hoarder, miser), [exchange("old_herb", 3, "herb", 1)], Map(), catalog())
+  reversal = judge(each(hoarder, miser), [exchange("old_herb", 3, "herb", 1)], 0, Map(), catalog())
   expect if over == 0 { reversal is :reversed(_) } else { reversal is :too_rich }
 }
 
@@ -127,9 +135,10 @@ test "a reversal agrees with a model that takes one item at a time" (seed: u64) 
   var rng = random.new(seed)
   (before, recipes) = (any_inventory(edit rng), any_recipes(edit rng))
   converted = conversion.convert(before, recipes, catalog())
+  extra_coins = rng.below(2) * rng.below(50)
 
   // Since then, they've done nothing, or have come by other things.
-  var owner = copy converted.inventory
+  var owner = Inventory { ..converted.inventory, coins: converted.inventory.coins + extra_coins }
   if rng.below(4) > 0 {
     owner = any_inventory(edit rng)
     owner.coins += rng.below(200)
@@ -152,8 +161,8 @@ test "a reversal agrees with a model that takes one item at a time" (seed: u64) 
     }
   }
 
-  coins = owner.coins - (converted.inventory.coins - before.coins)
-  reversal = judge(owner, converted.exchanges, before.worn, catalog())
+  coins = owner.coins - (converted.inventory.coins - before.coins) - extra_coins
+  reversal = judge(owner, converted.exchanges, extra_coins, before.worn, catalog())
   if coins < 0 or not missing.is_empty() {
     expect reversal == :short(Shortfall { coins: max(-coins, 0), items: missing })
     return
@@ -163,7 +172,9 @@ test "a reversal agrees with a model that takes one item at a time" (seed: u64) 
   expect singles(after) == (owned + old_items).sorted() and after.coins == coins
   expect after.flaw(catalog()) is none
 
-  var due = Trade.of(converted.exchanges).new_items, shelf = copy owner.chest, loose = Tally {}
+  var due = Trade.of(converted.exchanges, extra_coins).new_items
+  var shelf = copy owner.chest
+  var loose = Tally {}
   take_shelved(edit shelf, edit due)
   expect in_a_row(take_carried(owner.backpack, edit due, edit loose))
     == model_backpack(owner, given)

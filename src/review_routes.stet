@@ -24,14 +24,26 @@ data ReceiptView is Json {
   at: Moment,
   reviewer: Text?,
   accepted_loss: Coins?,
+  extra_coins: Coins?,
   report: Report?,
   rollback: Rollback?,
   short_of: Shortfall?,
 }
 
 fn ReceiptView.of(character: Str, receipt: Receipt) -> ReceiptView {
-  Receipt { outcome, report, at, reviewer, accepted_loss, rollback, short_of } = receipt
-  ReceiptView { character, outcome, at, reviewer, accepted_loss, report, rollback, short_of }
+  Receipt { outcome, report, at, reviewer, accepted_loss, extra_coins, rollback, short_of } =
+    receipt
+  ReceiptView {
+    character,
+    outcome,
+    at,
+    reviewer,
+    accepted_loss,
+    extra_coins: if extra_coins > 0 { extra_coins } else { none },
+    report,
+    rollback,
+    short_of,
+  }
 }
 
 data Wanted is http.Query {

@@ -197,7 +197,8 @@ fn Undoing.of(
   }
 
   report = receipt.report else panic("a conversion has a report")
-  match take reversal.judge(character.inventory, report.exchanges, worn_in(original), catalog) {
+  (owner, once_worn) = (character.inventory, worn_in(original))
+  match take reversal.judge(owner, report.exchanges, receipt.extra_coins, once_worn, catalog) {
     :reversed(after) => Undoing { rollback: :reversed, after }
     :short(short_of) => Undoing { rollback: :stands, short_of }
     :too_rich => Undoing { rollback: :stands, short_of: Shortfall {} }

@@ -97,6 +97,7 @@ pub data Receipt {
   at: Moment,
   reviewer: Text? = none,
   accepted_loss: Coins? = none,
+  extra_coins: Coins = 0,  // what an approval paid on top of the report's exchanges
   rollback: Rollback? = none,
   short_of: Shortfall? = none,  // for a conversion that stands
 }
@@ -108,6 +109,7 @@ fn Receipt.repeats(self, earlier: Receipt) -> Bool {
     and @at == earlier.at
     and @reviewer == earlier.reviewer
     and @accepted_loss == earlier.accepted_loss
+    and @extra_coins == earlier.extra_coins
 }
 
 // What a character had before a migration converted them, and the version that it left them at.
@@ -491,7 +493,7 @@ fn Receipt.rollback_is_borne_out(
   if not @outcome.is_conversion() { return @rollback == :untouched and now == was }
 
   report = @report else return false
-  is_returned = is_undone(report.exchanges, was.inventory, now.inventory)
+  is_returned = is_undone(report.exchanges, @extra_coins, was.inventory, now.inventory)
   if before.original_of(migration, id) is some(original)
       and original.converted_version == was.version {
     return @rollback == :restored and is_returned and now.inventory == original.inventory

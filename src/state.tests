@@ -79,6 +79,10 @@ fn issue(edit state: State, outcome: Outcome, loss: Int, accepted_loss: Coins? =
   state.receipts.put(("m", "ama"), Receipt { outcome, report, at: Moment.epoch(), accepted_loss })
 }
 
+fn set_extra_coins(edit state: State, extra_coins: Coins) {
+  _ = state.receipts.update(("m", "ama"), receipt => receipt.extra_coins = extra_coins)
+}
+
 // Takes all of Ama's herbs for these coins.
 fn pay_ama(edit state: State, coins: Coins) {
   inventory = Inventory { ..carrying(1, []), coins }
@@ -376,6 +380,17 @@ test "a character who has changed gets the whole exchange back, or keeps what th
   expect broken_by_undo(before, :restored, owning(2, 0)) == undo_rule
   expect broken_by_undo(before, :stands, carrying(1, [])) == undo_rule
   expect broken_by_undo(before, :untouched) == undo_rule
+}
+
+test "a rollback takes back the extra coins too, and leaves them on the receipt" {
+  var before = undoing(played: true)
+  set_extra_coins(edit before, 3)
+  expect broken_by_undo(before, :reversed, owning(2, 5)) is none
+  expect broken_by_undo(before, :reversed, owning(2, 8)) == undo_rule
+  expect broken_by(before, role: :producer, make_edit: state => {
+    set_extra_coins(edit state, 0)
+    undo(edit state, :reversed, owning(2, 8))
+  }) == "a receipt is final unless it's a hold"
 }
 
 test "a receipt is rolled back once, by a producer, in a rollback, and keeps what it said" {

@@ -122,7 +122,7 @@ pub spec fn has_undone_those_passed(state: State) -> Bool {
 }
 
 // An original may be saved again. Until its character changes, doing so undoes just the exchanges
-// on their receipt.
+// and the extra coins on their receipt.
 pub spec fn has_true_originals(state: State) -> Bool {
   every id: Text {
     if state.originals.row(id) is some(original) {
@@ -133,7 +133,7 @@ pub spec fn has_true_originals(state: State) -> Bool {
         and receipt.report is some(report)
         and original.converted_version <= character.version
         and if original.converted_version == character.version {
-          undoes(report.exchanges, character.inventory, original.inventory)
+          undoes(report.exchanges, receipt.extra_coins, character.inventory, original.inventory)
         }
     }
   }
