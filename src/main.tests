@@ -556,6 +556,7 @@ test "a character who would be too rich is held, and can only keep their items" 
       == "too_rich"
     expect commit(migration).int_at("held") == 1
     expect refusal(approve(migration, "ama", 0)) == "409 too_rich"
+    expect refusal(pay(migration, "ama", 0, extra_coins: 6)) == "409 too_rich"
     expect keep(migration, "ama").status() == 200
   })
 }
@@ -973,6 +974,125 @@ test "herbs that another character claims during a rollback aren't also taken ba
       "v3 0c herb:20",
       "v2 0c herb:20",
     ) | (409, "v3 0c old_herb:25", "v1 0c herb:5")
+  })
+}
+
+// The cases of extra coins. Ama is held at version 1, since her 35 old herbs would lose her 6.
+fn with_ama_held(scene: fn(Str)) {
+  with_workshop(() => {
+    save_own("ama", old_herbs(35))
+    migration = draft(allowed_loss: 0)
+    expect commit(migration).int_at("held") == 1
+    expect_still_held(migration)
+    scene(migration)
+  })
+}
+
+// The outcome, extra coins and loss on Ama's receipt, as in "approved 4 2". A dash is one that's
+// left out.
+fn terms_of_ama(migration: Str) -> Text {
+  receipt = json.parse(game().get("{migration}/receipts/ama").body)
+  numbers = [receipt.at("extra_coins"), receipt.at("report").at("loss")].map(number => {
+    if number.opt_int() is some(given) { "{given}" } else { "-" }
+  })
+
+  "{receipt.at("outcome").text()} {numbers.join(" ")}"
+}
+
+fn expect_still_held(migration: Str) {
+  expect terms_of_ama(migration) == "held - 6" and summary("ama") == "v1 0c old_herb:35"
+}
+
+fn pay(migration: Str, character: Str, accepted_loss: Int, extra_coins: Int) -> Reply {
+  body = json.object().put("accepted_loss", accepted_loss).put("extra_coins", extra_coins).finish()
+  producer().post("{migration}/receipts/{character}/approve", body)
+}
+
+test "an approval can pay the whole difference, and only once" {
+  with_ama_held(migration => {
+    receipt = pay(migration, "ama", 0, extra_coins: 6)
+    expect summary("ama") == "v2 20c herb:20 herb:2" and terms_of_ama(migration) == "approved 6 0"
+    expect receipt.int_at("accepted_loss") == 0 and receipt.int_at("report.exchanges.0.coins") == 14
+    expect producer().get(migration).text_at("stage") == "done"
+
+    power_loss()
+    start([])
+    expect game().get("{migration}/receipts/ama").body == receipt.body
+    expect game().get("{migration}/receipts").json_at("receipts.0") == receipt.body
+    expect refusal(pay(migration, "ama", 0, extra_coins: 6)) == "409 not_held"
+    expect summary("ama") == "v2 20c herb:20 herb:2"
+  })
+}
+
+test "an approval can pay part of the difference, if it accepts the rest" {
+  with_ama_held(migration => {
+    refused = pay(migration, "ama", 1, extra_coins: 4)
+    expect refusal(refused) == "409 loses_too_much"
+    expect refused.text_at("message") == "the character would lose 2"
+    expect_still_held(migration)
+    expect pay(migration, "ama", 2, extra_coins: 4).status() == 200
+    expect summary("ama") == "v2 18c herb:20 herb:2" and terms_of_ama(migration) == "approved 4 2"
+  })
+}
+
+test "no more extra is paid than the loss, however much is offered or accepted" {
+  with_ama_held(migration => {
+    _ = pay(migration, "ama", each(6, Int.max_value()), extra_coins: 1_000_000_000_000)
+    expect summary("ama") == "v2 20c herb:20 herb:2" and terms_of_ama(migration) == "approved 6 0"
+  })
+}
+
+test "the extra coins go by what the character has at the approval" {
+  with_ama_held(migration => {
+    (played, ama, terms) = each(
+      (old_herbs(34), "v3 10c herb:20 herb:2", "approved 3 0"),
+      (old_herbs(33), "v3 0c herb:20 herb:2", "approved - 0"),
+      (carrying(2, []), "v2 0c", "nothing_left - -"),
+    )
+
+    save_own("ama", played, 1)
+    expect pay(migration, "ama", 0, extra_coins: 6).status() == 200
+    expect summary("ama") == ama and terms_of_ama(migration) == terms
+  })
+}
+
+test "a character who now gains is paid nothing extra, and keeps the gain" {
+  with_workshop(() => {
+    save_own("ama", carrying(2, [stack("old_herb"), stack("rock")]))
+    recipes = `{"old_herb":{"coins_per_leftover":0},"rock":{"coins_per_leftover":5}}`
+    migration = draft(recipes, allowed_loss: 0)
+    expect commit(migration).int_at("held") == 1
+    save_own("ama", carrying(2, [stack("rock")]), 1)
+    _ = pay(migration, "ama", 0, extra_coins: 6)
+    expect summary("ama") == "v3 5c" and terms_of_ama(migration) == "approved - -4"
+  })
+}
+
+test "an approval with no extra coins has none on its receipt" {
+  with_ama_held(migration => {
+    body = each(`{"accepted_loss":6}`, `{"accepted_loss":6,"extra_coins":0}`)
+    expect not producer().post("{migration}/receipts/ama/approve", body).contains("extra_coins")
+    expect summary("ama") == "v2 14c herb:20 herb:2" and terms_of_ama(migration) == "approved - 6"
+  })
+}
+
+test "only a producer pays extra coins, and only a whole number from 0 to a trillion" {
+  with_ama_held(migration => {
+    (path, body) = ("{migration}/receipts/ama/approve", `{"accepted_loss":0,"extra_coins":6}`)
+    for extra in ["-1", "1.5", `"six"`, `"6"`, "1000000000001", "null"] {
+      expect producer().post(path, body.replace("6", extra)).status() == 400
+    }
+
+    for other in [game(), designer()] { expect other.post(path, body).status() == 403 }
+    expect_still_held(migration)
+  })
+}
+
+test "a character who has the most worth that's allowed can be paid the whole difference" {
+  with_ama_held(migration => {
+    save_own("ama", Inventory { ..old_herbs(35), coins: 1_000_000_000_000 - 350 }, 1)
+    expect pay(migration, "ama", 0, extra_coins: 1_000_000_000_000).int_at("extra_coins") == 6
+    expect summary("ama") == "v3 {1_000_000_000_000 - 330}c herb:20 herb:2"
   })
 }
 

@@ -11,7 +11,7 @@ import ./recipes { Recipes }
 import ./replies { about }
 import ./state { Character, Migration, Original, Progress, Receipt, State, one_catalog_decides }
 import ./validity { is_valid }
-import ./verdict { Verdict }
+import ./verdict { Change, Report, Verdict }
 
 // Fails unless the recipes name only items in the catalog, and give none that's retired.
 pub fn check_items(state: State, recipes: Recipes) {
@@ -224,13 +224,15 @@ fn save_converted(edit state: State, migration: Str, id: Str, was: Character, af
 }
 
 // Converts a held character. They may have played since they were held, so this works the loss out
-// afresh, and refuses if it's more than the producer has accepted.
+// afresh. It pays up to `extra_coins` of that, and refuses if the rest is more than the producer
+// has accepted.
 pub fn approve(
   edit state: State,
   tx: Tx,
   id: Str,
   character_id: Str,
   accepted_loss: Coins,
+  extra_coins: Coins,
 ) -> Receipt {
   claim if succeeds { is_review(old state, state, id, character_id, result) }
   claim if succeeds {
@@ -239,13 +241,15 @@ pub fn approve(
       and state.characters.row(character_id) is some(now)
       and result.accepted_loss == accepted_loss
       and match verdict.judge(was.inventory, terms.recipes, accepted_loss, (old state).catalog()) {
-        :unaffected => result.outcome == :nothing_left and identical(now, was)
-        :allowed(change) => {
+        :unaffected =>
+          result.outcome == :nothing_left and result.extra_coins == 0 and identical(now, was)
+        :allowed(change) | :loses_too_much(change) => {
           result.outcome == :approved
-            and identical(result.report, some(change.report))
-            and now.is_next_of(was, change.after)
+            and result.extra_coins == min(extra_coins, max(change.report.loss, 0))
+            and change.report.loss - result.extra_coins <= accepted_loss
+            and carries_out_with_extra(change, was, now, result)
         }
-        :loses_too_much(_) | :too_rich => false
+        :too_rich => false
       }
   }
 
@@ -262,21 +266,28 @@ pub fn approve(
     accepted_loss,
   }
 
-  match verdict.judge(character.inventory, migration.recipes, accepted_loss, state.catalog()) {
+  var judged = verdict.judge(character.inventory, migration.recipes, accepted_loss, state.catalog())
+  match edit judged {
     :unaffected => receipt.outcome = :nothing_left
-    :allowed(change) => {
-      proof one_catalog_decides(state, change.after, (old state).catalog())
+    :allowed(change) | :loses_too_much(change) => {
+      receipt.extra_coins = change.pay_toward_loss(extra_coins)
+      if change.report.loss > accepted_loss {
+        fail error.conflict("the character would lose {change.report.loss}", code: "loses_too_much")
+      }
+
       save_converted(edit state, id, character_id, character, change.after)
       receipt.report = change.report
-    }
-    :loses_too_much(change) => {
-      fail error.conflict("the character would lose {change.report.loss}", code: "loses_too_much")
     }
     :too_rich => fail error.conflict("the character would be too rich to save", code: "too_rich")
   }
 
   state.receipts.put((id, character_id), receipt)
-  prove if is_valid(old state) { validity.keeps_every_limit(state) }
+  prove if is_valid(old state) { validity.keeps_every_limit(state) } by {
+    if state.characters.row(character_id) is some(now) {
+      one_catalog_decides(state, now.inventory, (old state).catalog())
+    }
+  }
+
   prove if is_valid(old state) { validity.has_true_originals(state) }
   prove if is_valid(old state) { validity.took_retired_items_from_keepers(state) }
   prove if is_valid(old state) { validity.leaves_nobody_behind(state) }

@@ -89,7 +89,8 @@ fn show(_: SignedIn<Text>, request: Request, id: Str, character: Str) -> Receipt
   ReceiptView.of(character, error.found(receipt))
 }
 
-data Approval is Json { accepted_loss: Coins }
+type ExtraCoins = Int where 0 <= it <= 1_000_000_000_000
+data Approval is Json { accepted_loss: Coins, extra_coins: ExtraCoins = 0 }
 
 fn approve(
   producer: Producer,
@@ -99,7 +100,8 @@ fn approve(
   sent: Approval,
 ) -> Response {
   database.write(request, producer.caller, (state, tx) => {
-    receipt = migrations.approve(edit state, tx, id, character, sent.accepted_loss)
+    receipt =
+      migrations.approve(edit state, tx, id, character, sent.accepted_loss, sent.extra_coins)
     http.json_of(200, ReceiptView.of(character, receipt))
   })
 }

@@ -44,6 +44,14 @@ spec fn lists_gains(gains: Map<Text, Size>, before: Tally, after: Tally) -> Bool
 
 pub data Change { after: Inventory, report: Report }
 
+// Adds coins that make up for the loss, as far as those offered go, and returns how many.
+pub fn Change.pay_toward_loss(edit self, offered: Coins) -> Coins {
+  paid = min(offered, max(@report.loss, 0))
+  @after.coins += paid
+  @report.loss -= paid
+  paid
+}
+
 pub type Verdict =
   | unaffected  // The character has no item that the recipes retire.
   | allowed(Change)

@@ -12,6 +12,21 @@ spec fn carries_out(judged: Verdict, was: Character, now: Character, receipt: Re
     }
 }
 
+// The change was made to the character, and the receipt's extra coins were paid on top of it. The
+// receipt has the change's report, with that much less of a loss.
+spec fn carries_out_with_extra(
+  change: Change,
+  was: Character,
+  now: Character,
+  receipt: Receipt,
+) -> Bool {
+  now.is_next_of(was, Inventory { ..change.after, coins: now.inventory.coins })
+    and now.inventory.coins == change.after.coins + receipt.extra_coins
+    and receipt.report is some(report)
+    and identical(report, Report { ..change.report, loss: report.loss })
+    and report.loss == change.report.loss - receipt.extra_coins
+}
+
 // The character, if there is one, was judged by the migration's terms and dealt with accordingly.
 spec fn was_visited(
   was: Character?,
