@@ -467,6 +467,8 @@ fn Receipt.is_borne_out(
   migration = after.migrations.get(migration_id) else return false
   was = before.characters.get(character_id) else return false
   now = after.characters.get(character_id) else return false
+  if @extra_coins > 0 and @outcome != :approved { return false }
+
   has_old_items = has_any(now.inventory, migration.recipes)
   allowed_loss = match @outcome {
     :held | :kept => return now == was
@@ -475,8 +477,14 @@ fn Receipt.is_borne_out(
     :approved => @accepted_loss else return false
   }
 
+  report = @report else return false
   loss = before.worth_of(was.inventory) - after.worth_of(now.inventory)
-  @report is some(report) and report.loss == loss and loss <= allowed_loss and not has_old_items
+  paid = now.inventory.coins - was.inventory.coins
+  report.loss == loss
+    and loss <= allowed_loss
+    and not has_old_items
+    and paid - @extra_coins == report.exchanges.sum(each => each.coins)
+    and (@extra_coins == 0 or loss >= 0)  // Extra coins never make a gain.
 }
 
 // Whether a change did to the character what this receipt's `rollback` says.

@@ -74,8 +74,18 @@ fn migrating(herbs: StackSize) -> State {
   state
 }
 
+// Gives Ama a receipt that says that two herbs were exchanged for 2 coins.
 fn issue(edit state: State, outcome: Outcome, loss: Int, accepted_loss: Coins? = none) {
-  report = Report { loss, exchanges: [], unequipped: [], to_chest: Map() }
+  paid = Exchange {
+    item: "herb",
+    converted: 0,
+    compensated: 2,
+    coins: 2,
+    new_item: none,
+    new_count: 0,
+  }
+
+  report = Report { loss, exchanges: [paid], unequipped: [], to_chest: Map() }
   state.receipts.put(("m", "ama"), Receipt { outcome, report, at: Moment.epoch(), accepted_loss })
 }
 
@@ -139,6 +149,35 @@ test "a receipt says what a producer's change did, within the allowed loss" {
   expect broken_by(migrating(2), state => issue(edit state, :converted, 0), :producer) == rule
   expect broken_by(migrating(2), state => issue(edit state, :held, 8), :designer) == rule
   expect broken_by(held, state => issue(edit state, :nothing_left, 0), :producer) == rule
+}
+
+// Whether the rules let a producer take Ama's two herbs, which are worth 10, for these coins. Her
+// receipt has the true loss.
+fn may_pay(outcome: Outcome, coins: Coins, extra_coins: Coins) -> Bool {
+  var before = migrating(2)
+  if outcome == :approved { issue(edit before, :held, 8) }
+  broken = broken_by(before, role: :producer, make_edit: state => {
+    state.originals.put("ama", original_of_ama(before))
+    pay_ama(edit state, coins)
+    issue(edit state, outcome, 10 - coins, accepted_loss: 8)
+    set_extra_coins(edit state, extra_coins)
+  })
+
+  broken is none
+}
+
+test "only an approval pays extra coins, up to the loss, and its receipt says how many" {
+  expect may_pay(:approved, 5, extra_coins: 3) and may_pay(:approved, 10, extra_coins: 8)
+  expect not may_pay(:approved, 11, extra_coins: 9)
+  expect not may_pay(:approved, 5, extra_coins: each(0, 2, 4))
+  expect may_pay(:converted, 2, extra_coins: 0) and not may_pay(:converted, 5, extra_coins: 3)
+
+  var held = migrating(2)
+  issue(edit held, :held, 8)
+  expect broken_by(held, role: :producer, make_edit: state => {
+    issue(edit state, :kept, 8)
+    set_extra_coins(edit state, 3)
+  }) == "a receipt says what a producer's change did, within the allowed loss"
 }
 
 // Converts Ama's two herbs, and keeps this as what she had.
@@ -325,19 +364,6 @@ fn undoing(played: Bool) -> State {
   var state = migrated_to(:rolling_back("aba"))
   state.retired.put("herb", "earlier")
   convert_ama(edit state, original_of_ama(state))
-  paid = Exchange {
-    item: "herb",
-    converted: 0,
-    compensated: 2,
-    coins: 2,
-    new_item: none,
-    new_count: 0,
-  }
-
-  _ = state.receipts.update(("m", "ama"), receipt => {
-    receipt.report = Report { loss: 8, exchanges: [paid], unequipped: [], to_chest: Map() }
-  })
-
   if played { change(edit state, "ama", ama => ama.inventory.coins = 10) }
   state
 }
