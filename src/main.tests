@@ -1096,6 +1096,77 @@ test "a character who has the most worth that's allowed can be paid the whole di
   })
 }
 
+test "whatever fails while two producers pay, the extra coins come once, with the conversion" {
+  set_time_limit(120s)
+  with_ama_held(migration => {
+    replies = simulate(() => tasks.map_index(2, i => pay(migration, "ama", 2, extra_coins: 4 + i)))
+    power_loss()
+    start([])
+    terms = terms_of_ama(migration)
+    expect (terms, summary("ama")) is ("held - 6", "v1 0c old_herb:35")
+      | ("approved 4 2", "v2 18c herb:20 herb:2")
+      | ("approved 5 1", "v2 19c herb:20 herb:2")
+    for i, reply in replies {
+      if reply.end is :status(200) { expect terms == "approved {4 + i} {2 - i}" }
+    }
+  })
+}
+
+test "a payment that's repeated with its idempotency key is made once, even after a restart" {
+  with_ama_held(migration => {
+    (path, body) = ("{migration}/receipts/ama/approve", `{"accepted_loss":0,"extra_coins":6}`)
+    retrying = producer().with_header("idempotency-key", "approval-0123456789abcdef")
+    first = retrying.post(path, body)
+    power_loss()
+    start([])
+    expect retrying.post(path, body).body == first.body and first.int_at("extra_coins") == 6
+    expect summary("ama") == "v2 20c herb:20 herb:2"
+  })
+}
+
+test "a save that races a payment is either what's paid for or refused" {
+  with_ama_held(migration => {
+    (saved, _) = simulate(only: [], () => {
+      tasks.all(() => save("ama", old_herbs(34), 1, "ama"), () => pay(migration, "ama", 0, 6))
+    })
+
+    ending = (saved.status(), terms_of_ama(migration), summary("ama"))
+    expect ending is (200, "approved 3 0", "v3 10c herb:20 herb:2")
+      | (409, "approved 6 0", "v2 20c herb:20 herb:2")
+  })
+}
+
+fn converted_herbs(coins: Coins) -> Inventory {
+  Inventory { ..carrying(2, [stack("herb", 20), stack("herb", 2)]), coins }
+}
+
+test "a rollback takes back the extra coins, whether or not the character has played since" {
+  with_ama_held(migration => {
+    _ = pay(migration, "ama", 0, extra_coins: 6)
+    (coins, rollback, ama) = each(
+      (none, "restored", "v3 0c old_herb:35"),
+      (some(20), "reversed", "v4 0c old_herb:35"),
+      (some(120), "reversed", "v4 100c old_herb:35"),
+    )
+
+    if coins is some(now) { save_own("ama", converted_herbs(now), 2) }
+    expect look_first(migration).int_at(rollback) == 1
+      and roll_back(migration).int_at(rollback) == 1
+    expect summary("ama") == ama and terms_of_ama(migration) == "approved 6 0"
+  })
+}
+
+test "a conversion stands if the character has spent any of the extra coins" {
+  with_ama_held(migration => {
+    _ = pay(migration, "ama", 0, extra_coins: 6)
+    save_own("ama", converted_herbs(19), 2)
+    expect counts(look_first(migration)) == "done 0 0 1 0"
+    expect counts(roll_back(migration)) == "rolled_back 0 0 1 0"
+    expect_own("ama", 3, converted_herbs(19))
+    expect game().get("{migration}/receipts/ama").json_at("short_of") == `{"coins":1,"items":{}}`
+  })
+}
+
 fn draft_of(plan: Plan) -> Text {
   recipe = json.object()
     .put("batch", plan.batch)
