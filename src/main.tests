@@ -1212,9 +1212,14 @@ fn step_both(edit studio: Studio, edit rng: random.Rng, paths: [Text], may_roll_
       size = 1 + rng.below(3)
       expect error_of(commit(path, size)) == studio.commit(plan, size)
     }
-    8 | 9 => {
+    8 => {
       accepted = rng.below(12)
       expect error_of(approve(path, held.name, accepted)) == studio.review(plan, held, accepted)
+    }
+    9 => {
+      (accepted, offered) = (rng.below(12), rng.below(12))
+      expect error_of(pay(path, held.name, accepted, offered))
+        == studio.review(plan, held, accepted, offered)
     }
     10 => expect error_of(keep(path, held.name)) == studio.review(plan, held, none)
     11 => {
@@ -1274,6 +1279,7 @@ fn expect_migration_of(studio: Studio, plan: Plan, path: Str) {
     outcome = if receipt.status() == 404 { none } else { some(receipt.text_at("outcome")) }
     expect outcome == studio.outcomes.get((plan, who))
     expect json.parse(receipt.body).at("rollback").opt_text() == studio.rollbacks.get((plan, who))
+    expect json.parse(receipt.body).at("extra_coins").opt_int() == studio.extras.get((plan, who))
     if studio.trial_refusal(plan) != "" { continue }
     forecast = studio.forecast(plan, who)
     expect producer().get("{path}/trial/{who}").text_at("forecast") == forecast
@@ -1328,7 +1334,7 @@ fn set_up_studio(name: Str) -> Customer {
   _ = roll_back(mistake, 1)
   migration = draft()
   _ = commit(migration, 3)
-  _ = approve(migration, "ama", 6)
+  _ = pay(migration, "ama", 2, extra_coins: 4)
   _ = claim_herbs("ama", 5, 1, "abe")
   _ = keep(migration, "bih")
   _ = draft(`{"herb":{"gives":{"item":"stone","count":9},"coins_per_leftover":0}}`)

@@ -51,10 +51,10 @@ pub fn Owner.loss(self, plan: Plan) -> Int? {
   if @owned(plan.takes) == 0 { none } else { @worth() - @converted(plan).worth() }
 }
 
-// This is none unless they still own all that the plan gave them for what they had `before`.
-fn Owner.reversed(self, plan: Plan, before: Owner) -> Owner? {
+// This is none unless they still own all that they were given for what they had `before`.
+fn Owner.reversed(self, plan: Plan, before: Owner, extra: Int) -> Owner? {
   old_count = before.owned(plan.takes)
-  (made, paid) = (old_count / plan.batch * plan.count, old_count % plan.batch * plan.pays)
+  (made, paid) = (old_count / plan.batch * plan.count, old_count % plan.batch * plan.pays + extra)
   if @owned(plan.gives) < made or @coins < paid { return none }
 
   var after = Owner { ..self, version: @version + 1, coins: @coins - paid }
@@ -72,6 +72,7 @@ pub data Studio {
   passed: [Int; 3] = [0; 3],  // how many characters each Plan has visited
   outcomes: Map<(Plan, Who), Text> = Map(),
   before: Map<(Plan, Who), Owner> = Map(),  // for each conversion
+  extras: Map<(Plan, Who), Int> = Map(),    // for each approval that paid any
   last_started: Plan? = none,
   undone: Set<Plan> = Set(),  // those whose rollback has begun
   rollbacks: Map<(Plan, Who), Text> = Map(),
@@ -159,7 +160,7 @@ fn Studio.convert(edit self, plan: Plan, who: Who) {
 }
 
 // With no `accepted` loss, the character keeps their items.
-pub fn Studio.review(edit self, plan: Plan, who: Who, accepted: Int?) -> Text {
+pub fn Studio.review(edit self, plan: Plan, who: Who, accepted: Int?, offered: Int = 0) -> Text {
   if @undone.has(plan) { return "rolled_back" }
   if not @outcomes.has((plan, who)) { return "not_found" }
   if not @is_held(plan, who) { return "not_held" }
@@ -168,8 +169,12 @@ pub fn Studio.review(edit self, plan: Plan, who: Who, accepted: Int?) -> Text {
     (none, _) => "kept"
     (some(_), none) => "nothing_left"
     (some(most), some(loss)) => {
-      if loss > most { return "loses_too_much" }
+      var extra = 0
+      while extra < offered and extra < loss { extra += 1 }
+      if loss - extra > most { return "loses_too_much" }
       @convert(plan, who)
+      @owners[Int(who)].coins += extra
+      if extra > 0 { @extras[(plan, who)] = extra }
       "approved"
     }
   }
@@ -205,6 +210,7 @@ fn Studio.undo(edit self, plan: Plan, who: Who) -> Text {
     return "restored"
   }
 
-  @owners[Int(who)] = now.reversed(plan, before) else return "stands"
+  extra = @extras.get((plan, who)) else 0
+  @owners[Int(who)] = now.reversed(plan, before, extra) else return "stands"
   "reversed"
 }
