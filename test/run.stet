@@ -1,5 +1,6 @@
 // Migrates thousands of characters through the built server, some of them as large as a save can
 // be, and kills it partway. Then it adds up what everyone owns, and does the same for a rollback.
+// Last, a migration that pays too little holds the largest characters, who are paid the difference.
 import exec
 import json { Json }
 import settings
@@ -56,15 +57,18 @@ fn catalog() -> Text {
   json.object().object("items", items).finish()
 }
 
-// Three old items become two new ones, leftovers are paid in full, and sacks shrink to pouches.
-fn migration() -> Text {
+// Three old items become two new ones, and sacks shrink to pouches. A leftover is worth 10.
+fn migration(coins_per_leftover: Int) -> Text {
   var recipes =
     json.object().raw("sack", `{"gives":{"item":"pouch","count":1},"coins_per_leftover":0}`)
   for kind in 0..kinds {
     gives = json.object().put("item", "new{kind}").put("count", 2)
     recipes = recipes.object(
       "old{kind}",
-      json.object().put("batch", 3).object("gives", gives).put("coins_per_leftover", 10),
+      json.object()
+        .put("batch", 3)
+        .object("gives", gives)
+        .put("coins_per_leftover", coins_per_leftover),
     )
   }
 
@@ -132,10 +136,11 @@ fn save(game: web.Client, number: Int, sent: Save) {
   _ = game.request("/characters/c{number}", web.Request { method: "PUT", body: :json(body) })
 }
 
-// These recipes neither make nor destroy value, so an item that's lost or paid twice would show.
-fn check_character(game: web.Client, number: Int) {
+// With leftovers paid in full, these recipes neither make nor destroy value, so an item that's lost
+// or paid twice would show.
+fn check_character(game: web.Client, number: Int, earned: Int = 0) {
   now = game.get_json<Save>("/characters/c{number}")
-  var total = now.coins + worth(now.backpack)
+  var total = now.coins - earned + worth(now.backpack)
   for shelf in game.get_json<Chest>("/players/p{number}/chest").shelves {
     for item, count in shelf.items { total += count * price_of(item) }
   }
@@ -170,6 +175,12 @@ fn check_rolled_back(game: web.Client, number: Int) {
   }
 }
 
+fn pay_the_difference(game: web.Client, id: Str, number: Int) {
+  body = `{"accepted_loss":0,"extra_coins":1000000000000}`
+  _ = client("producer").post("/migrations/{id}/receipts/c{number}/approve", :json(body))
+  check_character(game, number, earned_by(number))
+}
+
 fn main() {
   var server = start()
   (game, designer) = (client("game"), client("designer"))
@@ -177,7 +188,7 @@ fn main() {
   characters = ordinary_characters + largest_characters
   _ = tasks.map_index(characters, max_tasks: 16, number => save(game, number, character(number)))
 
-  id = designer.post_json<Draft>("/migrations", migration()).id
+  id = designer.post_json<Draft>("/migrations", migration(coins_per_leftover: 10)).id
   totals = designer.get_json<Trial>("/migrations/{id}/trial").totals
   if totals != (Totals { allowed: characters, lost: 0, gained: 0 }) {
     panic("the trial found {totals}")
@@ -198,5 +209,13 @@ fn main() {
 
   finish_with_kills(edit server, id, "rollback", "rolled_back")
   _ = tasks.map_index(characters, max_tasks: 16, number => check_rolled_back(game, number))
+
+  stingy = designer.post_json<Draft>("/migrations", migration(coins_per_leftover: 7)).id
+  while next_portion(stingy, "portions") != "reviewing" {}
+  _ = tasks.map_index(
+    largest_characters,
+    max_tasks: 16,
+    number => pay_the_difference(game, stingy, number),
+  )
   if exec.stop(server, :term, 10s) is not :exited(0) { panic("the server didn't stop cleanly") }
 }
