@@ -60,12 +60,21 @@ pub fn commit_portion(edit state: State, id: Str, size: PortionSize, now: Moment
       and keeps_originals(old state, state, id)
   }
 
+  claim if succeeds { keeps_receipts_and_players(old state, state) }
   claim if succeeds and is_valid(old state) {
     visits_those_passed(old state, state, id, (old state).catalog())
   }
 
   claim if succeeds and is_valid(old state) { is_valid(state) } by {
     portion_keeps_valid(old state, state, id, (old state).catalog())
+  }
+
+  claim every each: Text {
+    if succeeds and is_valid(old state) { records_visit(old state, state, id, each) }
+  } by {
+    if succeeds and is_valid(old state) {
+      portion_records_visit(old state, state, id, each, (old state).catalog())
+    }
   }
 
   check_not_undoing(state, id)
@@ -94,6 +103,7 @@ fn visit_each(
   proved require every i in 1..ids.size { ids[i - 1] < ids[i] }
   claim min(1, ids.size) <= result.visited <= ids.size
   claim visits(old state, state, id, migration, ids[..result.visited], catalog)
+  claim keeps_receipts_and_players(old state, state)
 
   // It goes no further once it has read, or saved, a portion's worth of stacks.
   claim result.visited <= 1
@@ -104,6 +114,7 @@ fn visit_each(
   for done, character_id in ids {
     invariant portion.visited == done
     invariant visits(old state, state, id, migration, ids[..done], catalog)
+    invariant keeps_receipts_and_players(old state, state)
     invariant stacks_of(old state, ids[..done]) <= work < max_portion_work
     invariant stacks_of(state, ids[..done]) <= work
 
@@ -253,6 +264,34 @@ pub fn approve(
       }
   }
 
+  // The receipt has what they were really paid and what they really lost, and nobody gains by extra
+  // coins.
+  claim if succeeds and result.report is some(report) {
+    (old state).characters.row(character_id) is some(was)
+      and state.characters.row(character_id) is some(now)
+      and now.inventory.coins
+        == was.inventory.coins + report.exchanges.sum(each => each.coins) + result.extra_coins
+      and report.loss
+        == was.inventory.value((old state).catalog()) - now.inventory.value((old state).catalog())
+      and report.loss <= accepted_loss
+      and (result.extra_coins == 0 or report.loss >= 0)
+  }
+
+  // It's taken if what's offered and what's accepted cover the loss between them.
+  claim if (old state).receipts.row((id, character_id))?.outcome == :held
+      and not (old state).is_undoing(id)
+      and (old state).migrations.row(id) is some(terms)
+      and (old state).characters.row(character_id) is some(was) {
+    succeeds
+      == match verdict.judge(was.inventory, terms.recipes, accepted_loss, (old state).catalog()) {
+        :unaffected => true
+        :allowed(change) | :loses_too_much(change) =>
+          change.report.loss <= accepted_loss + extra_coins
+        :too_rich => false
+      }
+  }
+
+  claim if fails { identical(state, old state) }
   claim if succeeds and is_valid(old state) { is_valid(state) }
 
   check_held(state, id, character_id)

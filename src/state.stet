@@ -457,7 +457,7 @@ fn only_claims(before: State, after: State, shelf: Tally, now: Character) -> Boo
 
 // Whether a change did to the character what this receipt says. It values the saved inventories
 // itself, so it doesn't rely on the conversion or its verdict.
-fn Receipt.is_borne_out(
+pub fn Receipt.is_borne_out(
   self,
   before: State,
   after: State,
@@ -511,7 +511,7 @@ fn Receipt.rollback_is_borne_out(
 }
 
 // Whether this change converted the character from this inventory.
-fn Original.is_borne_out(self, before: State, after: State, id: Str) -> Bool {
+pub fn Original.is_borne_out(self, before: State, after: State, id: Str) -> Bool {
   after.last_started == @migration
     and settles(before, after, id)
     and before.characters.read(id, was => was.inventory == @inventory) == true

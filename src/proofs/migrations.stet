@@ -5,6 +5,7 @@ part of migrations
 spec fn carries_out(judged: Verdict, was: Character, now: Character, receipt: Receipt?) -> Bool {
   identical(receipt?.report, judged.change()?.report)
     and receipt?.rollback is none
+    and (receipt?.extra_coins else 0) == 0
     and match judged {
       :unaffected => identical(now, was) and receipt is none
       :allowed(change) => receipt?.outcome == :converted and now.is_next_of(was, change.after)
@@ -61,6 +62,27 @@ spec fn keeps_originals(before: State, after: State, id: Text) -> Bool {
       identical(after.originals.row(each), before.originals.row(each))
     }
   }
+}
+
+// No receipt that was there has changed, and nobody has another player.
+spec fn keeps_receipts_and_players(before: State, after: State) -> Bool {
+  (every key: (Text, Text) {
+    before.receipts.row(key) is none or identical(after.receipts.row(key), before.receipts.row(key))
+  })
+    and every each: Text {
+      after.characters.row(each)?.player == before.characters.row(each)?.player
+    }
+}
+
+// If the character has a new receipt or a new original, it passes the store's own check of it.
+spec fn records_visit(before: State, after: State, id: Text, each: Text) -> Bool {
+  (if before.receipts.row((id, each)) is none and after.receipts.row((id, each)) is some(receipt) {
+    if receipt.is_borne_out(before, after, id, each) returns is_true { is_true }
+  })
+    and if after.originals.row(each) is some(original)
+        and not identical(before.originals.row(each), some(original)) {
+          original.is_borne_out(before, after, each)
+        }
 }
 
 // Just those whom the migration has passed between the two states were visited, each of them once.
@@ -215,4 +237,39 @@ proof fn portion_keeps_valid(before: State, after: State, id: Text, catalog: Cat
   prove validity.has_undone_those_passed(after)
   prove validity.has_true_originals(after)
   prove validity.took_retired_items_from_keepers(after)
+}
+
+proof fn portion_records_visit(
+  before: State,
+  after: State,
+  id: Text,
+  each: Text,
+  catalog: Catalog,
+) {
+  require is_valid(before), starts_if_draft(before, after, id), advances(before, after, id)
+  require visits_those_passed(before, after, id, catalog), identical(after.items, before.items)
+  require keeps_originals(before, after, id)
+  require every item: Text { identical(catalog.get(item), before.items.row(item)) }
+  claim records_visit(before, after, id, each)
+
+  was = before.characters.row(each) else return
+  now = after.characters.row(each) else return
+  terms = after.migrations.row(id) else return
+  prove before.describes(was.inventory, catalog) and after.describes(now.inventory, catalog)
+  if before.receipts.row((id, each)) is none and after.receipts.row((id, each)) is some(receipt) {
+    prove receipt.extra_coins == 0
+    prove receipt.outcome is :held | :converted
+    prove if receipt.outcome == :held { identical(now, was) }
+    prove if receipt.outcome == :converted {
+      receipt.report is some(report)
+        and report.loss == was.inventory.value(catalog) - now.inventory.value(catalog)
+        and report.loss <= terms.allowed_loss
+        and now.inventory.coins == was.inventory.coins + report.exchanges.sum(one => one.coins)
+        and validity.has_no_old_items(now.inventory, terms.recipes)
+    }
+  }
+
+  prove if now.version != was.version { before.receipts.row((id, each)) is none }
+  prove if now.version != was.version { after.receipts.row((id, each))?.outcome == :converted }
+  prove if now.version != was.version { after.last_started == id }
 }
