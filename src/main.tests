@@ -1325,7 +1325,7 @@ test "the server agrees with a plain model when those migrations are rolled back
 // search to start from.
 fn set_up_studio(name: Str) -> Customer {
   _ = designer().post("/items", json.object().put("items", catalog()).finish())
-  for id in ["ama", "bih", "eto"] { _ = save(id, old_herbs(5), player: name) }
+  for id in ["ama", "bih", "che", "eto"] { _ = save(id, old_herbs(5), player: name) }
   _ = save("abe", carrying(1, [stack("old_herb", 36)]), player: name)
   mistake = draft(allowed_loss: 6)
   _ = commit(mistake, 2)
@@ -1333,8 +1333,9 @@ fn set_up_studio(name: Str) -> Customer {
   _ = roll_back(mistake, 1)
   _ = roll_back(mistake, 1)
   migration = draft()
-  _ = commit(migration, 3)
-  _ = pay(migration, "ama", 2, extra_coins: 4)
+  _ = commit(migration, 4)
+  _ = approve(migration, "ama", 6)
+  _ = pay(migration, "che", 2, extra_coins: 4)
   _ = claim_herbs("ama", 5, 1, "abe")
   _ = keep(migration, "bih")
   _ = draft(`{"herb":{"gives":{"item":"stone","count":9},"coins_per_leftover":0}}`)
