@@ -32,8 +32,8 @@ id=$(call designer POST /migrations '{"title": "New herbs", "allowed_loss": 5, "
 
 call producer GET /migrations/$id/trial                       # Ama would lose 6,
 call producer POST /migrations/$id/portions '{"size": 200}'   # so she's held.
-call producer POST /migrations/$id/receipts/ama/approve '{"accepted_loss": 6}'
-call game GET /characters/ama       # She has 14 coins, and 20 herbs in the sack.
+call producer POST /migrations/$id/receipts/ama/approve '{"accepted_loss": 2, "extra_coins": 4}'
+call game GET /characters/ama       # She has 14 + 4 coins, and 20 herbs in the sack.
 call game GET /players/nadia/chest  # The other 2 are here.
 
 call producer GET /migrations/$id/rollback                    # One would be restored,
@@ -60,16 +60,18 @@ Any token may read, and each write belongs to one role.
 | `GET /migrations/:id/trial/:character` | | Shows what one character would end up with |
 | `POST /migrations/:id/portions` | producer | Commits up to `{size}` more characters. Repeat it while the stage is `committing` |
 | `GET /migrations/:id/receipts`, `…/receipts/:character` | | Shows what was done to each character. `outcome=held` lists the holds, and `rollback=stands` those whose conversion stands |
-| `POST …/receipts/:character/approve` | producer | Converts a held character, if they lose no more than `{accepted_loss}` |
+| `POST …/receipts/:character/approve` | producer | Converts a held character, if they lose no more than `{accepted_loss}`. Add `extra_coins` to pay toward their loss |
 | `POST …/receipts/:character/keep` | producer | Lets a held character keep their old items |
 | `POST /migrations/:id/rollback` | producer | Rolls back up to `{size}` more receipts of the last migration to start. Repeat it while the stage is `rolling_back` |
 | `GET /migrations/:id/rollback` | | Counts what that would do with the receipts that are left, and shows the `stage` |
 
 A trial gives each character a `forecast`: `unaffected`, `allowed`, `loses_too_much` or `too_rich`. Once a commit has begun, it may also be `settled`, if their receipt is final, or `still_held`, if they're no longer over a limit but have yet to be reviewed.
 
+An approval's `extra_coins` is a whole number from 0 to a trillion, and is 0 if it's left out. No more is paid than the character would lose, so a large number pays the whole difference. If the loss that's left is over `accepted_loss`, the reply is 409 `loses_too_much`, and nothing is paid. The receipt's `extra_coins` is what was paid, and is left out if nothing was. Its report has the `loss` that's left, and its `exchanges` have just what the recipes paid.
+
 A rollback gives each receipt a `rollback`, and replies with a count of each:
 - `restored`: They hadn't changed since their conversion, and have exactly their earlier inventory.
-- `reversed`: They gave back the new items and coins, got all their old items, and kept everything else.
+- `reversed`: They gave back the new items and coins, including any extra coins, got all their old items, and kept everything else.
 - `stands`: Nothing of theirs changed. `short_of` has the `coins` and `items` that they lack, and has none if a reversal would have made them too rich.
 - `untouched`: They were never converted, and any hold has lapsed.
 
@@ -89,13 +91,14 @@ On four cores, 10,000 characters with 64 stacks each took under a second to try,
 - A report's `loss`, `unequipped` and `to_chest` say just what changed. Its `exchanges` follow the recipes, and account for every difference in items and coins.
 
 **Proved of one reversal:**
-- It returns all the old items on the receipt, and takes just the new items and coins. An inventory that kept the limits still does.
+- It returns all the old items on the receipt, and takes just the new items and coins, including any extra coins. An inventory that kept the limits still does.
 - It's refused only if the character owns less than they were given, and then `short_of` is exact, or if the result would be over the limits on items or worth.
 - Items come off the shelf first, and gear is taken only if the shelf and the backpack have too few. The shelf only gets what the finished backpack has no room for. Nothing is put on but an old item, in the slot that it had.
 
 **Proved of each step:**
 - A portion carries out that verdict, once, on each character whom it passes, and touches nobody else. It always gets further or reaches the end. A held character isn't changed. It goes no further once it has read or saved 10,000 stacks.
-- An approval converts a held character only within the loss that was accepted, and letting them keep their items changes nothing of theirs.
+- An approval pays the extra coins that were offered, or the character's whole loss if that's less, in the same step as their conversion. Someone who loses nothing gets none, and a portion never pays any.
+- An approval is taken just if the character is held, wouldn't be too rich, and is left with no more of a loss than was accepted, unless the rollback has begun. It ends the hold, so it can't pay twice, and one that's refused changes nothing. Letting them keep their items changes nothing of theirs.
 - A rollback is accepted just for the last migration to start. It deals once with each receipt that it passes, and touches nobody else. It restores those who haven't changed and whose earlier inventory was kept, and reverses the other conversions unless that's refused. It always gets further or reaches the end, and goes no further once it has read or saved 10,000 of its characters' stacks.
 - A trial lists everyone who is held, or has old items and isn't settled, and ranks players from the largest loss down. Each has the verdict on what they own now, and is only shown as `allowed` if a portion has yet to reach them.
 - A save is made from the latest version, and leaves the chest alone. For a character who exists, it's taken if it also keeps their player and the limits, and gains nothing retired.
@@ -103,7 +106,7 @@ On four cores, 10,000 characters with 64 stacks each took under a second to try,
 
 **Proved for every route,** including any that's added later:
 - Everyone whom a migration has passed has none of its old items, then or ever after, unless they're held or were let keep them, or its own rollback has begun. Nobody whom it hasn't reached gets a receipt, and what a receipt says is final unless it's a hold.
-- A receipt for a conversion has the true loss, which was allowed or accepted.
+- A receipt for a conversion has just the coins that were paid, and the true loss, which was allowed or accepted. Only an approval has extra coins, and they never turn a loss into a gain.
 - A conversion keeps the inventory that it replaced, and a character who hasn't changed since can only be rolled back to that.
 - A rollback returns all of a character's old items and takes just what they were given, or changes nothing of theirs. It comes to each receipt once, and `rolled_back` means that it has come to them all. Nobody is converted, held or reviewed once it has begun.
 - Every saved inventory keeps every limit, and only a rollback gives a character a retired item. Each change to a character raises their version by one, and they stay with their player.
@@ -124,10 +127,10 @@ On four cores, 10,000 characters with 64 stacks each took under a second to try,
 The proved rules in `State.rules` are checked there too. That a migration or a rollback leaves nobody behind, that there are no receipts ahead of a migration, and which items are retired, rest on the proof alone.
 
 **Only tested:**
-- That handlers pass on what was sent and reply with what was saved, and that each role's token is told apart. The server is compared with a plain model through saves, claims, reviews, three migrations and their rollbacks.
+- That handlers pass on what was sent and reply with what was saved, that `extra_coins` is kept to its range, and that each role's token is told apart. The server is compared with a plain model through saves, claims, reviews with and without extra coins, three migrations and their rollbacks.
 - Crashes, power losses, a full disk, and racing or repeated requests. A script also kills the built server while it commits 5,000 characters, and while it rolls them back.
 - Which slot an item ends up in, and which items get the last slots. So it isn't proved that a stack outside any retired bag stays where it is, and out of the chest.
 - Which stack or gear slot a reversal takes from, and that old gear goes back on where it fits.
 - That looking at a rollback gives the counts that it will have, and the filters on receipts. That a trial is refused once a rollback has begun.
-- That a new character, a claim that fits, a first portion and a review are accepted, and that a new character's player has an id that fits in a path.
+- That a new character, a claim that fits, a first portion and letting a character keep their items are accepted, and that a new character's player has an id that fits in a path.
 - A trial's totals, ties, pages and `held=true`, and that it lists each character once and leaves out those who are settled. The counts in the reply to a portion or a rollback, and that it keeps to its `size` and doesn't end too soon.
