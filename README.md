@@ -83,38 +83,41 @@ On four cores, 10,000 characters with 64 stacks each took under a second to try,
 
 ## How far it can be trusted
 **Proved of one conversion:**
-- Every item that no recipe retires is still owned, whether it's worn, in a bag at any depth or in the chest. No retired item remains. The character gains exactly the new items and coins that the recipes give for all that they owned.
-- An inventory that kept the limits on stack sizes, slots, gear, the number of stacks and nesting still does. One that would be over the limits on items or worth is judged `too_rich`, and no other is.
+- No item that has a recipe remains. Every other item is still owned, whether it's worn, in a bag at any depth or in the chest. The character gains exactly the new items and coins that the recipes give for all that they owned.
+- An inventory that kept the limits on stack sizes, slots, gear, the number of stacks and nesting still does.
 - The chest keeps all but its retired items, and only gains an item if the finished backpack has no room for one more of it.
 - Gear that isn't retired stays on. A new item that fits the old one's slot is worn there, unless all that were made of it are being worn.
-- Otherwise the verdict is "allowed" if the inventory's value drops by no more than the allowed loss, and "loses too much" if it drops by more. Value is the coins, and the price of all that's worn, carried or in the chest.
+- The verdict is `too_rich` just if the result would be over the limits on items or worth. Otherwise it's `allowed` if the inventory's value drops by no more than the allowed loss, and `loses_too_much` if it drops by more. Value is the coins, and the price of all that's worn, carried or in the chest.
 - A report's `loss`, `unequipped` and `to_chest` say just what changed. Its `exchanges` follow the recipes, and account for every difference in items and coins.
 
-**Proved of one reversal:**
+**Proved of one reversal,** which undoes the conversion of a character who has changed since:
 - It returns all the old items on the receipt, and takes just the new items and coins, including any extra coins. An inventory that kept the limits still does.
 - It's refused only if the character owns less than they were given, and then `short_of` is exact, or if the result would be over the limits on items or worth.
 - Items come off the shelf first, and gear is taken only if the shelf and the backpack have too few. The shelf only gets what the finished backpack has no room for. Nothing is put on but an old item, in the slot that it had.
 
 **Proved of each step:**
-- A portion carries out that verdict, once, on each character whom it passes, and touches nobody else. It always gets further or reaches the end. A held character isn't changed. It goes no further once it has read or saved 10,000 stacks.
+- A portion judges each character whom it passes, once. It converts those who are `allowed`, and changes no other inventory. Those who would lose too much or be too rich are held. It always gets further or reaches the end, and goes no further once it has read or saved 10,000 stacks.
 - An approval pays the extra coins that were offered, or the character's whole loss if that's less, in the same step as their conversion. Someone who loses nothing gets none, and a portion never pays any.
-- An approval is taken just if the character is held, wouldn't be too rich, and is left with no more of a loss than was accepted, unless the rollback has begun. It ends the hold, so it can't pay twice, and one that's refused changes nothing. Letting them keep their items changes nothing of theirs.
+- Until a rollback begins, an approval is taken just if the character is held, wouldn't be too rich, and is left with no more of a loss than was accepted. It ends the hold, so it can't pay twice. One that's refused changes nothing.
+- Letting a held character keep their old items changes nothing of theirs.
 - A rollback is accepted just for the last migration to start. It deals once with each receipt that it passes, and touches nobody else. It restores those who haven't changed and whose earlier inventory was kept, and reverses the other conversions unless that's refused. It always gets further or reaches the end, and goes no further once it has read or saved 10,000 of its characters' stacks.
-- A trial lists everyone who is held, or has old items and isn't settled, and ranks players from the largest loss down. Each has the verdict on what they own now, and is only shown as `allowed` if a portion has yet to reach them.
-- A save is made from the latest version, and leaves the chest alone. For a character who exists, it's taken if it also keeps their player and the limits, and gains nothing retired.
+- A trial lists everyone who is held, or has old items and isn't settled, with the verdict on what they own now. It only shows someone as `allowed` if a portion has yet to reach them. It ranks players from the largest loss down, with one character's gain offsetting another's loss.
+- A save is only taken if it was made from the latest version, and it leaves the chest alone. For a character who exists, it's taken if it also keeps their player and the limits, and gains nothing retired.
 - A claim moves exactly its count from a shelf of the same player's to the backpack, and changes no other items or coins.
 
 **Proved for every route,** including any that's added later:
 - Everyone whom a migration has passed has none of its old items, then or ever after, unless they're held or were let keep them, or its own rollback has begun. Nobody whom it hasn't reached gets a receipt, and what a receipt says is final unless it's a hold.
 - A receipt for a conversion has just the coins that were paid, and the true loss, which was allowed or accepted. Only an approval has extra coins, and they never turn a loss into a gain.
-- A conversion keeps the inventory that it replaced, and a character who hasn't changed since can only be rolled back to that.
+- A conversion saves a copy of the inventory that it replaced, and a character who hasn't changed since can only be rolled back to that.
 - A rollback returns all of a character's old items and takes just what they were given, or changes nothing of theirs. It comes to each receipt once, and `rolled_back` means that it has come to them all. Nobody is converted, held or reviewed once it has begun.
 - Every saved inventory keeps every limit, and only a rollback gives a character a retired item. Each change to a character raises their version by one, and they stay with their player.
-- One migration is open at a time. It only goes forward, with any rollback as its last step, and only a draft is removed. Items and a migration's terms never change. An item is retired just while a migration that names it has started, and its rollback hasn't.
+- One migration is open at a time. It only goes forward, with any rollback as its last step, and only a draft is removed. Items, recipes and a migration's allowed loss never change.
+- An item is retired just while a migration with a recipe for it has started, and that migration's rollback hasn't.
 - Every route but `/healthz` needs a token.
 
 **Where the proofs stop:**
 - They cover calls that return, and so not a panic or a request that runs out of time or memory.
+- Where a step is said to be taken, or to get further, the checks on chests and roles below could still refuse to save it. That they let a good change through is only tested.
 - They take the store's word for its tables, and for saving a change whole or not at all.
 - Those about stored data assume that it was all saved by these routes, starting from an empty store (src/validity.stet). Nothing checks that at startup. Data from before rollbacks were added is taken to be valid too.
 - They use the code's own numbers for the limits, such as 1,000 stacks and 8 bags. Tests pin those.
@@ -124,7 +127,7 @@ On four cores, 10,000 characters with 64 stacks each took under a second to try,
 - Only a conversion or a rollback adds to a chest. Apart from those, whatever leaves it stays with the same player.
 - Only a designer writes items and drafts, and only a producer commits, rolls back or issues a receipt. Only the game changes a character without a new receipt, or a rollback on one.
 
-The proved rules in `State.rules` are checked there too. That a migration or a rollback leaves nobody behind, that there are no receipts ahead of a migration, and which items are retired, rest on the proof alone.
+Most of what's proved for every route is checked on each change too, in `State.rules`. Three things rest on the proof alone: that a migration or a rollback leaves nobody behind, that nobody gets a receipt before a migration reaches them, and which items are retired.
 
 **Only tested:**
 - That handlers pass on what was sent and reply with what was saved, that `extra_coins` is kept to its range, and that each role's token is told apart. The server is compared with a plain model through saves, claims, reviews with and without extra coins, three migrations and their rollbacks.
