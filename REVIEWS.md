@@ -24,3 +24,22 @@ The examples use the README's herbs and its recipe: 3 old herbs become 2 herbs, 
 - Data from the first release, and from just before extra coins, each left halfway through a commit. Both opened, and could be finished and rolled back.
 - A journal that was cut short or had a bit flipped, and a second server on the same folder. The server refused to start, and said why.
 - The limits on stacks, nesting, items and worth, and a payment of a trillion coins. With 50,000 items and 2,000 recipes, 30,000 small characters took 1 s to try, 4 s to commit and 1 s to roll back. The limits of 200,000 characters and 100,000 keys a day weren't tried, nor was a full disk.
+
+## 2027-01-07, a second review, at ea96c81
+No new bug. The code is the same as in the review above, so its bug and gaps are still open. The examples use the same herbs and recipe.
+
+### Gaps, for the owner to decide
+These all follow NOTES.md or the store's limits, and nothing was lost in any of them.
+1. **A commit that fills the memory can be neither finished nor rolled back,** until the server is given more. With `STET_MEMORY=256M`, 20,000 characters of 40 stacks took 87 MB, and the trial allowed them all. The portions got 507 after 12,600. So did a new character and the rollback, which only got partway after a restart. With more memory it finished correctly. README.md gives the growth, but not what happens at the limit.
+2. **A migration that converts nobody ends the last one's rollback for good.** The recipe was uploaded twice, as a repeat without a key would do. After the first copy was done, one portion of the second converted nobody. Rolling back the first then got 409 `not_last`, even once the second was `rolled_back`.
+3. **An ordinary claim from the shared chest makes a conversion stand.** Ama's 33 old herbs became 20 herbs in her one slot and 2 on her shelf. Her player's other character claimed those 2. The rollback left Ama converted and short of 2 herbs, though the player had all 22. A player could also do this on purpose, to keep a recipe that was too generous.
+4. **The ranking doesn't show who loses the use of their things.** A level 10 character's only sword became one for level 50 at the same price, and her full sack was paid for. She was left unarmed, with the new sword and 19 of her 20 gems in the chest. The trial showed `allowed` and a loss of 0, and she wasn't held. Before the commit, only her own preview showed this.
+
+### What was tried, on the built server
+- 200,000 characters of 20 stacks, with 100-byte ids. A trial took 2 s, the commit 12 s, a restart after a kill 4 s and the rollback 11 s. The commit's counts matched the trial's, and paging gave each of 87,996 holds once. A load and a save took at most about 50 ms during the commit, and during ten trials at once. Characters past the limit were refused.
+- The daily limit on keys. Write 100,001 got 429 and was taken without its key, and an earlier key still got its first reply after a restart. Also a key reused on another route, by another role, and after a refusal.
+- A full disk, imitated by a limit on file size at three points in a commit. The portion got 507, everyone was wholly converted or untouched, and the commit went on once there was room.
+- A data folder reached through a link, and replaced while in use. Writes then got 503, and none was acknowledged and lost.
+- 15 races among portions, rollbacks, approvals with extra coins, saves and claims from another character's shelf. Every player's items and coins added up.
+- The costliest requests that I could build: 50,000 items with 20 long slot names each, 2,000 recipes, hundreds of bags to repack, and 40,000 worn items. No portion, rollback, preview or claim took over 0.25 s.
+- An item, a recipe or a gear slot named twice in one body, the largest numbers, ids that look percent-encoded, and tokens that are missing, short or shared between roles.
