@@ -1167,6 +1167,81 @@ test "a conversion stands if the character has spent any of the extra coins" {
   })
 }
 
+// Ama's 33 old herbs convert with no loss. Bih's 35 would lose her 6, and she has only one slot.
+fn save_ama() { save_own("ama", old_herbs(33)) }
+fn save_bih() { save_own("bih", carrying(1, [stack("old_herb", 35)])) }
+
+// Uploads `herb_recipes` once more, with no loss allowed, and commits it. Returns its path.
+fn commit_copy(converted: Int, held: Int) -> Text {
+  migration = draft(allowed_loss: 0)
+  portion = commit(migration)
+  expect portion.int_at("converted") == converted and portion.int_at("held") == held
+  expect portion.text_at("stage") == if held == 0 { "done" } else { "reviewing" }
+  migration
+}
+
+fn expect_not_last(migration: Str) {
+  for reply in [look_first(migration), roll_back(migration)] {
+    expect refusal(reply) == "409 not_last"
+  }
+}
+
+test "a migration can be rolled back once its duplicate has been" {
+  with_workshop(() => {
+    save_ama()
+    first = commit_copy(converted: 1, held: 0)
+    duplicate = commit_copy(converted: 0, held: 0)
+    expect_not_last(first)
+    for _ in 0..2 { expect counts(roll_back(duplicate)) == "rolled_back 0 0 0 0" }
+    listed = game().get("/items")
+    expect listed.text_at("items.2.id") == "old_herb"
+    expect "/migrations/{listed.text_at("items.2.retired_by")}" == first
+
+    power_loss()
+    start([])
+    expect counts(look_first(first)) == "done 1 0 0 0"
+    expect counts(roll_back(first)) == "rolled_back 1 0 0 0" and not is_anything_retired()
+    expect_own("ama", 3, old_herbs(33))
+    for again in [first, duplicate] { expect counts(roll_back(again)) == "rolled_back 0 0 0 0" }
+    expect_own("ama", 3, old_herbs(33))
+  })
+}
+
+// Converts Ama, lets Bih keep her herbs, and passes the migration's path to the scene.
+fn with_bih_kept(scene: fn(Str)) {
+  with_workshop(() => {
+    save_ama()
+    save_bih()
+    first = commit_copy(converted: 1, held: 1)
+    expect keep(first, "bih").status() == 200
+    scene(first)
+  })
+}
+
+test "a migration can be rolled back after two in a row that only held someone" {
+  with_bih_kept(first => {
+    expect counts(roll_back(commit_copy(converted: 0, held: 1))) == "rolled_back 0 0 0 1"
+    third = commit_copy(converted: 0, held: 1)
+    expect keep(third, "bih").status() == 200
+    expect counts(roll_back(third)) == "rolled_back 0 0 0 1"
+    expect counts(roll_back(first)) == "rolled_back 1 0 0 1"
+    expect summary("ama") == "v3 0c old_herb:33" and summary("bih") == "v1 0c old_herb:35"
+  })
+}
+
+test "a migration can't be rolled back once a later one has converted anyone" {
+  with_bih_kept(first => {
+    second = commit_copy(converted: 0, held: 1)
+    expect approve(second, "bih", 6).status() == 200
+    expect counts(roll_back(second)) == "rolled_back 1 0 0 0"
+    expect summary("bih") == "v3 0c old_herb:35"
+    expect_not_last(first)
+    expect counts(roll_back(commit_copy(converted: 0, held: 1))) == "rolled_back 0 0 0 1"
+    expect_not_last(first)
+    expect summary("ama") == "v2 0c herb:20 herb:2"
+  })
+}
+
 fn draft_of(plan: Plan) -> Text {
   recipe = json.object()
     .put("batch", plan.batch)
