@@ -1302,7 +1302,7 @@ fn step_both(edit studio: Studio, edit rng: random.Rng, paths: [Text], may_roll_
       start([])
     }
     else => {
-      (last, size) = (studio.last_started else plan, 1 + rng.below(3))
+      (last, size) = (studio.started.last() else plan, 1 + rng.below(3))
       expect_counts(roll_back(paths[Int(last)], size), studio.roll_back(last, size))
       expect_migration_of(studio, last, paths[Int(last)])
     }
@@ -1380,7 +1380,7 @@ fn expect_migration_of(studio: Studio, plan: Plan, path: Str) {
 fn compare_with_model(seed: u64, may_roll_back: Bool) {
   with_catalog(() => {
     var studio = Studio {}, rng = random.new(seed)
-    paths = Plan.all.map(plan => draft_of(plan))
+    paths = Plan.all[..3].map(plan => draft_of(plan))
     for who in Who.all { save_both(edit studio, who, :old_herb, rng.below(51)) }
     for _ in 0..30 { step_both(edit studio, edit rng, paths, may_roll_back) }
   })
@@ -1394,6 +1394,53 @@ test "the server agrees with a plain model through saves, claims and three migra
 test "the server agrees with a plain model when those migrations are rolled back" (seed: u64) {
   set_time_limit(120s)
   compare_with_model(seed, may_roll_back: true)
+}
+
+// Ends a hold on both the server and the model, with any of the three outcomes.
+fn review_both(edit studio: Studio, edit rng: random.Rng, plan: Plan, path: Str, who: Who) {
+  if rng.below(3) > 0 {
+    expect error_of(keep(path, who.name)) == studio.review(plan, who, none)
+    return
+  }
+
+  if rng.below(2) == 0 { save_both(edit studio, who, :old_herb, 0) }
+  expect error_of(approve(path, who.name, 1_000)) == studio.review(plan, who, 1_000)
+}
+
+// Mostly goes on with the latest migration that isn't rolled back, and then looks at every one.
+fn roll_back_both(edit studio: Studio, edit rng: random.Rng, paths: [Text]) {
+  any_plan = Plan.all[rng.below(Plan.all.size)]
+  latest = studio.started.last_where(each => studio.stage(each) != "rolled_back") else any_plan
+  (plan, size) = (if rng.below(4) == 0 { any_plan } else { latest }, 1 + rng.below(3))
+  expect_counts(roll_back(paths[Int(plan)], size), studio.roll_back(plan, size))
+  expect_owners_of(studio)
+  for each in Plan.all {
+    var undone = copy studio
+    expect_counts(look_first(paths[Int(each)]), undone.roll_back(each, 3))
+  }
+}
+
+test "the server agrees with a plain model on which of five migrations can be undone" (seed: u64) {
+  set_time_limit(120s)
+  with_catalog(() => {
+    var studio = Studio {}, rng = random.new(seed), order = copy Plan.all[..]
+    paths = Plan.all.map(plan => draft_of(plan))
+    for who in Who.all { save_both(edit studio, who, :old_herb, rng.below(51)) }
+    rng.shuffle(edit order)
+    for plan in order {
+      path = paths[Int(plan)]
+      expect error_of(commit(path)) == studio.commit(plan, 3)
+      for who in Who.all {
+        if studio.is_held(plan, who) and rng.below(4) > 0 {
+          review_both(edit studio, edit rng, plan, path, who)
+        }
+      }
+
+      for _ in 0..rng.below(3) { roll_back_both(edit studio, edit rng, paths) }
+    }
+
+    for _ in 0..3 { roll_back_both(edit studio, edit rng, paths) }
+  })
 }
 
 // Rolls one migration back, passes through each stage of another, and leaves that open, for the

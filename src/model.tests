@@ -17,6 +17,8 @@ pub table Plan | takes: Kind | batch: Int | gives: Kind | count: Int | pays: Int
   rework       | :old_herb   | 3          | :herb       | 2          | 7         | 3
   grind        | :herb       | 2          | :stone      | 29         | 12        | 4
   amends       | :old_herb   | 2          | :stone      | 20         | 11        | 0
+  second_copy  | :old_herb   | 3          | :herb       | 2          | 7         | 3
+  third_copy   | :old_herb   | 3          | :herb       | 2          | 7         | 3
 }
 
 // `carried` and `shelf` have a count for each Kind.
@@ -69,12 +71,12 @@ fn Owner.reversed(self, plan: Plan, before: Owner, extra: Int) -> Owner? {
 
 pub data Studio {
   owners: [Owner; 3] = [Owner {}; 3],
-  passed: [Int; 3] = [0; 3],  // how many characters each Plan has visited
+  passed: [Int; 5] = [0; 5],  // how many characters each Plan has visited
   outcomes: Map<(Plan, Who), Text> = Map(),
   before: Map<(Plan, Who), Owner> = Map(),  // for each conversion
   extras: Map<(Plan, Who), Int> = Map(),    // for each approval that paid any
-  last_started: Plan? = none,
-  undone: Set<Plan> = Set(),  // those whose rollback has begun
+  started: List<Plan> = [],                 // in order
+  undone: Set<Plan> = Set(),                // those whose rollback has begun
   rollbacks: Map<(Plan, Who), Text> = Map(),
 }
 
@@ -141,7 +143,7 @@ pub fn Studio.take_from(edit self, shelf: Who, who: Who, kind: Kind, count: Int)
 pub fn Studio.commit(edit self, plan: Plan, size: Int) -> Text {
   if @stage(plan) == "draft" and @open_plan() is not none { return "migration_open" }
   if @trial_refusal(plan) != "" { return @trial_refusal(plan) }
-  if @stage(plan) == "draft" { @last_started = plan }
+  if @stage(plan) == "draft" { @started.push(plan) }
 
   from = @passed[Int(plan)]
   for who in Who.all[from..].first_items(size) {
@@ -186,9 +188,17 @@ fn Studio.left_to_undo(self, plan: Plan) -> List<Who> {
   Who.all.filter(who => @outcomes.has((plan, who)) and not @rollbacks.has((plan, who)))
 }
 
+fn Studio.has_converted(self, plan: Plan) -> Bool {
+  Who.all.any(who => @outcomes.get((plan, who)) is some("converted" | "approved"))
+}
+
 // Returns the counts of restored, reversed, stands and untouched, or none if it's refused.
 pub fn Studio.roll_back(edit self, plan: Plan, size: Int) -> List<Int>? {
-  if @last_started != plan { return none }
+  place = try @started.find(plan)
+  for later in @started[place + 1..] {
+    if @stage(later) != "rolled_back" or @has_converted(later) { return none }
+  }
+
   @undone.add(plan)
 
   var results = List<Text>()
