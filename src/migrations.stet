@@ -159,11 +159,7 @@ fn next_characters(state: State, progress: Progress, most: Int) -> List<Text> {
 // One runs at a time, or a late conversion could hand out what the next migration has retired.
 fn start(edit state: State, id: Str, recipes: Recipes) {
   claim if succeeds { starts(old state, state, id, recipes) }
-  claim identical(state, State {
-    ..old state,
-    retired: state.retired,
-    last_started: state.last_started,
-  })
+  claim identical(state, State { ..old state, retired: state.retired, current: state.current })
 
   if state.open_migration() is some(open) {
     fail about(error.conflict("another migration isn't done", code: "migration_open"), open)
@@ -174,7 +170,7 @@ fn start(edit state: State, id: Str, recipes: Recipes) {
     if not state.retired.has(old_item) { state.retired.insert(old_item, id) }
   }
 
-  state.last_started = id
+  state.current = id
 }
 
 // One stack can become a thousand, so this counts the larger of the inventory and its conversion.

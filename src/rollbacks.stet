@@ -38,7 +38,7 @@ pub fn roll_back(edit state: State, id: Str, size: PortionSize) -> Counts {
   claim succeeds
     == ((old state).migrations.row(id) is some(was)
       and was.progress is not :draft
-      and (old state).last_started == id)
+      and (old state).current == id)
   claim if succeeds { retreats(old state, state, id) }
   claim if succeeds {
     undoes_those_passed(old state, state, id, (old state).catalog())
@@ -87,7 +87,7 @@ pub fn forecast(state: State, id: Str) -> Counts {
 // A later migration may have converted what an earlier one gave, so only the last can be undone.
 fn migration_to_roll_back(state: State, id: Str) -> Migration {
   migration = error.found(state.migrations.get(id))
-  if migration.progress is :draft or state.last_started != id {
+  if migration.progress is :draft or state.current != id {
     fail error.conflict("only the last migration to start can be rolled back", code: "not_last")
   }
 

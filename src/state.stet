@@ -130,7 +130,7 @@ pub type State {
   pub retired: store.Table<Text, Text> = store.Table(),  // the migration that retired each item
   pub characters: store.Table<Text, Character, store.InMemory, CharacterIndexes> = store.Table(),
   pub migrations: store.Table<Text, Migration> = store.Table(),
-  pub last_started: Text? = none,  // the only migration that may be open
+  pub current: Text? = none,  // the only migration that may be open
 
   // by migration and character
   pub receipts: store.Table<(Text, Text), Receipt, store.InMemory, ReceiptIndexes> = store.Table(),
@@ -140,7 +140,7 @@ pub type State {
   pub originals: store.Table<Text, Original> = store.Table(),
 }
 
-pub State is store.Tables
+pub State is store.Tables { current as "last_started" }
 
 pub const database = saved_state.Database<State>.new()
 
@@ -251,7 +251,7 @@ pub fn State.stage_of(self, id: Str) -> Stage {
 
 // The last migration to start has nobody left to visit, to review or to roll back.
 pub spec fn State.has_none_open(self) -> Bool {
-  if @last_started is some(last) {
+  if @current is some(last) {
     @migrations.row(last)?.progress == :rolled_back
       or (@migrations.row(last)?.progress == :visited_all
         and every character: Text { @receipts.row((last, character))?.outcome != :held })
@@ -262,14 +262,14 @@ pub spec fn State.has_none_open(self) -> Bool {
 pub fn State.open_migration(self) -> Text? {
   claim if result is none { @has_none_open() }
 
-  last = try @last_started
+  last = try @current
   if @stage_of(last) is :done | :rolled_back { none } else { copy last }
 }
 
 pub State is saved_state.Stored {
   fn rules(before: State, after: State, edit tx: Tx) {
     // A new table won't compile until it's listed here.
-    State { items, retired, characters, migrations, last_started, receipts, originals } = after
+    State { items, retired, characters, migrations, current, receipts, originals } = after
 
     // Saved inventories were checked against these, and trials were valued by them.
     kept_items =
@@ -306,11 +306,10 @@ pub State is saved_state.Stored {
     proved require kept_progress
 
     only_one_moves = migrations.all_changes(before.migrations, (id, was, now) => {
-      (now?.progress else :draft) == (was?.progress else :draft) or last_started == id
+      (now?.progress else :draft) == (was?.progress else :draft) or current == id
     })
 
-    is_one_open =
-      only_one_moves and (last_started == before.last_started or before.open_migration() is none)
+    is_one_open = only_one_moves and (current == before.current or before.open_migration() is none)
     tx.guard_rule("one migration is open at a time", is_one_open)
 
     is_by_designer = tx.role == Role.designer.code
@@ -431,14 +430,12 @@ pub State is saved_state.Stored {
 
 // Whether this change gives the character their final receipt in the open migration.
 fn settles(before: State, after: State, id: Str) -> Bool {
-  after.last_started is some(open)
-    and after.is_settled(open, id)
-    and not before.is_settled(open, id)
+  after.current is some(open) and after.is_settled(open, id) and not before.is_settled(open, id)
 }
 
 // Whether this change undoes the character's conversion, going by their receipt.
 fn gives_back(before: State, after: State, id: Str) -> Bool {
-  after.last_started is some(last)
+  after.current is some(last)
     and after.receipts.read((last, id), now => now.rollback is some(:restored | :reversed)) == true
     and before.receipts.read((last, id), was => was.rollback is none) == true
 }
@@ -495,7 +492,7 @@ fn Receipt.rollback_is_borne_out(
   migration: Str,
   id: Str,
 ) -> Bool {
-  if after.last_started != migration or not after.is_undoing(migration) { return false }
+  if after.current != migration or not after.is_undoing(migration) { return false }
   was = before.characters.get(id) else return false
   now = after.characters.get(id) else return false
   if not @outcome.is_conversion() { return @rollback == :untouched and now == was }
@@ -512,7 +509,7 @@ fn Receipt.rollback_is_borne_out(
 
 // Whether this change converted the character from this inventory.
 pub fn Original.is_borne_out(self, before: State, after: State, id: Str) -> Bool {
-  after.last_started == @migration
+  after.current == @migration
     and settles(before, after, id)
     and before.characters.read(id, was => was.inventory == @inventory) == true
     and after.characters.read(id, now => now.version == @converted_version) == true

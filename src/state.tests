@@ -70,7 +70,7 @@ fn migrating(herbs: StackSize) -> State {
   var state = sample()
   save_ama(edit state, 1, [stack("herb", herbs)])
   state.retired.insert("herb", "m")
-  state.last_started = "m"
+  state.current = "m"
   state
 }
 
@@ -284,7 +284,7 @@ test "a migration never goes back, and only a draft is removed" {
 
 fn start_second(edit state: State) {
   move_to(edit state, "n", :reached("abe"))
-  state.last_started = "n"
+  state.current = "n"
 }
 
 test "one migration is open at a time" {

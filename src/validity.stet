@@ -68,7 +68,7 @@ pub spec fn has_retired_old_items(state: State) -> Bool {
       if state.migrations.row(id) is some(migration)
           and migration.progress.is_in_force()
           and migration.recipes.has(item) {
-        state.retired.row(item) is some(first) and (first == id or state.last_started != first)
+        state.retired.row(item) is some(first) and (first == id or state.current != first)
       }
     }
   }
@@ -88,13 +88,13 @@ pub spec fn retires_nothing_else(state: State) -> Bool {
 pub spec fn has_one_open(state: State) -> Bool {
   (every id: Text {
     if state.migrations.row(id)?.progress is some(:reached(_) | :rolling_back(_)) {
-      state.last_started == id
+      state.current == id
     }
   })
     and every id: Text {
       every character: Text {
         if state.receipts.row((id, character))?.outcome == :held {
-          state.last_started == id or state.migrations.row(id)?.progress == :rolled_back
+          state.current == id or state.migrations.row(id)?.progress == :rolled_back
         }
       }
     }
@@ -102,7 +102,7 @@ pub spec fn has_one_open(state: State) -> Bool {
 
 // No conversion that's still to come can hand out a retired item.
 pub spec fn gives_nothing_retired(state: State) -> Bool {
-  if state.last_started is some(id) {
+  if state.current is some(id) {
     state.migrations.row(id) is some(migration)
       and migration.progress is not :draft
       and state.can_give_all(migration.recipes)
@@ -145,7 +145,7 @@ pub spec fn took_retired_items_from_keepers(state: State) -> Bool {
   every earlier: Text {
     every character: Text {
       every item: Text {
-        if state.last_started is some(last)
+        if state.current is some(last)
             and earlier != last
             and state.migrations.row(earlier) is some(migration)
             and migration.progress.is_in_force()

@@ -127,7 +127,7 @@ pub spec fn has_same_other_receipts(before: State, after: State, id: Text) -> Bo
 // No other migration was open, and this one's old items are now retired, but none of its products.
 spec fn starts(before: State, after: State, id: Text, recipes: Recipes) -> Bool {
   before.has_none_open()
-    and after.last_started == id
+    and after.current == id
     and after.can_give_all(recipes)
     and every item: Text {
       is_new = recipes.has(item) and before.retired.row(item) is none
@@ -139,7 +139,7 @@ spec fn starts_if_draft(before: State, after: State, id: Text) -> Bool {
   if before.migrations.row(id) is some(was) and was.progress is :draft {
     starts(before, after, id, was.recipes)
   } else {
-    after.last_started == before.last_started and identical(after.retired, before.retired)
+    after.current == before.current and identical(after.retired, before.retired)
   }
 }
 
@@ -271,5 +271,5 @@ proof fn portion_records_visit(
 
   prove if now.version != was.version { before.receipts.row((id, each)) is none }
   prove if now.version != was.version { after.receipts.row((id, each))?.outcome == :converted }
-  prove if now.version != was.version { after.last_started == id }
+  prove if now.version != was.version { after.current == id }
 }

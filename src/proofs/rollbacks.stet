@@ -107,7 +107,7 @@ spec fn retreats(before: State, after: State, id: Text) -> Bool {
     and has_same_other_receipts(before, after, id)
     and identical(after.items, before.items)
     and identical(after.originals, before.originals)
-    and after.last_started == before.last_started
+    and after.current == before.current
 }
 
 // What this migration retired no longer is, and what others retired still is.
@@ -119,7 +119,7 @@ spec fn reinstates(before: State, after: State, id: Text) -> Bool {
 }
 
 proof fn rollback_keeps_valid(before: State, after: State, id: Text, catalog: Catalog) {
-  require is_valid(before), before.last_started == id
+  require is_valid(before), before.current == id
   require retreats(before, after, id), reinstates(before, after, id)
   require undoes_those_passed(before, after, id, catalog)
   require every item: Text { identical(catalog.get(item), before.items.row(item)) }
