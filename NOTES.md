@@ -16,6 +16,7 @@
 10. These rules hold during and after a rollback, which is the only way that a retired item returns.
 11. I'm paid an approval's extra coins together with my conversion, and once at most, even across restarts and repeated requests.
 12. My receipt gives just what I was paid and what I really lost, which is no more than the producer accepted.
+13. A rollback never undoes a migration after a later one has converted anyone, and never undoes my conversion twice.
 
 ## Other rules
 **Items and saves**
@@ -45,7 +46,8 @@
 - A character whose result would be over the limits on items or worth is held as `too_rich`, and can't be approved while that's so.
 
 **Rolling back**
-- Only the migration that started last can be rolled back. Further calls succeed and change nothing, until another migration starts.
+- A migration is *void* if it's `rolled_back` and had converted nobody. A rollback is taken just if every migration that started later is void. Once it has finished, further calls change nothing, and succeed by that same rule.
+- An earlier migration's rollback holds off any new migration until it ends, as the last one's does.
 - From the first call on, its portions, trials, previews and reviews are refused, and its old items are no longer retired. Those that an earlier migration retired stay so, though their owners still get them back.
 - A call goes through the receipts in order of character id, and ends early as a portion does. It counts the largest of a character's inventory now, after the rollback and before the conversion, and the lists in their receipt.
 - The allowed loss doesn't apply to a rollback. Undoing a recipe that was too generous takes the gain back, with no hold.

@@ -62,7 +62,7 @@ Any token may read, and each write belongs to one role.
 | `GET /migrations/:id/receipts`, `…/receipts/:character` | | Shows what was done to each character. `outcome=held` lists the holds, and `rollback=stands` those whose conversion stands |
 | `POST …/receipts/:character/approve` | producer | Converts a held character, if they lose no more than `{accepted_loss}`. Add `extra_coins` to pay toward their loss |
 | `POST …/receipts/:character/keep` | producer | Lets a held character keep their old items |
-| `POST /migrations/:id/rollback` | producer | Rolls back up to `{size}` more receipts of the last migration to start. Repeat it while the stage is `rolling_back` |
+| `POST /migrations/:id/rollback` | producer | Rolls back up to `{size}` more receipts. Repeat it while the stage is `rolling_back` |
 | `GET /migrations/:id/rollback` | | Counts what that would do with the receipts that are left, and shows the `stage` |
 
 A trial gives each character a `forecast`: `unaffected`, `allowed`, `loses_too_much` or `too_rich`. Once a commit has begun, it may also be `settled`, if their receipt is final, or `still_held`, if they're no longer over a limit but have yet to be reviewed.
@@ -75,7 +75,11 @@ A rollback gives each receipt a `rollback`, and replies with a count of each:
 - `stands`: Nothing of theirs changed. `short_of` has the `coins` and `items` that they lack, and has none if a reversal would have made them too rich.
 - `untouched`: They were never converted, and any hold has lapsed.
 
-Once it has begun, the migration's portions, trials and reviews get 409 `rolled_back`. A rollback of any migration but the last to start gets 409 `not_last`.
+Once it has begun, the migration's portions, trials and reviews get 409 `rolled_back`.
+
+Only the last migration to start can be rolled back, and any other gets 409 `not_last`. But one that converted nobody, such as a duplicate upload, stops counting once it's `rolled_back`. So roll that back first, and then the one before it. This works through several in a row, and only the outcomes `converted` and `approved` count as converting someone.
+
+**A limit with older data:** earlier releases didn't record the order in which migrations started. If one of them started the migration that converted nobody, the migration before it still gets `not_last`. The last migration that they started isn't affected.
 
 A list takes `limit`, and `from` with the `next` of the page before. A refusal looks like `{"error":"over_stack_limit","message":"…","about":"herb"}`. A write may have an `Idempotency-Key` header, but each name gets only 100,000 keys a day. Saves and claims are safe to repeat without one.
 
@@ -100,7 +104,8 @@ On four cores, 10,000 characters with 64 stacks each took under a second to try,
 - An approval pays the extra coins that were offered, or the character's whole loss if that's less, in the same step as their conversion. Someone who loses nothing gets none, and a portion never pays any.
 - Until a rollback begins, an approval is taken just if the character is held, wouldn't be too rich, and is left with no more of a loss than was accepted. It ends the hold, so it can't pay twice. One that's refused changes nothing.
 - Letting a held character keep their old items changes nothing of theirs.
-- A rollback is accepted just for the last migration to start. It deals once with each receipt that it passes, and touches nobody else. It restores those who haven't changed and whose earlier inventory was kept, and reverses the other conversions unless that's refused. It always gets further or reaches the end, and goes no further once it has read or saved 10,000 of its characters' stacks.
+- A rollback is refused if a migration that started later has converted anyone, or isn't `rolled_back`. It's accepted for the last migration to start. When it finishes one that converted nobody, it's accepted again for the one that could be rolled back before, if that was recorded.
+- A rollback deals once with each receipt that it passes, and touches nobody else. It restores those who haven't changed and whose earlier inventory was kept, and reverses the other conversions unless that's refused. It always gets further or reaches the end, and goes no further once it has read or saved 10,000 of its characters' stacks.
 - A trial lists everyone who is held, or has old items and isn't settled, with the verdict on what they own now. It only shows someone as `allowed` if a portion has yet to reach them. It ranks players from the largest loss down, with one character's gain offsetting another's loss.
 - A save is only taken if it was made from the latest version, and it leaves the chest alone. For a character who exists, it's taken if it also keeps their player and the limits, and gains nothing retired.
 - A claim moves exactly its count from a shelf of the same player's to the backpack, and changes no other items or coins.
@@ -111,6 +116,7 @@ On four cores, 10,000 characters with 64 stacks each took under a second to try,
 - A conversion saves a copy of the inventory that it replaced, and a character who hasn't changed since can only be rolled back to that.
 - A rollback returns all of a character's old items and takes just what they were given, or changes nothing of theirs. It comes to each receipt once, and `rolled_back` means that it has come to them all. Nobody is converted, held or reviewed once it has begun.
 - Every saved inventory keeps every limit, and only a rollback gives a character a retired item. Each change to a character raises their version by one, and they stay with their player.
+- Each migration's place in the order of starting is recorded once. Nobody's conversion is undone after a later migration has converted anyone.
 - One migration is open at a time. It only goes forward, with any rollback as its last step, and only a draft is removed. Items, recipes and a migration's allowed loss never change.
 - An item is retired just while a migration with a recipe for it has started, and that migration's rollback hasn't.
 - Every route but `/healthz` needs a token.
@@ -130,7 +136,7 @@ On four cores, 10,000 characters with 64 stacks each took under a second to try,
 Most of what's proved for every route is checked on each change too, in `State.rules`. Three things rest on the proof alone: that a migration or a rollback leaves nobody behind, that nobody gets a receipt before a migration reaches them, and which items are retired.
 
 **Only tested:**
-- That handlers pass on what was sent and reply with what was saved, that `extra_coins` is kept to its range, and that each role's token is told apart. The server is compared with a plain model through saves, claims, reviews with and without extra coins, three migrations and their rollbacks.
+- That handlers pass on what was sent and reply with what was saved, that `extra_coins` is kept to its range, and that each role's token is told apart. The server is compared with a plain model through saves, claims, reviews with and without extra coins, and up to five migrations and their rollbacks.
 - Crashes, power losses, a full disk, and racing or repeated requests. A script also kills the built server while it commits 5,000 characters, and while it rolls them back.
 - Which slot an item ends up in, and which items get the last slots. So it isn't proved that a stack outside any retired bag stays where it is, and out of the chest.
 - Which stack or gear slot a reversal takes from, and that old gear goes back on where it fits.

@@ -1207,6 +1207,36 @@ test "a migration can be rolled back once its duplicate has been" {
   })
 }
 
+test "a rollback that races a new migration either holds it off or is refused" {
+  with_workshop(() => {
+    save_ama()
+    save_own("che", old_herbs(3))
+    first = commit_copy(converted: 2, held: 0)
+    _ = roll_back(commit_copy(converted: 0, held: 0))
+    buyout = draft(`{"herb":{"coins_per_leftover":15}}`)
+    (undone, bought) =
+      simulate(only: [], () => { tasks.all(() => roll_back(first, 1), () => commit(buyout)) })
+
+    ending = (error_of(undone), error_of(bought), summary("ama"))
+    expect ending is ("", "migration_open", "v3 0c old_herb:33") | ("not_last", "", "v3 330c")
+  })
+}
+
+test "whatever fails while a duplicate is rolled back, the first is then undone once" {
+  set_time_limit(120s)
+  with_bih_kept(first => {
+    both = [commit_copy(converted: 0, held: 1), copy first]
+    _ = simulate(() => tasks.map(both, migration => roll_back(migration)))
+    power_loss()
+    start([])
+    for migration in both {
+      expect roll_back(migration).text_at("stage") == "rolled_back"
+    }
+
+    expect summary("ama") == "v3 0c old_herb:33" and summary("bih") == "v1 0c old_herb:35"
+  })
+}
+
 // Converts Ama, lets Bih keep her herbs, and passes the migration's path to the scene.
 fn with_bih_kept(scene: fn(Str)) {
   with_workshop(() => {

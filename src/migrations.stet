@@ -9,7 +9,9 @@ import ./inventory { Inventory, count_stacks, max_stacks, stacks_in }
 import ./items { Catalog, Coins }
 import ./recipes { Recipes }
 import ./replies { about }
-import ./state { Character, Migration, Original, Progress, Receipt, State, one_catalog_decides }
+import ./state {
+  Character, Migration, Original, Progress, Receipt, Start, State, one_catalog_decides,
+}
 import ./validity { is_valid }
 import ./verdict { Change, Report, Verdict }
 
@@ -159,7 +161,12 @@ fn next_characters(state: State, progress: Progress, most: Int) -> List<Text> {
 // One runs at a time, or a late conversion could hand out what the next migration has retired.
 fn start(edit state: State, id: Str, recipes: Recipes) {
   claim if succeeds { starts(old state, state, id, recipes) }
-  claim identical(state, State { ..old state, retired: state.retired, current: state.current })
+  claim identical(state, State {
+    ..old state,
+    retired: state.retired,
+    current: state.current,
+    starts: state.starts,
+  })
 
   if state.open_migration() is some(open) {
     fail about(error.conflict("another migration isn't done", code: "migration_open"), open)
@@ -170,6 +177,7 @@ fn start(edit state: State, id: Str, recipes: Recipes) {
     if not state.retired.has(old_item) { state.retired.insert(old_item, id) }
   }
 
+  state.starts.insert(id, Start { number: state.starts.size() + 1, previous: state.current })
   state.current = id
 }
 

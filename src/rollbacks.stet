@@ -33,21 +33,29 @@ fn Counts.add(edit self, rollback: Rollback) {
 }
 
 // Deals with the next receipts in order of character id. The first call also brings the old items
-// out of retirement.
+// out of retirement. If nobody was converted, the last call makes way for the migration before.
 pub fn roll_back(edit state: State, id: Str, size: PortionSize) -> Counts {
   claim succeeds
     == ((old state).migrations.row(id) is some(was)
       and was.progress is not :draft
-      and (old state).current == id)
+      and (old state).current is some(current)
+      and (id == current or (old state).started_after(id, current)))
+
+  // It's never taken once a later migration has converted anyone.
+  claim every later: Text {
+    if succeeds and is_valid(old state) and (old state).started_after(later, id) {
+      (old state).left_no_mark(later)
+    }
+  }
+
+  claim if succeeds { hands_back(old state, state, id) }
   claim if succeeds { retreats(old state, state, id) }
   claim if succeeds {
     undoes_those_passed(old state, state, id, (old state).catalog())
   }
 
   claim if succeeds and is_valid(old state) { reinstates(old state, state, id) }
-  claim if succeeds and is_valid(old state) { is_valid(state) } by {
-    rollback_keeps_valid(old state, state, id, (old state).catalog())
-  }
+  claim if succeeds and is_valid(old state) { is_valid(state) }
 
   var migration = migration_to_roll_back(state, id)
   if migration.progress is :rolled_back { return Counts {} }
@@ -64,6 +72,18 @@ pub fn roll_back(edit state: State, id: Str, size: PortionSize) -> Counts {
   }
 
   state.migrations.put(id, migration)
+  prove if is_valid(old state) { is_valid(state) } by {
+    rollback_keeps_valid(old state, state, id, (old state).catalog())
+  }
+
+  if state.is_void(id) and state.starts.get(id)?.previous is some(previous) {
+    spec void = state
+    state.current = previous
+    prove if is_valid(void) and void.current == id { is_valid(state) } by {
+      handing_back_keeps_valid(void, state, id)
+    }
+  }
+
   counts
 }
 
@@ -84,10 +104,12 @@ pub fn forecast(state: State, id: Str) -> Counts {
   counts
 }
 
-// A later migration may have converted what an earlier one gave, so only the last can be undone.
+// A later migration may have converted what an earlier one gave, so only the current one can be
+// undone. Any that started after it are void, so a call for one of those just repeats its rollback.
 fn migration_to_roll_back(state: State, id: Str) -> Migration {
   migration = error.found(state.migrations.get(id))
-  if migration.progress is :draft or state.current != id {
+  is_last = state.current is some(current) and (id == current or state.started_after(id, current))
+  if migration.progress is :draft or not is_last {
     fail error.conflict("only the last migration to start can be rolled back", code: "not_last")
   }
 

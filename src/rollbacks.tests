@@ -1,4 +1,4 @@
-// Rollbacks of conversions from before earlier inventories were kept.
+// Rollbacks of migrations from before earlier inventories, or the order of starting, were kept.
 import ./recipes { Recipe }
 import ./samples { carrying, catalog, recipe, stack }
 
@@ -53,4 +53,28 @@ test "the stacks that a reversal makes count toward its work, even if it's then 
 
   undoing = Undoing.of(receipt, eto, none, catalog())
   expect undoing.rollback == rollback and work_of(receipt, eto, none, undoing) == 1_000
+}
+
+// Starts a copy of "m", which finds nobody to convert.
+fn start_copy(edit state: State, id: Str) {
+  first = state.migrations.get("m") else panic("it was committed")
+  state.migrations.insert(id, Migration { ..first, progress: :draft })
+  expect migrations.commit_portion(edit state, id, 1, Moment.epoch()).converted == 0
+}
+
+test "a migration can only be got back to if the start of the one after it was recorded" {
+  var state =
+    converted_long_ago(carrying(1, [stack("old_ring")]), [("old_ring", recipe(1, "ring", 1))])
+  state.starts.remove("m")
+  start_copy(edit state, "n")
+  is_recorded = each(false, true)
+  if not is_recorded { state.starts.remove("n") }
+
+  start_copy(edit state, "o")
+  for id in ["o", "o", "n", "n"] { expect roll_back(edit state, id, 1) == Counts {} }
+  if is_recorded {
+    expect roll_back(edit state, "m", 1) == Counts { reversed: 1 }
+  } else {
+    expect roll_back(edit state, "m", 1) fails error.Error { status: 409, .. }
+  }
 }

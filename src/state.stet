@@ -74,6 +74,9 @@ pub data Migration {
   progress: Progress = :draft,
 }
 
+// A migration's place in the order of starting, from 1, and the one that was current until then.
+pub data Start { number: Size, previous: Text? }
+
 pub type Outcome =
   | converted
   | held
@@ -130,7 +133,13 @@ pub type State {
   pub retired: store.Table<Text, Text> = store.Table(),  // the migration that retired each item
   pub characters: store.Table<Text, Character, store.InMemory, CharacterIndexes> = store.Table(),
   pub migrations: store.Table<Text, Migration> = store.Table(),
-  pub current: Text? = none,  // the only migration that may be open
+
+  // The only migration that may be open, or be undone. It's the last to start, until that's void.
+  // Then the one before it is current again, if that's known.
+  pub current: Text? = none,
+
+  // By migration. There's none for one that started before this table was added.
+  pub starts: store.Table<Text, Start> = store.Table(),
 
   // by migration and character
   pub receipts: store.Table<(Text, Text), Receipt, store.InMemory, ReceiptIndexes> = store.Table(),
@@ -236,6 +245,26 @@ pub fn State.is_undoing(self, id: Str) -> Bool {
   @migrations.read(id, migration => migration.progress.is_undoing()) == true
 }
 
+// Whether the migration has been rolled back, and had converted nobody.
+pub fn State.is_void(self, id: Str) -> Bool {
+  claim result == @left_no_mark(id)
+
+  @migrations.read(id, migration => migration.progress is :rolled_back) == true
+    and @count_of(id, :converted) == 0
+    and @count_of(id, :approved) == 0
+}
+
+pub spec fn State.left_no_mark(self, id: Text) -> Bool {
+  @migrations.row(id)?.progress == :rolled_back and every character: Text {
+    @receipts.row((id, character))?.outcome is not some(:converted | :approved)
+  }
+}
+
+// A migration whose start wasn't recorded came before all of those whose starts were.
+pub fn State.started_after(self, id: Str, other: Str) -> Bool {
+  (@starts.get(id)?.number else 0) > (@starts.get(other)?.number else 0)
+}
+
 pub type Stage = draft | committing | reviewing | done | rolling_back | rolled_back
 
 pub fn State.stage_of(self, id: Str) -> Stage {
@@ -249,7 +278,7 @@ pub fn State.stage_of(self, id: Str) -> Stage {
   }
 }
 
-// The last migration to start has nobody left to visit, to review or to roll back.
+// The current migration has nobody left to visit, to review or to roll back.
 pub spec fn State.has_none_open(self) -> Bool {
   if @current is some(last) {
     @migrations.row(last)?.progress == :rolled_back
@@ -269,7 +298,7 @@ pub fn State.open_migration(self) -> Text? {
 pub State is saved_state.Stored {
   fn rules(before: State, after: State, edit tx: Tx) {
     // A new table won't compile until it's listed here.
-    State { items, retired, characters, migrations, current, receipts, originals } = after
+    State { items, retired, characters, migrations, current, starts, receipts, originals } = after
 
     // Saved inventories were checked against these, and trials were valued by them.
     kept_items =
@@ -305,12 +334,25 @@ pub State is saved_state.Stored {
       tx.keeps_rule("a migration never goes back, and only a draft is removed", go_forward)
     proved require kept_progress
 
+    is_start = current != before.current
+      and current is some(started)
+      and before.migrations.read(started, migration => migration.progress is :draft) == true
+    moving = if is_start { current } else { before.current }
     only_one_moves = migrations.all_changes(before.migrations, (id, was, now) => {
-      (now?.progress else :draft) == (was?.progress else :draft) or current == id
+      (now?.progress else :draft) == (was?.progress else :draft) or moving == id
     })
 
-    is_one_open = only_one_moves and (current == before.current or before.open_migration() is none)
+    is_one_open = only_one_moves and (not is_start or before.open_migration() is none)
     tx.guard_rule("one migration is open at a time", is_one_open)
+
+    are_in_order = starts.all_changes(before.starts, (id, _, _) => is_start and current == id)
+      and if is_start {
+        records_start(before, after)
+      } else {
+        current == before.current or passes_over_void(before, after)
+      }
+
+    tx.guard_rule("migrations start in order, and only a void one is passed over", are_in_order)
 
     is_by_designer = tx.role == Role.designer.code
     have_roles = items.all_changes(before.items, (_, _, _) => is_by_designer)
@@ -419,6 +461,7 @@ pub State is saved_state.Stored {
       proved require if is_valid(before) { is_valid(after) }
       proved require if is_valid(before) { are_sound }
       proved require if is_valid(before) { is_one_open }
+      proved require if is_valid(before) { are_in_order }
       proved require if is_valid(before) { gain_none }
       proved require if is_valid(before) { are_newer }
       proved require if is_valid(before) { are_true }
@@ -426,6 +469,20 @@ pub State is saved_state.Stored {
       proved require if is_valid(before) { are_originals and have_originals }
     }
   }
+}
+
+// Whether the current migration is recorded as following all that had started.
+fn records_start(before: State, after: State) -> Bool {
+  after.current is some(id)
+    and after.starts.get(id) == Start { number: before.starts.size() + 1, previous: before.current }
+}
+
+// Whether the migration that was current is void, and has made way for the one before it.
+fn passes_over_void(before: State, after: State) -> Bool {
+  before.current is some(id)
+    and after.is_void(id)
+    and before.starts.get(id)?.previous is some(previous)
+    and after.current == previous
 }
 
 // Whether this change gives the character their final receipt in the open migration.
@@ -492,7 +549,7 @@ fn Receipt.rollback_is_borne_out(
   migration: Str,
   id: Str,
 ) -> Bool {
-  if after.current != migration or not after.is_undoing(migration) { return false }
+  if before.current != migration or not after.is_undoing(migration) { return false }
   was = before.characters.get(id) else return false
   now = after.characters.get(id) else return false
   if not @outcome.is_conversion() { return @rollback == :untouched and now == was }

@@ -284,6 +284,7 @@ test "a migration never goes back, and only a draft is removed" {
 
 fn start_second(edit state: State) {
   move_to(edit state, "n", :reached("abe"))
+  state.starts.insert("n", Start { number: 1, previous: "m" })
   state.current = "n"
 }
 
@@ -296,6 +297,36 @@ test "one migration is open at a time" {
   var reviewing = copy finished
   issue(edit reviewing, :held, 8)
   expect broken_by(each(migrated_to(:reached("abe")), reviewing), start_second, :producer) == rule
+}
+
+const order_rule = "migrations start in order, and only a void one is passed over"
+
+test "a migration's start is recorded truly, and for good" {
+  finished = migrated_to(:visited_all)
+  wrong: Start? =
+    each(none, Start { number: 2, previous: "m" }, Start { number: 1, previous: none })
+  var started = copy finished
+  start_second(edit started)
+  expect broken_by(started, state => record_start(edit state, wrong), :producer) == order_rule
+  expect broken_by(finished, role: :producer, make_edit: state => {
+    start_second(edit state)
+    record_start(edit state, wrong)
+  }) == order_rule
+}
+
+fn record_start(edit state: State, start: Start?) {
+  if start is some(given) { state.starts.put("n", given) } else { state.starts.remove("n") }
+}
+
+test "an earlier migration is only current again if the one after it is void" {
+  var before = migrated_to(:visited_all)
+  start_second(edit before)
+  (progress, outcome) = (each(Progress.visited_all, :rolled_back), each(Outcome.all))
+  move_to(edit before, "n", progress)
+  before.receipts.insert(("n", "ama"), Receipt { outcome, report: none, at: Moment.epoch() })
+  is_void = progress == :rolled_back and outcome is :held | :kept | :nothing_left
+  expect (broken_by(before, state => state.current = "m", :producer) is none) == is_void
+  expect broken_by(before, state => state.current = none, :producer) is not none
 }
 
 test "a designer writes items and drafts, and a producer commits" {

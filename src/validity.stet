@@ -15,6 +15,8 @@ pub spec fn is_valid(state: State) -> Bool {
     and has_undone_those_passed(state)
     and has_true_originals(state)
     and took_retired_items_from_keepers(state)
+    and has_numbered_starts(state)
+    and passes_over_only_void(state)
 }
 
 pub proof fn new_state_is_valid() { claim is_valid(State {}) }
@@ -61,14 +63,20 @@ pub spec fn has_no_receipts_ahead(state: State) -> Bool {
   }
 }
 
-// Rolling the last migration back can't free an item that an earlier one still needs retired.
+// The migration is current, or was when another started, and so may be again.
+pub spec fn is_in_line(state: State, id: Text) -> Bool {
+  state.current == id or any later: Text { state.starts.row(later)?.previous == id }
+}
+
+// Rolling a migration back can't free an item that an earlier one still needs retired.
 pub spec fn has_retired_old_items(state: State) -> Bool {
   every id: Text {
     every item: Text {
       if state.migrations.row(id) is some(migration)
           and migration.progress.is_in_force()
           and migration.recipes.has(item) {
-        state.retired.row(item) is some(first) and (first == id or state.current != first)
+        state.retired.row(item) is some(first)
+          and (first == id or state.started_after(id, first) or not is_in_line(state, first))
       }
     }
   }
@@ -84,7 +92,7 @@ pub spec fn retires_nothing_else(state: State) -> Bool {
   }
 }
 
-// Only the last migration to start has anyone left to visit, to review or to roll back.
+// Only the current migration has anyone left to visit, to review or to roll back.
 pub spec fn has_one_open(state: State) -> Bool {
   (every id: Text {
     if state.migrations.row(id)?.progress is some(:reached(_) | :rolling_back(_)) {
@@ -100,13 +108,23 @@ pub spec fn has_one_open(state: State) -> Bool {
     }
 }
 
-// No conversion that's still to come can hand out a retired item.
+// No conversion that's still to come can hand out a retired item. Only a later migration can have
+// retired a product, and those after the current one are void.
 pub spec fn gives_nothing_retired(state: State) -> Bool {
-  if state.current is some(id) {
-    state.migrations.row(id) is some(migration)
-      and migration.progress is not :draft
-      and state.can_give_all(migration.recipes)
-  }
+  (if state.current is some(id) {
+    state.migrations.row(id) is some(migration) and state.can_give_all(migration.recipes)
+  })
+    and every id: Text {
+      if is_in_line(state, id) {
+        state.migrations.row(id) is some(migration)
+          and migration.progress is not :draft
+          and every _, recipe in migration.recipes {
+            if recipe.gives is some(product) and state.retired.row(product.item) is some(later) {
+              state.started_after(later, id)
+            }
+          }
+      }
+    }
 }
 
 // A rollback has dealt with just the receipts that it has passed, so it comes to each one once.
@@ -139,24 +157,58 @@ pub spec fn has_true_originals(state: State) -> Bool {
   }
 }
 
-// If the last migration took an earlier one's old item from a character, they had been let keep it.
-// So a rollback can return it without undoing the earlier migration's work.
+// If a migration took an earlier one's old item from a character, they had been let keep it. So a
+// rollback can return it without undoing the earlier migration's work.
 pub spec fn took_retired_items_from_keepers(state: State) -> Bool {
-  every earlier: Text {
-    every character: Text {
-      every item: Text {
-        if state.current is some(last)
-            and earlier != last
-            and state.migrations.row(earlier) is some(migration)
-            and migration.progress.is_in_force()
-            and migration.recipes.has(item)
-            and state.receipts.row((last, character)) is some(receipt)
-            and receipt.outcome.is_conversion()
-            and receipt.report is some(report)
-            and taken_by(report.exchanges, item) > 0 {
-          state.receipts.row((earlier, character))?.outcome == :kept
+  every id: Text {
+    every earlier: Text {
+      every character: Text {
+        every item: Text {
+          if is_in_line(state, id)
+              and earlier != id
+              and not state.started_after(earlier, id)
+              and state.migrations.row(earlier) is some(migration)
+              and migration.progress.is_in_force()
+              and migration.recipes.has(item)
+              and state.receipts.row((id, character)) is some(receipt)
+              and receipt.outcome.is_conversion()
+              and receipt.report is some(report)
+              and taken_by(report.exchanges, item) > 0 {
+            state.receipts.row((earlier, character))?.outcome == :kept
+          }
         }
       }
     }
   }
+}
+
+// So the next migration to start counts as coming after all the others.
+pub spec fn has_numbered_starts(state: State) -> Bool {
+  every id: Text {
+    if state.starts.row(id) is some(start) {
+      1 <= start.number <= state.starts.size()
+        and state.migrations.row(id) is some(migration)
+        and migration.progress is not :draft
+    }
+  }
+}
+
+// Every migration that started after the current one is void. So is every one between a migration
+// and its `previous`. So a rollback never undoes a migration once a later one has converted anyone.
+pub spec fn passes_over_only_void(state: State) -> Bool {
+  (every id: Text {
+    if state.current is some(current) and state.started_after(id, current) {
+      state.left_no_mark(id)
+    }
+  })
+    and every id: Text {
+      every other: Text {
+        if state.starts.row(id)?.previous is some(previous)
+            and other != id
+            and state.started_after(other, previous)
+            and not state.started_after(other, id) {
+          state.left_no_mark(other)
+        }
+      }
+    }
 }

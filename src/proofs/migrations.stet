@@ -128,6 +128,9 @@ pub spec fn has_same_other_receipts(before: State, after: State, id: Text) -> Bo
 spec fn starts(before: State, after: State, id: Text, recipes: Recipes) -> Bool {
   before.has_none_open()
     and after.current == id
+    and after.starts.row(id) == Start { number: after.starts.size(), previous: before.current }
+    and after.starts.size() == before.starts.size() + 1
+    and after.starts.differs_only_at(before.starts, id)
     and after.can_give_all(recipes)
     and every item: Text {
       is_new = recipes.has(item) and before.retired.row(item) is none
@@ -139,7 +142,9 @@ spec fn starts_if_draft(before: State, after: State, id: Text) -> Bool {
   if before.migrations.row(id) is some(was) and was.progress is :draft {
     starts(before, after, id, was.recipes)
   } else {
-    after.current == before.current and identical(after.retired, before.retired)
+    after.current == before.current
+      and identical(after.starts, before.starts)
+      and identical(after.retired, before.retired)
   }
 }
 
@@ -237,6 +242,8 @@ proof fn portion_keeps_valid(before: State, after: State, id: Text, catalog: Cat
   prove validity.has_undone_those_passed(after)
   prove validity.has_true_originals(after)
   prove validity.took_retired_items_from_keepers(after)
+  prove validity.has_numbered_starts(after)
+  prove validity.passes_over_only_void(after)
 }
 
 proof fn portion_records_visit(

@@ -107,7 +107,18 @@ spec fn retreats(before: State, after: State, id: Text) -> Bool {
     and has_same_other_receipts(before, after, id)
     and identical(after.items, before.items)
     and identical(after.originals, before.originals)
-    and after.current == before.current
+    and identical(after.starts, before.starts)
+}
+
+// If the migration has just become void, the one that was current when it started is so again.
+spec fn hands_back(before: State, after: State, id: Text) -> Bool {
+  if after.left_no_mark(id)
+      and before.migrations.row(id)?.progress != :rolled_back
+      and before.starts.row(id)?.previous is some(previous) {
+    after.current == previous
+  } else {
+    after.current == before.current
+  }
 }
 
 // What this migration retired no longer is, and what others retired still is.
@@ -119,7 +130,7 @@ spec fn reinstates(before: State, after: State, id: Text) -> Bool {
 }
 
 proof fn rollback_keeps_valid(before: State, after: State, id: Text, catalog: Catalog) {
-  require is_valid(before), before.current == id
+  require is_valid(before), before.current == id, after.current == id
   require retreats(before, after, id), reinstates(before, after, id)
   require undoes_those_passed(before, after, id, catalog)
   require every item: Text { identical(catalog.get(item), before.items.row(item)) }
@@ -142,6 +153,8 @@ proof fn rollback_keeps_valid(before: State, after: State, id: Text, catalog: Ca
   prove validity.has_undone_those_passed(after)
   prove validity.has_true_originals(after)
   prove validity.took_retired_items_from_keepers(after)
+  prove validity.has_numbered_starts(after)
+  prove validity.passes_over_only_void(after)
   prove every each: Text {
     if before.characters.row(each) is some(was) and after.characters.row(each) is some(now) {
       identical(now, was)
@@ -153,4 +166,21 @@ proof fn rollback_keeps_valid(before: State, after: State, id: Text, catalog: Ca
   }
 
   prove validity.leaves_nobody_behind(after)
+}
+
+proof fn handing_back_keeps_valid(before: State, after: State, id: Text) {
+  require is_valid(before), before.current == id, before.left_no_mark(id)
+  require after.current is not none, after.current == before.starts.row(id)?.previous
+  require identical(after, State { ..before, current: after.current })
+  claim is_valid(after)
+
+  prove every each: Text {
+    if validity.is_in_line(after, each) { validity.is_in_line(before, each) }
+  }
+
+  prove validity.passes_over_only_void(after)
+  prove validity.has_retired_old_items(after)
+  prove validity.gives_nothing_retired(after)
+  prove validity.has_one_open(after)
+  prove validity.took_retired_items_from_keepers(after)
 }
