@@ -42,6 +42,8 @@ call producer POST /migrations/$id/rollback '{"size": 200}'   # and now she has 
 
 **For the game's programmers:** stop all trades of a migration's old items before its first portion. From then on, a save that gains one is refused. In a trade, the giver's save would be taken and the receiver's refused, so the items would be gone, unpaid.
 
+A trade during a rollback can double its items, since the service can't tell a trade from two saves. Say that the game saves the receiver with the giver's 20 new herbs. The rollback then restores the giver's 30 old herbs, and the giver's save gets 409 `stale_version`, so both keep theirs. One rule avoids that: **save the giver first, and the receiver only if that save was taken.** If the receiver's save then gets `stale_version`, load them again and repeat it.
+
 ## Routes
 Any token may read, and each write belongs to one role.
 

@@ -950,6 +950,29 @@ test "a save that races a rollback is either reversed or refused" {
   })
 }
 
+test "a trade that races a rollback doubles nothing, if the giver is saved first" {
+  with_workshop(() => {
+    save_own("ama", old_herbs(30))
+    save_own("bih", carrying(2, []))
+    migration = draft()
+    _ = commit(migration)
+    _ = simulate(
+      only: [],
+      () => tasks.all(
+        () => roll_back(migration),
+        () => {
+          if save("ama", carrying(2, []), 2, "ama").status() == 200 {
+            save_own("bih", carrying(2, [stack("herb", 20)]), 1)
+          }
+        },
+      ),
+    )
+
+    expect (summary("ama"), summary("bih")) is ("v3 0c", "v2 0c herb:20")
+      | ("v3 0c old_herb:30", "v1 0c")
+  })
+}
+
 test "an approval that races a rollback is either undone or refused" {
   with_eto_held(migration => {
     (approved, _) = simulate(only: [], () => {
