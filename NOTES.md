@@ -1,7 +1,7 @@
 # Notes
 
 ## Open questions about the spec
-- **Does a rollback take back an approval's extra coins?** It's assumed to, since they were paid for the old items, and rule 8 takes back all that was given for those. So a character who has spent them is short, and their conversion stands. The alternative is to leave the coins with those who have played since, who would then have both their old items and the payment.
+None.
 
 ## Rules that must always hold
 1. Each of my old items is kept, converted or paid for exactly once, even if the service restarts or a request is repeated.
@@ -52,7 +52,8 @@
 - A call goes through the receipts in order of character id, and ends early as a portion does. It counts the largest of a character's inventory now, after the rollback and before the conversion, and the lists in their receipt.
 - The allowed loss doesn't apply to a rollback. Undoing a recipe that was too generous takes the gain back, with no hold.
 - A receipt keeps what it said, so a hold that has lapsed still has the outcome `held`.
-- A converted character is `restored` if their version hasn't risen since. Otherwise they're `reversed` if they own all the new items and coins that they were given, counting gear, bags and their own shelf. The coins that they were given include any extra ones.
+- A converted character is `restored` if their version hasn't risen since. Otherwise they're `reversed` if they own all the new items and coins that they were given, counting gear, bags and their own shelf.
+- A rollback takes back an approval's extra coins too, so the conversion of someone who's short of them stands. So does that of someone who's short because their player's other character claimed from their shelf.
 - A conversion `stands` if they own less, or if reversing it would put them over the limits on items or worth. In the second case, `short_of` has no coins and no items.
 - A reversal takes items from the shelf, then from the backpack, and last from what's worn. In the backpack it starts at the last stack, and a bag's contents come just after the bag. In what's worn, it starts with the slots that had old items.
 - A bag that's taken is emptied, and so is any bag inside it. An old item that was worn goes back in its slot, if that's now empty and the item fits. The rest join a stack of their kind, take a free slot or go to the chest, as in a conversion. Stacks that stay keep their order, and new ones come after them.

@@ -1203,6 +1203,29 @@ fn commit_copy(converted: Int, held: Int) -> Text {
   migration
 }
 
+test "a conversion stands if the character is short of one extra coin, or of what was claimed" {
+  with_workshop(() => {
+    save_bih()
+    migration = commit_copy(converted: 0, held: 1)
+    _ = pay(migration, "bih", 0, extra_coins: 6)
+    expect summary("bih") == "v2 20c herb:20"
+    (coins, shelf, short_of) =
+      each((19, `{"herb":2}`, `{"coins":1,"items":{}}`), (20, "", `{"coins":0,"items":{"herb":2}}`))
+
+    bih = Inventory { ..carrying(1, [stack("herb", 20)]), coins }
+    if shelf == "" {
+      _ = save("abe", carrying(1, []), player: "bih")
+      expect claim_herbs("abe", 1, 2, "bih").status() == 200
+    } else {
+      save_own("bih", bih, 2)
+    }
+
+    expect counts(roll_back(migration)) == "rolled_back 0 0 1 0"
+    expect game().get("{migration}/receipts/bih").json_at("short_of") == short_of
+    expect_own("bih", 3, bih, shelf)
+  })
+}
+
 fn expect_not_last(migration: Str) {
   for reply in [look_first(migration), roll_back(migration)] {
     expect refusal(reply) == "409 not_last"
