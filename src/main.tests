@@ -1226,6 +1226,28 @@ test "a conversion stands if the character is short of one extra coin, or of wha
   })
 }
 
+test "letting a character keep their items takes no body but an empty object" {
+  with_workshop(() => {
+    save_bih()
+    migration = commit_copy(converted: 0, held: 1)
+    path = "{migration}/receipts/bih/keep"
+    for body in [`{"extra_coins":6}`, `{"extra_coins":0}`, `{"note":null}`, `{"":{}}`] {
+      expect refusal(producer().post(path, body)) == "400 unknown_name"
+    }
+
+    for body in ["[1]", "junk", "[]", "null", "0", `""`, " ", `{`, `{}{}`] {
+      expect producer().post(path, body).status() == 400
+      expect producer().post(path, body, :text).status() == 400
+    }
+
+    expect game().get("{migration}/receipts/bih").text_at("outcome") == "held"
+    expect producer().get(migration).text_at("stage") == "reviewing"
+    kept = producer().post(path, each("", `{}`, "\{ }\n"))
+    expect kept.status() == 200 and kept.text_at("outcome") == "kept"
+    expect summary("bih") == "v1 0c old_herb:35"
+  })
+}
+
 fn expect_not_last(migration: Str) {
   for reply in [look_first(migration), roll_back(migration)] {
     expect refusal(reply) == "409 not_last"
