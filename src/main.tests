@@ -1340,6 +1340,39 @@ test "a migration can't be rolled back once a later one has converted anyone" {
   })
 }
 
+// The request is refused if it has one more field, and is then taken as it is.
+fn expect_read_whole(caller: TestClient, method: Str, path: Str, body: Str) {
+  stored = stored_rows()
+  with_more = `{"dry_run":true` + if body == `{}` { "}" } else { ",{body[1..]}" }
+  refused = caller.call(method, path, with_more)
+  expect "{method} {path} {refused.status()}" == "{method} {path} 400"
+  expect error_of(refused) == "unknown_name" and stored_rows() == stored
+  expect error_of(caller.call(method, path, body)) == ""
+}
+
+test "every write refuses a field that it doesn't know, and then changes nothing" {
+  with_characters(() => {
+    migration = draft(allowed_loss: 0)
+    expect_read_whole(designer(), "POST", "/items", `{"items":{"moss":{"value":1}}}`)
+    expect_read_whole(designer(), "POST", "/migrations", upload_body(herb_recipes, 0))
+    expect_read_whole(designer(), "DELETE", draft(), `{}`)
+    full = carrying(1, [stack("old_herb", 35)])
+    expect_read_whole(game(), "PUT", "/characters/ama", save_body(full, 1, "nadia"))
+    for (route, body) in [
+      ("portions", `{}`),
+      ("receipts/ama/approve", `{"accepted_loss":6}`),
+      ("receipts/bih/keep", `{}`),
+    ] {
+      expect_read_whole(producer(), "POST", "{migration}/{route}", body)
+    }
+
+    _ = save("ama", carrying(1, []), 3)
+    claimed = `{"version":4,"item":"herb","count":2}`
+    expect_read_whole(game(), "POST", "/characters/ama/claims", claimed)
+    expect_read_whole(producer(), "POST", "{migration}/rollback", `{}`)
+  })
+}
+
 fn draft_of(plan: Plan) -> Text {
   recipe = json.object()
     .put("batch", plan.batch)
