@@ -17,6 +17,7 @@ None.
 11. I'm paid an approval's extra coins together with my conversion, and once at most, even across restarts and repeated requests.
 12. My receipt gives just what I was paid and what I really lost, which is no more than the producer accepted.
 13. A rollback never undoes a migration after a later one has converted anyone, and never undoes my conversion twice.
+14. A review that's refused changes nothing, and I stay held.
 
 ## Other rules
 **Items and saves**

@@ -83,7 +83,7 @@ Only the last migration to start can be rolled back, and any other gets 409 `not
 
 **A limit with older data:** earlier releases didn't record the order in which migrations started. If one of them started the migration that converted nobody, the migration before it still gets `not_last`. The last migration that they started isn't affected.
 
-A list takes `limit`, and `from` with the `next` of the page before. A refusal looks like `{"error":"over_stack_limit","message":"…","about":"herb"}`. A write may have an `Idempotency-Key` header, but each name gets only 100,000 keys a day. Saves and claims are safe to repeat without one.
+A list takes `limit`, and `from` with the `next` of the page before. A refusal looks like `{"error":"over_stack_limit","message":"…","about":"herb"}`. A write whose body has a field that it doesn't know gets 400 `unknown_name`. `keep` and `DELETE` have no fields, so send them no body or `{}`, since any other gets 400. A write may have an `Idempotency-Key` header, but each name gets only 100,000 keys a day. Saves and claims are safe to repeat without one.
 
 On four cores, 10,000 characters with 64 stacks each took under a second to try, and about 3 seconds each to commit and to roll back. 200,000 took 16 seconds to try, 72 to commit, 10 to 17 to look at a rollback, and 51 to 61 to carry it out. They took 1 GB before the commit and 4.8 GB after it, with a recipe for every stack. Of that, 1 GB is the inventory that's kept from before each character's latest conversion.
 
@@ -105,7 +105,7 @@ On four cores, 10,000 characters with 64 stacks each took under a second to try,
 - A portion judges each character whom it passes, once. It converts those who are `allowed`, and changes no other inventory. Those who would lose too much or be too rich are held. It always gets further or reaches the end, and goes no further once it has read or saved 10,000 stacks.
 - An approval pays the extra coins that were offered, or the character's whole loss if that's less, in the same step as their conversion. Someone who loses nothing gets none, and a portion never pays any.
 - Until a rollback begins, an approval is taken just if the character is held, wouldn't be too rich, and is left with no more of a loss than was accepted. It ends the hold, so it can't pay twice. One that's refused changes nothing.
-- Letting a held character keep their old items changes nothing of theirs.
+- Letting a held character keep their old items changes nothing of theirs. If it's refused, nothing changes at all.
 - A rollback is refused if a migration that started later has converted anyone, or isn't `rolled_back`. It's accepted for the last migration to start. When it finishes one that converted nobody, it's accepted again for the one that could be rolled back before, if that was recorded.
 - A rollback deals once with each receipt that it passes, and touches nobody else. It restores those who haven't changed and whose earlier inventory was kept, and reverses the other conversions unless that's refused. It always gets further or reaches the end, and goes no further once it has read or saved 10,000 of its characters' stacks.
 - A trial lists everyone who is held, or has old items and isn't settled, with the verdict on what they own now. It only shows someone as `allowed` if a portion has yet to reach them. It ranks players from the largest loss down, with one character's gain offsetting another's loss.
@@ -138,7 +138,7 @@ On four cores, 10,000 characters with 64 stacks each took under a second to try,
 Most of what's proved for every route is checked on each change too, in `State.rules`. Three things rest on the proof alone: that a migration or a rollback leaves nobody behind, that nobody gets a receipt before a migration reaches them, and which items are retired.
 
 **Only tested:**
-- That handlers pass on what was sent and reply with what was saved, that `extra_coins` is kept to its range, and that each role's token is told apart. The server is compared with a plain model through saves, claims, reviews with and without extra coins, and up to five migrations and their rollbacks.
+- That handlers pass on what was sent and reply with what was saved, that each write refuses a field that it doesn't know, that `extra_coins` is kept to its range, and that each role's token is told apart. The server is compared with a plain model through saves, claims, reviews with and without extra coins, and up to five migrations and their rollbacks.
 - Crashes, power losses, a full disk, and racing or repeated requests. A script also kills the built server while it commits 5,000 characters, and while it rolls them back.
 - Which slot an item ends up in, and which items get the last slots. So it isn't proved that a stack outside any retired bag stays where it is, and out of the chest.
 - Which stack or gear slot a reversal takes from, and that old gear goes back on where it fits.

@@ -5,6 +5,7 @@ import json { Json }
 import server/http { Request, Response, SignedIn }
 import server/verbs { Verbs }
 import ./access { Designer }
+import ./bodies { NoFields }
 import ./items { Coins }
 import ./migrations
 import ./paging { Paging }
@@ -76,7 +77,14 @@ fn upload(designer: Designer, request: Request, sent: Upload) -> Response {
   })
 }
 
-fn discard(designer: Designer, request: Request, id: Str) -> Response {
+fn discard(
+  designer: Designer,
+  request: Request,
+  id: Str,
+  body: http.Body,
+  fields: http.Later<NoFields>,
+) -> Response {
+  bodies.check_empty(body, fields)
   database.write(request, designer.caller, (state, _) => {
     if error.found(state.migrations.get(id)).progress is not :draft {
       fail error.conflict("only a draft can be discarded", code: "already_started")

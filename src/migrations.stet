@@ -344,6 +344,8 @@ pub fn keep(edit state: State, tx: Tx, id: Str, character_id: Str) -> Receipt {
     result.outcome == :kept and identical(state.characters, old state.characters)
   }
 
+  claim if fails { identical(state, old state) }
+
   check_held(state, id, character_id)
   receipt = Receipt { outcome: :kept, report: none, at: tx.now, reviewer: tx.user_id }
   state.receipts.put((id, character_id), receipt)

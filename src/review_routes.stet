@@ -4,6 +4,7 @@ import json { Json }
 import server/http { Request, Response, SignedIn }
 import server/verbs { Verbs }
 import ./access { Producer }
+import ./bodies { NoFields }
 import ./items { Coins }
 import ./migrations
 import ./paging { PageSize }
@@ -106,7 +107,15 @@ fn approve(
   })
 }
 
-fn keep(producer: Producer, request: Request, id: Str, character: Str) -> Response {
+fn keep(
+  producer: Producer,
+  request: Request,
+  id: Str,
+  character: Str,
+  body: http.Body,
+  fields: http.Later<NoFields>,
+) -> Response {
+  bodies.check_empty(body, fields)
   database.write(request, producer.caller, (state, tx) => {
     receipt = migrations.keep(edit state, tx, id, character)
     http.json_of(200, ReceiptView.of(character, receipt))
