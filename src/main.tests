@@ -1248,6 +1248,50 @@ test "letting a character keep their items takes no body but an empty object" {
   })
 }
 
+// A trial's totals for those who lose gear, and for those who overflow.
+fn warnings(tried: Reply) -> List<Int> {
+  ["losing_gear", "overflowing"].map(name => tried.int_at("totals.{name}"))
+}
+
+test "a trial shows who would lose the use of their gear, and whose items would go to the chest" {
+  with_server(() => {
+    items = """
+      \{"items": \{
+        "old_herb": \{"value": 10, "stack_limit": 50},
+        "herb": \{"value": 15, "stack_limit": 20},
+        "old_sword": \{"value": 100, "gear": \{"slots": ["hand"], "min_level": 1}},
+        "sword": \{"value": 100, "gear": \{"slots": ["hand"], "min_level": 50}},
+        "sack": \{"value": 30, "bag_slots": 20},
+        "gem": \{"value": 5}}}
+      """
+    recipes = """
+      \{"old_herb": \{"batch": 3, "gives": \{"item": "herb", "count": 2}, "coins_per_leftover": 7},
+       "old_sword": \{"gives": \{"item": "sword", "count": 1}, "coins_per_leftover": 0},
+       "sack": \{"coins_per_leftover": 30}}
+      """
+    expect designer().post("/items", items).status() == 200
+    save_ama()
+    save_bih()
+    var che = carrying(1, [bag("sack", List.filled(20, stack("gem")))])
+    che.worn["hand"] = "old_sword"
+    save_own("che", che)
+
+    migration = draft(recipes, allowed_loss: 0)
+    tried = producer().get("{migration}/trial")
+    expect List.filled_by(3, i => tried.json_at("players.{i}.characters.0")) == [
+      `{"character":"bih","forecast":"loses_too_much","loss":6,"slots_emptied":0,"items_to_chest":2}`,
+      `{"character":"ama","forecast":"allowed","loss":0,"slots_emptied":0,"items_to_chest":0}`,
+      `{"character":"che","forecast":"allowed","loss":0,"slots_emptied":1,"items_to_chest":20}`,
+    ]
+    for query in ["", "?held=true", "?limit=1"] {
+      expect warnings(producer().get("{migration}/trial{query}")) == [1, 2]
+    }
+
+    expect commit(migration).body == `{"visited":3,"converted":2,"held":1,"stage":"reviewing"}`
+    expect warnings(producer().get("{migration}/trial")) == [0, 1]
+  })
+}
+
 fn expect_not_last(migration: Str) {
   for reply in [look_first(migration), roll_back(migration)] {
     expect refusal(reply) == "409 not_last"
