@@ -10,7 +10,8 @@ import server/scenarios {
 import ./inventory { Inventory, Stack }
 import ./items { Coins, StackSize }
 import ./model { Kind, Plan, Studio, Who }
-import ./samples { bag, carrying, catalog, nested, stack }
+import ./samples { any_inventory, any_recipes, bag, carrying, catalog, nested, stack }
+import ./verdict { Report }
 
 with scenarios
 
@@ -1292,6 +1293,43 @@ test "a trial shows who would lose the use of their gear, and whose items would 
   })
 }
 
+data Previewed is json.Json { report: Report? }
+
+// Compares each character in a trial with their own preview, and the totals with all of those.
+fn expect_previews_shown(migration: Str) {
+  var losing_gear = 0, overflowing = 0
+  tried = json.parse(producer().get("{migration}/trial").body)
+  for player in tried.at("players").items() {
+    for entry in player.at("characters").items() {
+      preview = producer().get("{migration}/trial/{entry.at("character").text()}")
+      report = json.decode<Previewed>(preview.body).report
+      shown = ["loss", "slots_emptied", "items_to_chest"].map(name => entry.at(name).opt_int())
+      expect shown == [report?.loss, report?.unequipped.size, report?.to_chest.values().sum()]
+      if (shown[1] else 0) > 0 { losing_gear += 1 }
+      if (shown[2] else 0) > 0 { overflowing += 1 }
+    }
+  }
+
+  query = "skip=1&limit=1&held=true"
+  expect warnings(producer().get("{migration}/trial?{query}")) == [losing_gear, overflowing]
+}
+
+test "a trial shows what every preview does, before a commit and during it" (seed: u64) {
+  set_time_limit(120s)
+  with_catalog(() => {
+    var rng = random.new(seed)
+    for i in 0..6 {
+      expect save("c{i}", any_inventory(edit rng), player: "p{rng.below(3)}").status() == 201
+    }
+
+    migration = draft(json.encode(any_recipes(edit rng)), rng.below(200))
+    expect_previews_shown(migration)
+    expect commit(migration, 3).status() == 200
+    _ = save("c0", carrying(1, []), 1, game().get("/characters/c0").text_at("player"))
+    expect_previews_shown(migration)
+  })
+}
+
 fn expect_not_last(migration: Str) {
   for reply in [look_first(migration), roll_back(migration)] {
     expect refusal(reply) == "409 not_last"
@@ -1523,7 +1561,7 @@ fn expect_migration_of(studio: Studio, plan: Plan, path: Str) {
   var undone = copy studio
   expect_counts(look_first(path), undone.roll_back(plan, 3))
 
-  var losses = Map<Text, Int>(), held = 0, lost = 0, gained = 0, coins_paid = 0
+  var losses = Map<Text, Int>(), held = 0, lost = 0, gained = 0, coins_paid = 0, overflowing = 0
   for who in Who.all {
     receipt = producer().get("{path}/receipts/{who}")
     outcome = if receipt.status() == 404 { none } else { some(receipt.text_at("outcome")) }
@@ -1540,7 +1578,9 @@ fn expect_migration_of(studio: Studio, plan: Plan, path: Str) {
     losses.get_or_insert(who.player, 0) += loss
     if forecast != "allowed" { held += 1 }
     if loss > 0 { lost += loss } else { gained -= loss }
-    coins_paid += owner.converted(plan).coins - owner.coins
+    after = owner.converted(plan)
+    coins_paid += after.coins - owner.coins
+    if after.shelf[Int(plan.gives)] > owner.shelf[Int(plan.gives)] { overflowing += 1 }
   }
 
   tried = producer().get("{path}/trial")
@@ -1550,6 +1590,7 @@ fn expect_migration_of(studio: Studio, plan: Plan, path: Str) {
   expect ranked(tried) == ranking.map(((gain, player)) => "{player} {-gain}").join(", ")
   expect ["held", "lost", "gained", "coins_paid"].map(name => tried.int_at("totals.{name}"))
     == [held, lost, gained, coins_paid]
+  expect warnings(tried) == [0, overflowing]
 }
 
 fn compare_with_model(seed: u64, may_roll_back: Bool) {
