@@ -69,6 +69,8 @@ Any token may read, and each write belongs to one role.
 
 A trial gives each character a `forecast`: `unaffected`, `allowed`, `loses_too_much` or `too_rich`. Once a commit has begun, it may also be `settled`, if their receipt is final, or `still_held`, if they're no longer over a limit but have yet to be reviewed.
 
+A character can lose the use of their things without losing any value. So each one who has a `loss` also has `slots_emptied`, the number of gear slots that would be left empty, and `items_to_chest`, the number of items that would go to the chest. The totals `losing_gear` and `overflowing` count the characters for whom each is above 0, held or not, and whatever page or filter was asked for. Neither number changes the ranking, or who is held.
+
 An approval's `extra_coins` is a whole number from 0 to a trillion, and is 0 if it's left out. No more is paid than the character would lose, so a large number pays the whole difference. If the loss that's left is over `accepted_loss`, the reply is 409 `loses_too_much`, and nothing is paid. The receipt's `extra_coins` is what was paid, and is left out if nothing was. Its report has the `loss` that's left, and its `exchanges` have just what the recipes paid.
 
 A rollback gives each receipt a `rollback`, and replies with a count of each:
@@ -108,7 +110,7 @@ On four cores, 10,000 characters with 64 stacks each took under a second to try,
 - Letting a held character keep their old items changes nothing of theirs. If it's refused, nothing changes at all.
 - A rollback is refused if a migration that started later has converted anyone, or isn't `rolled_back`. It's accepted for the last migration to start. When it finishes one that converted nobody, it's accepted again for the one that could be rolled back before, if that was recorded.
 - A rollback deals once with each receipt that it passes, and touches nobody else. It restores those who haven't changed and whose earlier inventory was kept, and reverses the other conversions unless that's refused. It always gets further or reaches the end, and goes no further once it has read or saved 10,000 of its characters' stacks.
-- A trial lists everyone who is held, or has old items and isn't settled, with the verdict on what they own now. It only shows someone as `allowed` if a portion has yet to reach them. It ranks players from the largest loss down, with one character's gain offsetting another's loss.
+- A trial lists everyone who is held, or has old items and isn't settled, with the verdict on what they own now, and the `slots_emptied` and `items_to_chest` of its report. It only shows someone as `allowed` if a portion has yet to reach them. It ranks players from the largest loss down, with one character's gain offsetting another's loss.
 - A save is only taken if it was made from the latest version, and it leaves the chest alone. For a character who exists, it's taken if it also keeps their player and the limits, and gains nothing retired.
 - A claim moves exactly its count from a shelf of the same player's to the backpack, and changes no other items or coins.
 

@@ -269,10 +269,10 @@ test "a trial ranks players by what their characters lose, and changes nothing" 
     stored = stored_rows("characters")
     tried = producer().get("{migration}/trial")
     expect tried.json_at("totals")
-      == `{"settled":0,"unaffected":1,"allowed":3,"held":1,"lost":12,"gained":0,"coins_paid":28}`
+      == `{"settled":0,"unaffected":1,"allowed":3,"held":1,"lost":12,"gained":0,"coins_paid":28,"losing_gear":0,"overflowing":0}`
     expect ranked(tried) == "samuel 9, nadia 3, yvonne 0"
     expect tried.json_at("players.0.characters.1")
-      == `{"character":"eto","forecast":"loses_too_much","loss":6}`
+      == `{"character":"eto","forecast":"loses_too_much","loss":6,"slots_emptied":0,"items_to_chest":0}`
     expect ranked(producer().get("{migration}/trial?skip=1&limit=1")) == "nadia 3"
     expect ranked(producer().get("{migration}/trial?skip=9")) == ""
     expect ranked(producer().get("{migration}/trial?held=true")) == "samuel 9"

@@ -47,13 +47,21 @@ pub fn outlook_of(
   }
 }
 
-// There's no `loss` for a character who would be too rich to save, or who has no old items left.
-pub data CharacterLoss is Json { character: Text, forecast: Forecast, loss: Int? }
+// There are no numbers for a character who would be too rich to save, or who has no old items left.
+pub data CharacterLoss is Json {
+  character: Text,
+  forecast: Forecast,
+  loss: Int?,
+  slots_emptied: Int?,
+  items_to_chest: Int?,
+}
+
 pub data PlayerLoss is Json { player: Text, loss: Int, characters: List<CharacterLoss> }
 
 pub fn PlayerLoss.has_held(self) -> Bool { @characters.any(each => each.forecast != :allowed) }
 
-// `held` counts those who are or would be held. The sums cover them, as well as the others.
+// `held` counts those who are or would be held. The totals after it cover them, as well as the
+// others.
 pub data Totals is Json {
   settled: Int = 0,
   unaffected: Int = 0,
@@ -62,6 +70,8 @@ pub data Totals is Json {
   lost: Int = 0,
   gained: Int = 0,
   coins_paid: Int = 0,
+  losing_gear: Int = 0,
+  overflowing: Int = 0,
 }
 
 // `players` has everyone who is affected or held, from the largest loss down.
@@ -87,6 +97,8 @@ spec fn is_foreseen(
 
 spec fn CharacterLoss.shows(self, judged: Verdict, is_held: Bool) -> Bool {
   @loss == judged.change()?.report.loss
+    and @slots_emptied == judged.change()?.report.unequipped.size
+    and @items_to_chest == judged.change()?.report.to_chest.values().sum()
     and @forecast != :unaffected
     and @forecast.shows(judged, is_held)
 }
@@ -171,6 +183,8 @@ pub fn run(state: State, id: Str, migration: Migration) -> Trial {
       character: row.key(),
       forecast: outlook.forecast,
       loss: outlook.change?.report.loss,
+      slots_emptied: outlook.change?.report.unequipped.size,
+      items_to_chest: outlook.change?.report.to_chest.values().sum(),
     }
 
     by_player.get_or_insert(character.player, []).push(entry)
@@ -195,4 +209,6 @@ fn Totals.add(edit self, outlook: Outlook) {
   change = outlook.change else return
   if change.report.loss > 0 { @lost += change.report.loss } else { @gained -= change.report.loss }
   @coins_paid += change.report.exchanges.sum(exchange => exchange.coins)
+  if not change.report.unequipped.is_empty() { @losing_gear += 1 }
+  if not change.report.to_chest.is_empty() { @overflowing += 1 }
 }
