@@ -147,6 +147,17 @@ test "a new character is refused if no path could name their player's chest" {
   })
 }
 
+test "a new character's player can contain the mark of a badly decoded name, but can't be it" {
+  with_catalog(() => {
+    body = save_body(carrying(1, []), 0, "nadia")
+    expect refusal(game().put("/characters/ama", body.replace("nadia", `\ufffd`)))
+      == "422 bad_player"
+    expect game().get("/characters/ama").status() == 404
+    expect game().put("/characters/ama", body.replace("nadia", `a\ufffd`)).status() == 201
+    expect game().get("/players/a%EF%BF%BD/chest").status() == 200
+  })
+}
+
 // Each ASCII character, and every short run of those that mean something in a path.
 fn odd_names() -> Set<Text> {
   var names = Set.of(List.filled_by(128, byte => "a{Char(u8(byte))}"))
