@@ -158,9 +158,24 @@ test "a new character's player can contain the mark of a badly decoded name, but
   })
 }
 
-// Each ASCII character, and every short run of those that mean something in a path.
+// Each ASCII character, those that decoders treat specially, and every short run of those that mean
+// something in a path.
 fn odd_names() -> Set<Text> {
   var names = Set.of(List.filled_by(128, byte => "a{Char(u8(byte))}"))
+  for (first, last) in [
+    (0x80, 0xa0),       // more control characters
+    (0x2028, 0x202e),   // line breaks, and changes of direction
+    (0xd7ff, 0xd7ff),   // the last before the surrogates
+    (0xfeff, 0xfeff),   // the byte-order mark
+    (0xfff9, 0x10000),  // specials and noncharacters
+    (0x10ffff, 0x10ffff),
+  ] {
+    for code in first..=last {
+      odd = Char.of(u32(code)) else panic("it isn't a surrogate")
+      for name in ["{odd}", "a{odd}", "{odd}{odd}"] { names.add(name) }
+    }
+  }
+
   pieces = ["", ".", "..", ";", "\\", "%2e", "é"]
   for first in pieces {
     for second in pieces {
