@@ -18,6 +18,7 @@ None.
 12. My receipt gives just what I was paid and what I really lost, which is no more than the producer accepted.
 13. A rollback never undoes a migration after a later one has converted anyone, and never undoes my conversion twice.
 14. A review that's refused changes nothing, and I stay held.
+15. Every new character's player has a chest that can be shown.
 
 ## Other rules
 **Items and saves**
@@ -64,5 +65,5 @@ None.
 - There can be 200,000 characters, 50,000 items and 2,000 recipes in a migration. A request may be 1 MB, a portion 1,000 characters, and a trial ten minutes.
 - A character can have 1,000 stacks inside up to 8 bags, a billion items, and a worth of a trillion coins. What a conversion would add beyond those stacks or that depth goes to the chest.
 - A price is up to a billion coins, a stack limit up to a million, a bag up to 1,000 slots, and a recipe's batch and product up to 1,000 each. An id has 1 to 100 bytes and no slash.
-- A new character's id, and their player's, have to fit in a path. So neither can have an ASCII control character, or a `.` or `..` that stands alone or is set off by `;` or `\`.
+- A new character's id, and their player's, have to fit in a path. So neither can have an ASCII control character, or a `.` or `..` that stands alone or is set off by `;` or `\`. Nor can it be just U+FFFD, the mark of a badly decoded name. A character who already has such a player can still be saved.
 - The game needn't send an `Idempotency-Key` with a save, since the version stops a repeat. One name's writes with a key get 429 after 100,000 in a day.

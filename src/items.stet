@@ -8,10 +8,13 @@ pub type Id = Text
       and it != "."
       and it != "..", "must have 1 to 100 bytes, with no slash or control character"
 
-// The server refuses a path that has DEL, or dots that a proxy might take for a folder. This isn't
-// part of `Id`, since rows that were saved without it still have to load.
+// The server refuses a path that has DEL, or dots that a proxy might take for a folder, or a part
+// that's just U+FFFD. This isn't part of `Id`, since rows that were saved without it still have to
+// load.
 pub fn fits_in_path(id: Id) -> Bool {
-  not id.has(0x7f) and not id.split_in(ascii_set(";\\")).any(part => part is "." | "..")
+  id != "\u{fffd}"
+    and not id.has(0x7f)
+    and not id.split_in(ascii_set(";\\")).any(part => part is "." | "..")
 }
 
 pub type Coins = Int where it >= 0
