@@ -1,6 +1,7 @@
 // Migrates thousands of characters through the built server, some of them as large as a save can
-// be, and kills it partway. Then it adds up what everyone owns, and does the same for a rollback.
-// Last, a migration that pays too little holds the largest characters, who are paid the difference.
+// be, and kills it partway. Then it adds up what everyone owns, and does the same for a rollback,
+// which has to get past a duplicate. Last, a migration that pays too little holds the largest
+// characters, who are paid the difference.
 import exec
 import json { Json }
 import settings
@@ -201,6 +202,10 @@ fn main() {
     loaded = game.get_json<Save>("/characters/c{number}")
     save(game, number, Save { ..loaded, coins: loaded.coins + earned_by(number) })
   })
+
+  duplicate = designer.post_json<Draft>("/migrations", migration(coins_per_leftover: 10)).id
+  while next_portion(duplicate, "portions") != "done" {}
+  finish_with_kills(edit server, duplicate, "rollback", "rolled_back")
 
   counts = designer.get_json<Counts>("/migrations/{id}/rollback")
   if counts != (Counts { restored: characters / 2, reversed: characters / 2 }) {
