@@ -83,7 +83,7 @@ Once it has begun, the migration's portions, trials and reviews get 409 `rolled_
 
 Only the last migration to start can be rolled back, and any other gets 409 `not_last`. But one that converted nobody, such as a duplicate upload, stops counting once it's `rolled_back`. So roll that back first, and then the one before it. This works through several in a row, and only the outcomes `converted` and `approved` count as converting someone.
 
-**A limit with older data:** earlier releases didn't record the order in which migrations started. If one of them started the migration that converted nobody, the migration before it still gets `not_last`. The last migration that they started isn't affected.
+**A limit with older data:** earlier releases didn't record the order in which migrations started. If one of them started the migration that converted nobody, the migration before it still gets `not_last`. A rollback can still get back as far as the last migration that they started.
 
 A list takes `limit`, and `from` with the `next` of the page before. A refusal looks like `{"error":"over_stack_limit","message":"…","about":"herb"}`. A write whose body has a field that it doesn't know gets 400 `unknown_name`. `keep` and `DELETE` have no fields, so send them no body or `{}`, since any other gets 400. A write may have an `Idempotency-Key` header, but each name gets only 100,000 keys a day. Saves and claims are safe to repeat without one.
 
@@ -146,4 +146,4 @@ Most of what's proved for every route is checked on each change too, in `State.r
 - Which stack or gear slot a reversal takes from, and that old gear goes back on where it fits.
 - That looking at a rollback gives the counts that it will have, and the filters on receipts. That a trial is refused once a rollback has begun.
 - That a new character, a claim that fits, a first portion and letting a character keep their items are accepted, and that a new character's player has an id that fits in a path.
-- A trial's totals, ties, pages and `held=true`, and that it lists each character once and leaves out those who are settled. The counts in the reply to a portion or a rollback, and that it keeps to its `size` and doesn't end too soon.
+- A trial's totals, including `losing_gear` and `overflowing`, its ties, pages and `held=true`, and that it lists each character once and leaves out those who are settled. The counts in the reply to a portion or a rollback, and that it keeps to its `size` and doesn't end too soon.

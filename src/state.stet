@@ -254,6 +254,7 @@ pub fn State.is_void(self, id: Str) -> Bool {
     and @count_of(id, :approved) == 0
 }
 
+// What it means to be void, without the counts.
 pub spec fn State.left_no_mark(self, id: Text) -> Bool {
   @migrations.row(id)?.progress == :rolled_back and every character: Text {
     @receipts.row((id, character))?.outcome is not some(:converted | :approved)
