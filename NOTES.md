@@ -1,24 +1,16 @@
 # Notes
 
-## Open questions about the spec
-None.
-
 ## Rules that must always hold
-1. Each of my old items is kept, converted or paid for exactly once, even if the service restarts or a request is repeated.
-2. Nothing of mine vanishes for lack of room. What doesn't fit is in my claim chest.
+1. Each of my old items is kept, converted or paid for exactly once, and any extra coins come in the same step, even if the service restarts or a request is repeated.
+2. Nothing of mine vanishes for lack of room. What doesn't fit is in my claim chest, and every new character's player has a chest that can be shown.
 3. No stack of mine is over its limit, no bag is overfull, and I only wear what fits me.
-4. If a conversion would lose me more than the allowed value, nothing of mine changes until a producer accepts that loss.
-5. A trial changes nothing, and a commit does what the trial showed, unless my inventory has changed since.
-6. A save from before the migration can't undo it, or bring my old items back.
-7. Only the game saves inventories, only a designer writes items and recipes, and only a producer commits, reviews or rolls back.
-8. A rollback gives me back all my old items and takes back exactly what I was given for them, or it changes nothing of mine. It does so once at most, even across restarts and repeated requests.
+4. If a conversion would lose me more than the allowed value, nothing of mine changes until a producer accepts that loss or pays it. If their review is refused, I'm still held.
+5. My receipt gives just what I was paid and what I really lost, which is no more than was allowed or accepted.
+6. A trial changes nothing, and a commit does what the trial showed, unless my inventory has changed since.
+7. Only a rollback can undo my conversion or give me a retired item. A save from before the migration can't.
+8. A rollback gives me back all my old items and takes back exactly what I was given for them, or it changes nothing of mine. It does so once at most, even across restarts and repeated requests, and never after a later migration has converted anyone.
 9. If I haven't changed since my conversion, a rollback gives me back exactly the inventory that I had.
-10. These rules hold during and after a rollback, which is the only way that a retired item returns.
-11. I'm paid an approval's extra coins together with my conversion, and once at most, even across restarts and repeated requests.
-12. My receipt gives just what I was paid and what I really lost, which is no more than the producer accepted.
-13. A rollback never undoes a migration after a later one has converted anyone, and never undoes my conversion twice.
-14. A review that's refused changes nothing, and I stay held.
-15. Every new character's player has a chest that can be shown.
+10. Only the game saves inventories, only a designer writes items and recipes, and only a producer commits, reviews or rolls back.
 
 ## Other rules
 **Items and saves**
@@ -41,7 +33,7 @@ None.
 
 **Migrations**
 - A trial is worked out on request from the latest saves, and a commit doesn't require one. A player's loss is the sum of their characters', and ties go by name.
-- The first portion retires the old items. No other migration can start until every held character has been reviewed, or this one is `rolled_back`.
+- The first portion retires the old items. No migration can start while another is `committing`, `reviewing` or `rolling_back`.
 - A portion goes in order of character id, and ends early at about 10,000 stacks, counting each inventory before or after its conversion, whichever is larger. A character with no old items gets no receipt.
 - A held character can go on playing. An approval applies to what they have then, and its outcome is `nothing_left` if they've used up their old items.
 - An approval's extra coins, of which up to a trillion may be offered, are cut to what the character would lose then. So someone who would lose nothing, or has no old items left, gets none. The accepted loss is compared with the loss that's left.
@@ -49,7 +41,6 @@ None.
 
 **Rolling back**
 - A migration is *void* if it's `rolled_back` and had converted nobody. A rollback is taken just if every migration that started later is void. Once it has finished, further calls change nothing, and succeed by that same rule.
-- An earlier migration's rollback holds off any new migration until it ends, as the last one's does.
 - From the first call on, its portions, trials, previews and reviews are refused, and its old items are no longer retired. Those that an earlier migration retired stay so, though their owners still get them back.
 - A call goes through the receipts in order of character id, and ends early as a portion does. It counts the largest of a character's inventory now, after the rollback and before the conversion, and the lists in their receipt.
 - The allowed loss doesn't apply to a rollback. Undoing a recipe that was too generous takes the gain back, with no hold.
