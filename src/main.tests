@@ -54,6 +54,14 @@ test "an item survives a crash, and can be uploaded again but not changed" {
   })
 }
 
+test "an item doesn't stack and isn't a bag, unless it says so" {
+  with_server(() => {
+    _ = designer().post("/items", `{"items":{"band":{"value":5,"gear":{"slots":["left"]}}}}`)
+    expect game().get("/items").json_at("items.0")
+      == `{"id":"band","value":5,"stack_limit":1,"bag_slots":0,"gear":{"slots":["left"],"min_level":0}}`
+  })
+}
+
 test "an item that makes no sense is refused" {
   with_server(() => {
     for item in [
@@ -687,24 +695,6 @@ test "a later migration converts the chest, and its items can't slip to a charac
   })
 }
 
-// The catalog of the rollback's cases.
-fn with_workshop(scene: fn()) {
-  with_server(() => {
-    items = """
-      \{"items": \{
-        "old_herb": \{"value": 10, "stack_limit": 50},
-        "herb": \{"value": 15, "stack_limit": 20},
-        "rock": \{"value": 1, "stack_limit": 10},
-        "sack": \{"value": 30, "bag_slots": 1},
-        "pack": \{"value": 30, "bag_slots": 2},
-        "ring": \{"value": 100, "gear": \{"slots": ["left", "right"], "min_level": 5}},
-        "band": \{"value": 100, "gear": \{"slots": ["left", "right"], "min_level": 5}}}}
-      """
-    expect designer().post("/items", items).status() == 200
-    scene()
-  })
-}
-
 // Saves a character who has a player to themselves.
 fn save_own(id: Str, inventory: Inventory, version: Int = 0) {
   expect save(id, inventory, version, player: id).int_at("version") == version + 1
@@ -751,8 +741,8 @@ fn listed(migration: Str, query: Str) -> Text {
 fn is_anything_retired() -> Bool { game().get("/items").contains("retired_by") }
 
 test "a rollback restores those who haven't changed, with every stack in its place" {
-  with_workshop(() => {
-    bih = carrying(3, [stack("old_herb"), stack("rock"), stack("old_herb", 2)])
+  with_catalog(() => {
+    bih = carrying(3, [stack("old_herb"), stack("stone"), stack("old_herb", 2)])
     save_own("bih", bih)
     migration = convert_ama()
     expect counts(look_first(migration)) == "done 2 0 0 0" and is_anything_retired()
@@ -771,7 +761,7 @@ test "a rollback restores those who haven't changed, with every stack in its pla
 }
 
 test "a rollback reverses a conversion, and leaves what was earned since" {
-  with_workshop(() => {
+  with_catalog(() => {
     migration = convert_ama()
     save_own("ama", sack_of("herb", 20, coins: 114), 2)
     expect counts(roll_back(migration)) == "rolled_back 0 1 0 0"
@@ -783,7 +773,7 @@ test "a rollback reverses a conversion, and leaves what was earned since" {
 }
 
 test "a conversion stands if the character no longer owns what they were given" {
-  with_workshop(() => {
+  with_catalog(() => {
     migration = convert_ama()
     save_own("ama", sack_of("herb", 19, coins: 10), 2)
     expect counts(roll_back(migration)) == "rolled_back 0 0 1 0"
@@ -796,7 +786,7 @@ test "a conversion stands if the character no longer owns what they were given" 
 }
 
 test "a rollback can stop a migration midway, and make way for a better one" {
-  with_workshop(() => {
+  with_catalog(() => {
     for (id, count) in [("a", 3), ("b", 2), ("c", 3)] { save_own(id, old_herbs(count)) }
     (migration, better) = (draft(allowed_loss: 0), draft(herb_recipes.replace(":7", ":10"), 0))
     expect commit(migration, 2).body == `{"visited":2,"converted":1,"held":1,"stage":"committing"}`
@@ -834,7 +824,7 @@ fn expect_closed(migration: Str, once_held: Str) {
 }
 
 test "only a producer rolls back, and only a migration that has started" {
-  with_workshop(() => {
+  with_catalog(() => {
     expect refusal(roll_back(draft())) == "409 not_last"
     expect refusal(look_first(draft())) == "409 not_last"
     expect roll_back("/migrations/none").status() == 404
@@ -871,7 +861,7 @@ test "receipts can be listed by their rollback, their outcome or both" {
 }
 
 test "old items that there's no room for go to the shelf" {
-  with_workshop(() => {
+  with_catalog(() => {
     save_own("bih", old_herbs(3))
     migration = convert_ama()
     save_own("bih", carrying(2, [stack("herb", 20), stack("herb", 5)]), 2)
@@ -885,24 +875,24 @@ fn eto_with(ring: Str, take satchel: Stack) -> Inventory {
 }
 
 const gear_recipes = """
-  \{"ring": \{"gives": \{"item": "band", "count": 1}, "coins_per_leftover": 0},
-   "sack": \{"gives": \{"item": "pack", "count": 1}, "coins_per_leftover": 0}}
+  \{"old_ring": \{"gives": \{"item": "ring", "count": 1}, "coins_per_leftover": 0},
+   "sack": \{"gives": \{"item": "pouch", "count": 1}, "coins_per_leftover": 0}}
   """
 
 test "a reversal puts old gear back on, and repacks the bag that it takes" {
-  with_workshop(() => {
-    eto = eto_with("ring", bag("sack", [stack("herb", 5)]))
+  with_catalog(() => {
+    eto = eto_with("old_ring", bag("sack", [stack("herb", 5)]))
     save_own("eto", eto)
     migration = draft(gear_recipes, 10)
     _ = commit(migration)
-    save_own("eto", eto_with("band", bag("pack", [stack("herb", 5), stack("rock")])), 2)
+    save_own("eto", eto_with("ring", bag("pouch", [stack("herb", 5), stack("stone")])), 2)
     expect counts(roll_back(migration)) == "rolled_back 0 1 0 0"
-    expect_own("eto", 4, eto, shelf: `{"rock":1}`)
+    expect_own("eto", 4, eto, shelf: `{"stone":1}`)
   })
 }
 
 test "an item that an earlier migration retired comes back, and stays retired" {
-  with_workshop(() => {
+  with_catalog(() => {
     save_own("b", old_herbs(2))
     (first, second) = (draft(allowed_loss: 0), draft(`{"old_herb":{"coins_per_leftover":10}}`, 0))
     _ = commit(first)
@@ -923,7 +913,7 @@ test "an item that an earlier migration retired comes back, and stays retired" {
 }
 
 test "a conversion stands if reversing it would make the character too rich" {
-  with_workshop(() => {
+  with_catalog(() => {
     migration = convert_ama()
     rich = sack_of("herb", 20, coins: 1_000_000_000_000 - 360)
     save_own("ama", rich, 2)
@@ -965,7 +955,7 @@ test "whatever fails while two producers roll back, each conversion is undone on
 }
 
 test "a save that races a rollback is either reversed or refused" {
-  with_workshop(() => {
+  with_catalog(() => {
     migration = convert_ama()
     (saved, _) = simulate(only: [], () => {
       tasks.all(() => save("ama", sack_of("herb", 20, 114), 2, "ama"), () => roll_back(migration))
@@ -978,7 +968,7 @@ test "a save that races a rollback is either reversed or refused" {
 }
 
 test "a trade that races a rollback doubles nothing, if the giver is saved first" {
-  with_workshop(() => {
+  with_catalog(() => {
     save_own("ama", old_herbs(30))
     save_own("bih", carrying(2, []))
     migration = draft()
@@ -1029,7 +1019,7 @@ test "herbs that another character claims during a rollback aren't also taken ba
 
 // The cases of extra coins. Ama is held at version 1, since her 35 old herbs would lose her 6.
 fn with_ama_held(scene: fn(Str)) {
-  with_workshop(() => {
+  with_catalog(() => {
     save_own("ama", old_herbs(35))
     migration = draft(allowed_loss: 0)
     expect commit(migration).int_at("held") == 1
@@ -1107,12 +1097,12 @@ test "the extra coins go by what the character has at the approval" {
 }
 
 test "a character who now gains is paid nothing extra, and keeps the gain" {
-  with_workshop(() => {
-    save_own("ama", carrying(2, [stack("old_herb"), stack("rock")]))
-    recipes = `{"old_herb":{"coins_per_leftover":0},"rock":{"coins_per_leftover":5}}`
+  with_catalog(() => {
+    save_own("ama", carrying(2, [stack("old_herb"), stack("stone")]))
+    recipes = `{"old_herb":{"coins_per_leftover":0},"stone":{"coins_per_leftover":5}}`
     migration = draft(recipes, allowed_loss: 0)
     expect commit(migration).int_at("held") == 1
-    save_own("ama", carrying(2, [stack("rock")]), 1)
+    save_own("ama", carrying(2, [stack("stone")]), 1)
     _ = pay(migration, "ama", 0, extra_coins: 6)
     expect summary("ama") == "v3 5c" and terms_of_ama(migration) == "approved - -4"
   })
@@ -1231,7 +1221,7 @@ fn commit_copy(converted: Int, held: Int) -> Text {
 }
 
 test "a conversion stands if the character is short of one extra coin, or of what was claimed" {
-  with_workshop(() => {
+  with_catalog(() => {
     save_bih()
     migration = commit_copy(converted: 0, held: 1)
     _ = pay(migration, "bih", 0, extra_coins: 6)
@@ -1254,7 +1244,7 @@ test "a conversion stands if the character is short of one extra coin, or of wha
 }
 
 test "letting a character keep their items takes no body but an empty object" {
-  with_workshop(() => {
+  with_catalog(() => {
     save_bih()
     migration = commit_copy(converted: 0, held: 1)
     path = "{migration}/receipts/bih/keep"
@@ -1281,26 +1271,16 @@ fn warnings(tried: Reply) -> List<Int> {
 }
 
 test "a trial shows who would lose the use of their gear, and whose items would go to the chest" {
-  with_server(() => {
-    items = """
-      \{"items": \{
-        "old_herb": \{"value": 10, "stack_limit": 50},
-        "herb": \{"value": 15, "stack_limit": 20},
-        "old_sword": \{"value": 100, "gear": \{"slots": ["hand"], "min_level": 1}},
-        "sword": \{"value": 100, "gear": \{"slots": ["hand"], "min_level": 50}},
-        "sack": \{"value": 30, "bag_slots": 20},
-        "gem": \{"value": 5}}}
-      """
+  with_catalog(() => {
     recipes = """
       \{"old_herb": \{"batch": 3, "gives": \{"item": "herb", "count": 2}, "coins_per_leftover": 7},
-       "old_sword": \{"gives": \{"item": "sword", "count": 1}, "coins_per_leftover": 0},
-       "sack": \{"coins_per_leftover": 30}}
+       "old_ring": \{"gives": \{"item": "royal_ring", "count": 1}, "coins_per_leftover": 0},
+       "old_sack": \{"coins_per_leftover": 30}}
       """
-    expect designer().post("/items", items).status() == 200
     save_ama()
     save_bih()
-    var che = carrying(1, [bag("sack", List.filled(20, stack("gem")))])
-    che.worn["hand"] = "old_sword"
+    var che = carrying(1, [bag("old_sack", List.filled(4, stack("amulet")))])
+    che.worn["left"] = "old_ring"
     save_own("che", che)
 
     migration = draft(recipes, allowed_loss: 0)
@@ -1308,7 +1288,7 @@ test "a trial shows who would lose the use of their gear, and whose items would 
     expect List.filled_by(3, i => tried.json_at("players.{i}.characters.0")) == [
       `{"character":"bih","forecast":"loses_too_much","loss":6,"slots_emptied":0,"items_to_chest":2}`,
       `{"character":"ama","forecast":"allowed","loss":0,"slots_emptied":0,"items_to_chest":0}`,
-      `{"character":"che","forecast":"allowed","loss":0,"slots_emptied":1,"items_to_chest":20}`,
+      `{"character":"che","forecast":"allowed","loss":0,"slots_emptied":1,"items_to_chest":4}`,
     ]
     for query in ["", "?held=true", "?limit=1"] {
       expect warnings(producer().get("{migration}/trial{query}")) == [1, 2]
@@ -1363,7 +1343,7 @@ fn expect_not_last(migration: Str) {
 }
 
 test "a migration can be rolled back once its duplicate has been" {
-  with_workshop(() => {
+  with_catalog(() => {
     save_ama()
     first = commit_copy(converted: 1, held: 0)
     duplicate = commit_copy(converted: 0, held: 0)
@@ -1384,7 +1364,7 @@ test "a migration can be rolled back once its duplicate has been" {
 }
 
 test "a rollback that races a new migration either holds it off or is refused" {
-  with_workshop(() => {
+  with_catalog(() => {
     save_ama()
     save_own("che", old_herbs(3))
     first = commit_copy(converted: 2, held: 0)
@@ -1415,7 +1395,7 @@ test "whatever fails while a duplicate is rolled back, the first is then undone 
 
 // Converts Ama, lets Bih keep her herbs, and passes the migration's path to the scene.
 fn with_bih_kept(scene: fn(Str)) {
-  with_workshop(() => {
+  with_catalog(() => {
     save_ama()
     save_bih()
     first = commit_copy(converted: 1, held: 1)

@@ -13,6 +13,7 @@ pub fn catalog() -> Catalog {
     ("old_herb", Item { value: 10, stack_limit: 50 }),
     ("herb", Item { value: 15, stack_limit: 20 }),
     ("stone", Item { value: 1, stack_limit: 5 }),
+    ("sack", Item { value: 30, bag_slots: 1 }),
     ("old_sack", Item { value: 30, bag_slots: 4 }),
     ("pouch", Item { value: 30, bag_slots: 2 }),
     ("old_ring", gear(100, ["left", "right"])),
