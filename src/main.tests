@@ -8,7 +8,7 @@ import server/scenarios {
   Reply, TestClient, anonymous, as_user, kill, power_loss, start, stored_rows,
 }
 import ./inventory { Inventory, Stack }
-import ./items { Coins, StackSize }
+import ./items { Coins, SlotCount, StackSize }
 import ./model { Kind, Plan, Studio, Who }
 import ./samples { any_inventory, any_recipes, bag, carrying, catalog, nested, stack }
 import ./verdict { Report }
@@ -275,7 +275,9 @@ test "recipes that make no sense are refused" {
   })
 }
 
-fn old_herbs(count: StackSize) -> Inventory { carrying(2, [stack("old_herb", count)]) }
+fn old_herbs(count: StackSize, slots: SlotCount = 2) -> Inventory {
+  carrying(slots, [stack("old_herb", count)])
+}
 
 // By `herb_recipes`, Ama and Bih lose 3 each, Che nothing, and Eto 6. Fon has nothing to convert.
 fn with_characters(scene: fn()) {
@@ -337,6 +339,16 @@ test "a preview shows what one character would end up with" {
 
 fn commit(migration: Str, size: Int = 100) -> Reply {
   producer().post("{migration}/portions", json.object().put("size", size).finish())
+}
+
+// Uploads `herb_recipes`, and commits it in one portion that has to convert and hold that many.
+// Returns its path.
+fn migrate(converted: Int = 0, held: Int = 0, allowed_loss: Int = 0) -> Text {
+  migration = draft(herb_recipes, allowed_loss)
+  portion = commit(migration)
+  expect portion.int_at("converted") == converted and portion.int_at("held") == held
+  expect portion.text_at("stage") == if held == 0 { "done" } else { "reviewing" }
+  migration
 }
 
 // A character's version, coins and backpack, as in "v2 7c herb:2".
@@ -479,18 +491,10 @@ test "a migration with no characters is done at once" {
   })
 }
 
-// Commits `herb_recipes`, which holds Eto, and passes the migration's path to the scene.
-fn with_eto_held(scene: fn(Str)) {
-  with_characters(() => {
-    migration = draft()
-    expect commit(migration).text_at("stage") == "reviewing"
-    scene(migration)
-  })
-}
-
-fn approve(migration: Str, character: Str, accepted_loss: Int) -> Reply {
-  body = json.object().put("accepted_loss", accepted_loss).finish()
-  producer().post("{migration}/receipts/{character}/approve", body)
+fn approve(migration: Str, character: Str, accepted_loss: Int, extra_coins: Int? = none) -> Reply {
+  var body = json.object().put("accepted_loss", accepted_loss)
+  if extra_coins is some(offered) { body = body.put("extra_coins", offered) }
+  producer().post("{migration}/receipts/{character}/approve", body.finish())
 }
 
 fn keep(migration: Str, character: Str) -> Reply {
@@ -517,7 +521,8 @@ test "each receipt has what the preview showed, and they can be listed by outcom
 }
 
 test "a held character is converted once a producer accepts their whole loss" {
-  with_eto_held(migration => {
+  with_characters(() => {
+    migration = migrate(converted: 3, held: 1, allowed_loss: 3)
     for other in [game(), designer()] {
       expect other.post("{migration}/receipts/eto/approve", `{"accepted_loss":6}`).status() == 403
       expect other.post("{migration}/receipts/eto/keep", "").status() == 403
@@ -564,14 +569,16 @@ test "a trial shows a held character as held, whatever they have now" {
 }
 
 test "a preview shows no conversion for a character who was let keep their items" {
-  with_eto_held(migration => {
+  with_characters(() => {
+    migration = migrate(converted: 3, held: 1, allowed_loss: 3)
     _ = keep(migration, "eto")
     expect producer().get("{migration}/trial/eto").body == `{"forecast":"settled"}`
   })
 }
 
 test "a character who keeps their old items can be offered better terms later" {
-  with_eto_held(migration => {
+  with_characters(() => {
+    migration = migrate(converted: 3, held: 1, allowed_loss: 3)
     expect keep(migration, "eto").text_at("outcome") == "kept"
       and summary("eto") == "v1 0c old_herb:5"
     expect refusal(approve(migration, "eto", 6)) == "409 not_held"
@@ -591,13 +598,14 @@ test "a character who would be too rich is held, and can only keep their items" 
       == "too_rich"
     expect commit(migration).int_at("held") == 1
     expect refusal(approve(migration, "ama", 0)) == "409 too_rich"
-    expect refusal(pay(migration, "ama", 0, extra_coins: 6)) == "409 too_rich"
+    expect refusal(approve(migration, "ama", 0, extra_coins: 6)) == "409 too_rich"
     expect keep(migration, "ama").status() == 200
   })
 }
 
 test "when reviews race, only one decides" {
-  with_eto_held(migration => {
+  with_characters(() => {
+    migration = migrate(converted: 3, held: 1, allowed_loss: 3)
     statuses = simulate(only: [], () => tasks.map_index(3, i => {
       (if i == 0 { keep(migration, "eto") } else { approve(migration, "eto", 6) }).status()
     }))
@@ -712,15 +720,6 @@ fn sack_of(item: Str, count: StackSize, coins: Coins = 0) -> Inventory {
   Inventory { ..carrying(1, [bag("sack", [stack(item, count)])]), coins }
 }
 
-// Converts Ama and everyone else, and returns the migration's path.
-fn convert_ama() -> Text {
-  save_own("ama", sack_of("old_herb", 35))
-  migration = draft(allowed_loss: 10)
-  expect commit(migration).text_at("stage") == "done"
-  expect_own("ama", 2, sack_of("herb", 20, coins: 14), shelf: `{"herb":2}`)
-  migration
-}
-
 fn roll_back(migration: Str, size: Int = 100) -> Reply {
   producer().post("{migration}/rollback", json.object().put("size", size).finish())
 }
@@ -744,7 +743,9 @@ test "a rollback restores those who haven't changed, with every stack in its pla
   with_catalog(() => {
     bih = carrying(3, [stack("old_herb"), stack("stone"), stack("old_herb", 2)])
     save_own("bih", bih)
-    migration = convert_ama()
+    save_own("ama", sack_of("old_herb", 35))
+    migration = migrate(converted: 2, allowed_loss: 10)
+    expect_own("ama", 2, sack_of("herb", 20, coins: 14), shelf: `{"herb":2}`)
     expect counts(look_first(migration)) == "done 2 0 0 0" and is_anything_retired()
     expect counts(roll_back(migration)) == "rolled_back 2 0 0 0"
     expect counts(look_first(migration)) == "rolled_back 0 0 0 0"
@@ -762,7 +763,8 @@ test "a rollback restores those who haven't changed, with every stack in its pla
 
 test "a rollback reverses a conversion, and leaves what was earned since" {
   with_catalog(() => {
-    migration = convert_ama()
+    save_own("ama", sack_of("old_herb", 35))
+    migration = migrate(converted: 1, allowed_loss: 10)
     save_own("ama", sack_of("herb", 20, coins: 114), 2)
     expect counts(roll_back(migration)) == "rolled_back 0 1 0 0"
     expect_own("ama", 4, sack_of("old_herb", 35, coins: 100))
@@ -774,7 +776,8 @@ test "a rollback reverses a conversion, and leaves what was earned since" {
 
 test "a conversion stands if the character no longer owns what they were given" {
   with_catalog(() => {
-    migration = convert_ama()
+    save_own("ama", sack_of("old_herb", 35))
+    migration = migrate(converted: 1, allowed_loss: 10)
     save_own("ama", sack_of("herb", 19, coins: 10), 2)
     expect counts(roll_back(migration)) == "rolled_back 0 0 1 0"
     expect_own("ama", 3, sack_of("herb", 19, coins: 10), shelf: `{"herb":2}`)
@@ -829,7 +832,8 @@ test "only a producer rolls back, and only a migration that has started" {
     expect refusal(look_first(draft())) == "409 not_last"
     expect roll_back("/migrations/none").status() == 404
     expect look_first("/migrations/none").status() == 404
-    migration = convert_ama()
+    save_own("ama", sack_of("old_herb", 35))
+    migration = migrate(converted: 1, allowed_loss: 10)
     for other in [game(), designer()] {
       expect other.post("{migration}/rollback", "\{}").status() == 403
       expect counts(other.get("{migration}/rollback")) == "done 1 0 0 0"
@@ -863,7 +867,8 @@ test "receipts can be listed by their rollback, their outcome or both" {
 test "old items that there's no room for go to the shelf" {
   with_catalog(() => {
     save_own("bih", old_herbs(3))
-    migration = convert_ama()
+    save_own("ama", sack_of("old_herb", 35))
+    migration = migrate(converted: 2, allowed_loss: 10)
     save_own("bih", carrying(2, [stack("herb", 20), stack("herb", 5)]), 2)
     expect counts(roll_back(migration)) == "rolled_back 1 1 0 0"
     expect_own("bih", 4, carrying(2, [stack("herb", 20), stack("herb", 3)]), `{"old_herb":3}`)
@@ -914,7 +919,8 @@ test "an item that an earlier migration retired comes back, and stays retired" {
 
 test "a conversion stands if reversing it would make the character too rich" {
   with_catalog(() => {
-    migration = convert_ama()
+    save_own("ama", sack_of("old_herb", 35))
+    migration = migrate(converted: 1, allowed_loss: 10)
     rich = sack_of("herb", 20, coins: 1_000_000_000_000 - 360)
     save_own("ama", rich, 2)
     expect counts(roll_back(migration)) == "rolled_back 0 0 1 0"
@@ -943,7 +949,8 @@ test "a rollback ends at 10,000 stacks, whether the character had them before or
 
 test "whatever fails while two producers roll back, each conversion is undone once" {
   set_time_limit(120s)
-  with_eto_held(migration => {
+  with_characters(() => {
+    migration = migrate(converted: 3, held: 1, allowed_loss: 3)
     _ = save("bih", Inventory { ..carrying(2, []), coins: 20 }, 2, "samuel")
     _ = simulate(() => tasks.map_index(2, _ => roll_back(migration, 1)))
     expect roll_back(migration).text_at("stage") == "rolled_back"
@@ -956,7 +963,8 @@ test "whatever fails while two producers roll back, each conversion is undone on
 
 test "a save that races a rollback is either reversed or refused" {
   with_catalog(() => {
-    migration = convert_ama()
+    save_own("ama", sack_of("old_herb", 35))
+    migration = migrate(converted: 1, allowed_loss: 10)
     (saved, _) = simulate(only: [], () => {
       tasks.all(() => save("ama", sack_of("herb", 20, 114), 2, "ama"), () => roll_back(migration))
     })
@@ -991,7 +999,8 @@ test "a trade that races a rollback doubles nothing, if the giver is saved first
 }
 
 test "an approval that races a rollback is either undone or refused" {
-  with_eto_held(migration => {
+  with_characters(() => {
+    migration = migrate(converted: 3, held: 1, allowed_loss: 3)
     (approved, _) = simulate(only: [], () => {
       tasks.all(() => approve(migration, "eto", 6), () => roll_back(migration, 1))
     })
@@ -1017,17 +1026,6 @@ test "herbs that another character claims during a rollback aren't also taken ba
   })
 }
 
-// The cases of extra coins. Ama is held at version 1, since her 35 old herbs would lose her 6.
-fn with_ama_held(scene: fn(Str)) {
-  with_catalog(() => {
-    save_own("ama", old_herbs(35))
-    migration = draft(allowed_loss: 0)
-    expect commit(migration).int_at("held") == 1
-    expect_still_held(migration)
-    scene(migration)
-  })
-}
-
 // The outcome, extra coins and loss on Ama's receipt, as in "approved 4 2". A dash is one that's
 // left out.
 fn terms_of_ama(migration: Str) -> Text {
@@ -1043,14 +1041,11 @@ fn expect_still_held(migration: Str) {
   expect terms_of_ama(migration) == "held - 6" and summary("ama") == "v1 0c old_herb:35"
 }
 
-fn pay(migration: Str, character: Str, accepted_loss: Int, extra_coins: Int) -> Reply {
-  body = json.object().put("accepted_loss", accepted_loss).put("extra_coins", extra_coins).finish()
-  producer().post("{migration}/receipts/{character}/approve", body)
-}
-
 test "an approval can pay the whole difference, and only once" {
-  with_ama_held(migration => {
-    receipt = pay(migration, "ama", 0, extra_coins: 6)
+  with_catalog(() => {
+    save_own("ama", old_herbs(35))
+    migration = migrate(held: 1)
+    receipt = approve(migration, "ama", 0, extra_coins: 6)
     expect summary("ama") == "v2 20c herb:20 herb:2" and terms_of_ama(migration) == "approved 6 0"
     expect receipt.int_at("accepted_loss") == 0 and receipt.int_at("report.exchanges.0.coins") == 14
     expect producer().get(migration).text_at("stage") == "done"
@@ -1059,31 +1054,37 @@ test "an approval can pay the whole difference, and only once" {
     start([])
     expect game().get("{migration}/receipts/ama").body == receipt.body
     expect game().get("{migration}/receipts").json_at("receipts.0") == receipt.body
-    expect refusal(pay(migration, "ama", 0, extra_coins: 6)) == "409 not_held"
+    expect refusal(approve(migration, "ama", 0, extra_coins: 6)) == "409 not_held"
     expect summary("ama") == "v2 20c herb:20 herb:2"
   })
 }
 
 test "an approval can pay part of the difference, if it accepts the rest" {
-  with_ama_held(migration => {
-    refused = pay(migration, "ama", 1, extra_coins: 4)
+  with_catalog(() => {
+    save_own("ama", old_herbs(35))
+    migration = migrate(held: 1)
+    refused = approve(migration, "ama", 1, extra_coins: 4)
     expect refusal(refused) == "409 loses_too_much"
     expect refused.text_at("message") == "the character would lose 2"
     expect_still_held(migration)
-    expect pay(migration, "ama", 2, extra_coins: 4).status() == 200
+    expect approve(migration, "ama", 2, extra_coins: 4).status() == 200
     expect summary("ama") == "v2 18c herb:20 herb:2" and terms_of_ama(migration) == "approved 4 2"
   })
 }
 
 test "no more extra is paid than the loss, however much is offered or accepted" {
-  with_ama_held(migration => {
-    _ = pay(migration, "ama", each(6, Int.max_value()), extra_coins: 1_000_000_000_000)
+  with_catalog(() => {
+    save_own("ama", old_herbs(35))
+    migration = migrate(held: 1)
+    _ = approve(migration, "ama", each(6, Int.max_value()), extra_coins: 1_000_000_000_000)
     expect summary("ama") == "v2 20c herb:20 herb:2" and terms_of_ama(migration) == "approved 6 0"
   })
 }
 
 test "the extra coins go by what the character has at the approval" {
-  with_ama_held(migration => {
+  with_catalog(() => {
+    save_own("ama", old_herbs(35))
+    migration = migrate(held: 1)
     (played, ama, terms) = each(
       (old_herbs(34), "v3 10c herb:20 herb:2", "approved 3 0"),
       (old_herbs(33), "v3 0c herb:20 herb:2", "approved - 0"),
@@ -1091,7 +1092,7 @@ test "the extra coins go by what the character has at the approval" {
     )
 
     save_own("ama", played, 1)
-    expect pay(migration, "ama", 0, extra_coins: 6).status() == 200
+    expect approve(migration, "ama", 0, extra_coins: 6).status() == 200
     expect summary("ama") == ama and terms_of_ama(migration) == terms
   })
 }
@@ -1103,13 +1104,15 @@ test "a character who now gains is paid nothing extra, and keeps the gain" {
     migration = draft(recipes, allowed_loss: 0)
     expect commit(migration).int_at("held") == 1
     save_own("ama", carrying(2, [stack("stone")]), 1)
-    _ = pay(migration, "ama", 0, extra_coins: 6)
+    _ = approve(migration, "ama", 0, extra_coins: 6)
     expect summary("ama") == "v3 5c" and terms_of_ama(migration) == "approved - -4"
   })
 }
 
 test "an approval with no extra coins has none on its receipt" {
-  with_ama_held(migration => {
+  with_catalog(() => {
+    save_own("ama", old_herbs(35))
+    migration = migrate(held: 1)
     body = each(`{"accepted_loss":6}`, `{"accepted_loss":6,"extra_coins":0}`)
     expect not producer().post("{migration}/receipts/ama/approve", body).contains("extra_coins")
     expect summary("ama") == "v2 14c herb:20 herb:2" and terms_of_ama(migration) == "approved - 6"
@@ -1117,7 +1120,9 @@ test "an approval with no extra coins has none on its receipt" {
 }
 
 test "only a producer pays extra coins, and only a whole number from 0 to a trillion" {
-  with_ama_held(migration => {
+  with_catalog(() => {
+    save_own("ama", old_herbs(35))
+    migration = migrate(held: 1)
     (path, body) = ("{migration}/receipts/ama/approve", `{"accepted_loss":0,"extra_coins":6}`)
     for extra in ["-1", "1.5", `"six"`, `"6"`, "1000000000001", "null"] {
       expect producer().post(path, body.replace("6", extra)).status() == 400
@@ -1129,17 +1134,22 @@ test "only a producer pays extra coins, and only a whole number from 0 to a tril
 }
 
 test "a character who has the most worth that's allowed can be paid the whole difference" {
-  with_ama_held(migration => {
+  with_catalog(() => {
+    save_own("ama", old_herbs(35))
+    migration = migrate(held: 1)
     save_own("ama", Inventory { ..old_herbs(35), coins: 1_000_000_000_000 - 350 }, 1)
-    expect pay(migration, "ama", 0, extra_coins: 1_000_000_000_000).int_at("extra_coins") == 6
+    expect approve(migration, "ama", 0, extra_coins: 1_000_000_000_000).int_at("extra_coins") == 6
     expect summary("ama") == "v3 {1_000_000_000_000 - 330}c herb:20 herb:2"
   })
 }
 
 test "whatever fails while two producers pay, the extra coins come once, with the conversion" {
   set_time_limit(120s)
-  with_ama_held(migration => {
-    replies = simulate(() => tasks.map_index(2, i => pay(migration, "ama", 2, extra_coins: 4 + i)))
+  with_catalog(() => {
+    save_own("ama", old_herbs(35))
+    migration = migrate(held: 1)
+    replies =
+      simulate(() => tasks.map_index(2, i => approve(migration, "ama", 2, extra_coins: 4 + i)))
     power_loss()
     start([])
     terms = terms_of_ama(migration)
@@ -1153,7 +1163,9 @@ test "whatever fails while two producers pay, the extra coins come once, with th
 }
 
 test "a payment that's repeated with its idempotency key is made once, even after a restart" {
-  with_ama_held(migration => {
+  with_catalog(() => {
+    save_own("ama", old_herbs(35))
+    migration = migrate(held: 1)
     (path, body) = ("{migration}/receipts/ama/approve", `{"accepted_loss":0,"extra_coins":6}`)
     retrying = producer().with_header("idempotency-key", "approval-0123456789abcdef")
     first = retrying.post(path, body)
@@ -1165,9 +1177,11 @@ test "a payment that's repeated with its idempotency key is made once, even afte
 }
 
 test "a save that races a payment is either what's paid for or refused" {
-  with_ama_held(migration => {
+  with_catalog(() => {
+    save_own("ama", old_herbs(35))
+    migration = migrate(held: 1)
     (saved, _) = simulate(only: [], () => {
-      tasks.all(() => save("ama", old_herbs(34), 1, "ama"), () => pay(migration, "ama", 0, 6))
+      tasks.all(() => save("ama", old_herbs(34), 1, "ama"), () => approve(migration, "ama", 0, 6))
     })
 
     ending = (saved.status(), terms_of_ama(migration), summary("ama"))
@@ -1181,8 +1195,10 @@ fn converted_herbs(coins: Coins) -> Inventory {
 }
 
 test "a rollback takes back the extra coins, whether or not the character has played since" {
-  with_ama_held(migration => {
-    _ = pay(migration, "ama", 0, extra_coins: 6)
+  with_catalog(() => {
+    save_own("ama", old_herbs(35))
+    migration = migrate(held: 1)
+    _ = approve(migration, "ama", 0, extra_coins: 6)
     (coins, rollback, ama) = each(
       (none, "restored", "v3 0c old_herb:35"),
       (some(20), "reversed", "v4 0c old_herb:35"),
@@ -1197,8 +1213,10 @@ test "a rollback takes back the extra coins, whether or not the character has pl
 }
 
 test "a conversion stands if the character has spent any of the extra coins" {
-  with_ama_held(migration => {
-    _ = pay(migration, "ama", 0, extra_coins: 6)
+  with_catalog(() => {
+    save_own("ama", old_herbs(35))
+    migration = migrate(held: 1)
+    _ = approve(migration, "ama", 0, extra_coins: 6)
     save_own("ama", converted_herbs(19), 2)
     expect counts(look_first(migration)) == "done 0 0 1 0"
     expect counts(roll_back(migration)) == "rolled_back 0 0 1 0"
@@ -1207,46 +1225,26 @@ test "a conversion stands if the character has spent any of the extra coins" {
   })
 }
 
-// Ama's 33 old herbs convert with no loss. Bih's 35 would lose her 6, and she has only one slot.
-fn save_ama() { save_own("ama", old_herbs(33)) }
-fn save_bih() { save_own("bih", carrying(1, [stack("old_herb", 35)])) }
-
-// Uploads `herb_recipes` once more, with no loss allowed, and commits it. Returns its path.
-fn commit_copy(converted: Int, held: Int) -> Text {
-  migration = draft(allowed_loss: 0)
-  portion = commit(migration)
-  expect portion.int_at("converted") == converted and portion.int_at("held") == held
-  expect portion.text_at("stage") == if held == 0 { "done" } else { "reviewing" }
-  migration
-}
-
-test "a conversion stands if the character is short of one extra coin, or of what was claimed" {
+test "a conversion stands if another character has claimed from the shelf" {
   with_catalog(() => {
-    save_bih()
-    migration = commit_copy(converted: 0, held: 1)
-    _ = pay(migration, "bih", 0, extra_coins: 6)
+    save_own("bih", old_herbs(35, slots: 1))
+    migration = migrate(held: 1)
+    _ = approve(migration, "bih", 0, extra_coins: 6)
     expect summary("bih") == "v2 20c herb:20"
-    (coins, shelf, short_of) =
-      each((19, `{"herb":2}`, `{"coins":1,"items":{}}`), (20, "", `{"coins":0,"items":{"herb":2}}`))
-
-    bih = Inventory { ..carrying(1, [stack("herb", 20)]), coins }
-    if shelf == "" {
-      _ = save("abe", carrying(1, []), player: "bih")
-      expect claim_herbs("abe", 1, 2, "bih").status() == 200
-    } else {
-      save_own("bih", bih, 2)
-    }
+    _ = save("abe", carrying(1, []), player: "bih")
+    expect claim_herbs("abe", 1, 2, "bih").status() == 200
 
     expect counts(roll_back(migration)) == "rolled_back 0 0 1 0"
-    expect game().get("{migration}/receipts/bih").json_at("short_of") == short_of
-    expect_own("bih", 3, bih, shelf)
+    expect game().get("{migration}/receipts/bih").json_at("short_of")
+      == `{"coins":0,"items":{"herb":2}}`
+    expect_own("bih", 3, Inventory { ..carrying(1, [stack("herb", 20)]), coins: 20 })
   })
 }
 
 test "letting a character keep their items takes no body but an empty object" {
   with_catalog(() => {
-    save_bih()
-    migration = commit_copy(converted: 0, held: 1)
+    save_own("bih", old_herbs(35, slots: 1))
+    migration = migrate(held: 1)
     path = "{migration}/receipts/bih/keep"
     for body in [`{"extra_coins":6}`, `{"extra_coins":0}`, `{"note":null}`, `{"":{}}`] {
       expect refusal(producer().post(path, body)) == "400 unknown_name"
@@ -1277,8 +1275,8 @@ test "a trial shows who would lose the use of their gear, and whose items would 
        "old_ring": \{"gives": \{"item": "royal_ring", "count": 1}, "coins_per_leftover": 0},
        "old_sack": \{"coins_per_leftover": 30}}
       """
-    save_ama()
-    save_bih()
+    save_own("ama", old_herbs(33))
+    save_own("bih", old_herbs(35, slots: 1))
     var che = carrying(1, [bag("old_sack", List.filled(4, stack("amulet")))])
     che.worn["left"] = "old_ring"
     save_own("che", che)
@@ -1344,9 +1342,9 @@ fn expect_not_last(migration: Str) {
 
 test "a migration can be rolled back once its duplicate has been" {
   with_catalog(() => {
-    save_ama()
-    first = commit_copy(converted: 1, held: 0)
-    duplicate = commit_copy(converted: 0, held: 0)
+    save_own("ama", old_herbs(33))
+    first = migrate(converted: 1)
+    duplicate = migrate(converted: 0)
     expect_not_last(first)
     for _ in 0..2 { expect counts(roll_back(duplicate)) == "rolled_back 0 0 0 0" }
     listed = game().get("/items")
@@ -1365,10 +1363,10 @@ test "a migration can be rolled back once its duplicate has been" {
 
 test "a rollback that races a new migration either holds it off or is refused" {
   with_catalog(() => {
-    save_ama()
+    save_own("ama", old_herbs(33))
     save_own("che", old_herbs(3))
-    first = commit_copy(converted: 2, held: 0)
-    _ = roll_back(commit_copy(converted: 0, held: 0))
+    first = migrate(converted: 2)
+    _ = roll_back(migrate(converted: 0))
     buyout = draft(`{"herb":{"coins_per_leftover":15}}`)
     (undone, bought) =
       simulate(only: [], () => { tasks.all(() => roll_back(first, 1), () => commit(buyout)) })
@@ -1380,8 +1378,12 @@ test "a rollback that races a new migration either holds it off or is refused" {
 
 test "whatever fails while a duplicate is rolled back, the first is then undone once" {
   set_time_limit(120s)
-  with_bih_kept(first => {
-    both = [commit_copy(converted: 0, held: 1), copy first]
+  with_catalog(() => {
+    save_own("ama", old_herbs(33))
+    save_own("bih", old_herbs(35, slots: 1))
+    first = migrate(converted: 1, held: 1)
+    expect keep(first, "bih").status() == 200
+    both = [migrate(held: 1), copy first]
     _ = simulate(() => tasks.map(both, migration => roll_back(migration)))
     power_loss()
     start([])
@@ -1393,21 +1395,14 @@ test "whatever fails while a duplicate is rolled back, the first is then undone 
   })
 }
 
-// Converts Ama, lets Bih keep her herbs, and passes the migration's path to the scene.
-fn with_bih_kept(scene: fn(Str)) {
-  with_catalog(() => {
-    save_ama()
-    save_bih()
-    first = commit_copy(converted: 1, held: 1)
-    expect keep(first, "bih").status() == 200
-    scene(first)
-  })
-}
-
 test "a migration can be rolled back after two in a row that only held someone" {
-  with_bih_kept(first => {
-    expect counts(roll_back(commit_copy(converted: 0, held: 1))) == "rolled_back 0 0 0 1"
-    third = commit_copy(converted: 0, held: 1)
+  with_catalog(() => {
+    save_own("ama", old_herbs(33))
+    save_own("bih", old_herbs(35, slots: 1))
+    first = migrate(converted: 1, held: 1)
+    expect keep(first, "bih").status() == 200
+    expect counts(roll_back(migrate(held: 1))) == "rolled_back 0 0 0 1"
+    third = migrate(held: 1)
     expect keep(third, "bih").status() == 200
     expect counts(roll_back(third)) == "rolled_back 0 0 0 1"
     expect counts(roll_back(first)) == "rolled_back 1 0 0 1"
@@ -1416,13 +1411,17 @@ test "a migration can be rolled back after two in a row that only held someone" 
 }
 
 test "a migration can't be rolled back once a later one has converted anyone" {
-  with_bih_kept(first => {
-    second = commit_copy(converted: 0, held: 1)
+  with_catalog(() => {
+    save_own("ama", old_herbs(33))
+    save_own("bih", old_herbs(35, slots: 1))
+    first = migrate(converted: 1, held: 1)
+    expect keep(first, "bih").status() == 200
+    second = migrate(held: 1)
     expect approve(second, "bih", 6).status() == 200
     expect counts(roll_back(second)) == "rolled_back 1 0 0 0"
     expect summary("bih") == "v3 0c old_herb:35"
     expect_not_last(first)
-    expect counts(roll_back(commit_copy(converted: 0, held: 1))) == "rolled_back 0 0 0 1"
+    expect counts(roll_back(migrate(held: 1))) == "rolled_back 0 0 0 1"
     expect_not_last(first)
     expect summary("ama") == "v2 0c herb:20 herb:2"
   })
@@ -1512,7 +1511,7 @@ fn step_both(edit studio: Studio, edit rng: random.Rng, paths: [Text], may_roll_
     }
     9 => {
       (accepted, offered) = (rng.below(12), rng.below(12))
-      expect error_of(pay(path, held.name, accepted, offered))
+      expect error_of(approve(path, held.name, accepted, offered))
         == studio.review(plan, held, accepted, offered)
     }
     10 => expect error_of(keep(path, held.name)) == studio.review(plan, held, none)
@@ -1679,7 +1678,7 @@ fn set_up_studio(name: Str) -> Customer {
   migration = draft()
   _ = commit(migration, 4)
   _ = approve(migration, "ama", 6)
-  _ = pay(migration, "che", 2, extra_coins: 4)
+  _ = approve(migration, "che", 2, extra_coins: 4)
   _ = claim_herbs("ama", 5, 1, "abe")
   _ = keep(migration, "bih")
   _ = draft(`{"herb":{"gives":{"item":"stone","count":9},"coins_per_leftover":0}}`)
