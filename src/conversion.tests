@@ -1,16 +1,11 @@
-import ./items { SlotCount }
 import ./recipes { Recipe }
-import ./samples { bag, carrying, catalog, nested, recipe, stack }
+import ./samples { bag, carrying, catalog, nested, recipe, stack, wearing }
 
 fn converted(before: Inventory, take recipes: List<(Text, Recipe)>) -> Inventory {
   expect before.flaw(catalog()) is none
   after = convert(before, Map.of_pairs(recipes), catalog()).inventory
   expect after.flaw(catalog()) is none
   after
-}
-
-fn wearing(take worn: List<(Text, Text)>, backpack_slots: SlotCount) -> Inventory {
-  Inventory { level: 10, backpack_slots, worn: Map.of_pairs(worn) }
 }
 
 test "a batch is made from every bag and the chest, and the leftovers are paid for" {
@@ -72,7 +67,7 @@ test "a conversion stops at 1,000 stacks and 8 bags deep, and the rest goes to t
 }
 
 test "new gear stays on if it fits" {
-  after = converted(wearing([("right", "old_ring"), ("neck", "amulet")], 1), [
+  after = converted(wearing([("right", "old_ring"), ("neck", "amulet")], slots: 1), [
     ("old_ring", recipe(1, "ring", 1)),
   ])
   expect after.worn == Map.of_pairs([("right", "ring"), ("neck", "amulet")])
@@ -82,15 +77,15 @@ test "new gear stays on if it fits" {
 test "new gear comes off if it needs a higher level or another slot, or isn't gear" {
   product = each("royal_ring", "amulet", "stone")
   recipes: List<(Text, Recipe)> = [("old_ring", recipe(1, product, 1))]
-  roomy = converted(wearing([("left", "old_ring")], 1), recipes)
+  roomy = converted(wearing([("left", "old_ring")], slots: 1), recipes)
   expect roomy.worn.is_empty() and roomy.backpack == [stack(product)]
 
-  full = converted(wearing([("left", "old_ring")], 0), recipes)
+  full = converted(wearing([("left", "old_ring")], slots: 0), recipes)
   expect full.worn.is_empty() and full.chest.of(product) == 1
 }
 
 test "when two worn rings become one, only one is worn" {
-  before = wearing([("left", "old_ring"), ("right", "old_ring")], 1)
+  before = wearing([("left", "old_ring"), ("right", "old_ring")], slots: 1)
   after = converted(before, [("old_ring", recipe(2, "ring", 1))])
   expect after.worn == Map.of_pairs([("left", "ring")]) and after.backpack.is_empty()
 }

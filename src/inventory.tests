@@ -1,12 +1,8 @@
-import ./samples { bag, carrying, catalog, nested, stack }
+import ./samples { bag, carrying, catalog, nested, stack, wearing }
 
 fn flaw_of(inventory: Inventory) -> Text {
   flaw = inventory.flaw(catalog()) else return "sound"
   "{flaw.problem} {flaw.about}"
-}
-
-fn wearing(slot: Str, item: Str, level: Level) -> Inventory {
-  Inventory { level, backpack_slots: 0, worn: Map.of_pairs([(copy slot, copy item)]) }
 }
 
 test "a tally counts what's worn, in bags and in the chest" {
@@ -34,11 +30,11 @@ test "stacks and bags may be full, but no more" {
 }
 
 test "gear needs its slot and its level" {
-  expect flaw_of(wearing("right", "royal_ring", 20)) == "sound"
-  expect flaw_of(wearing("right", "royal_ring", 19)) == "does_not_fit royal_ring"
-  expect flaw_of(wearing("neck", "ring", 20)) == "does_not_fit ring"
-  expect flaw_of(wearing("neck", "herb", 20)) == "does_not_fit herb"
-  expect flaw_of(wearing("neck", "moss", 20)) == "unknown_item moss"
+  expect flaw_of(wearing([("right", "royal_ring")], level: 20)) == "sound"
+  expect flaw_of(wearing([("right", "royal_ring")], level: 19)) == "does_not_fit royal_ring"
+  expect flaw_of(wearing([("neck", "ring")], level: 20)) == "does_not_fit ring"
+  expect flaw_of(wearing([("neck", "herb")], level: 20)) == "does_not_fit herb"
+  expect flaw_of(wearing([("neck", "moss")], level: 20)) == "unknown_item moss"
 }
 
 test "an inventory has up to 1,000 stacks, inside up to 8 bags" {

@@ -1,6 +1,5 @@
 import random
-import ./items { Level }
-import ./samples { any_inventory, any_recipes, bag, carrying, catalog, singles, stack }
+import ./samples { any_inventory, any_recipes, bag, carrying, catalog, singles, stack, wearing }
 
 fn exchange(old_item: Str, converted: Size, new_item: Str, new_count: Size) -> Exchange {
   Exchange { item: old_item, converted, compensated: 0, coins: 0, new_item, new_count }
@@ -16,10 +15,6 @@ fn reversed(
     judge(owner, exchanges, 0, Map.of_pairs(once_worn), catalog()) else panic("it wasn't reversed")
   expect after.flaw(catalog()) is none
   after
-}
-
-fn wearing(take worn: List<(Text, Text)>, level: Level = 10) -> Inventory {
-  Inventory { level, backpack_slots: 2, worn: Map.of_pairs(worn) }
 }
 
 test "items are taken from the shelf, then from the backpack, and last from what's worn" {
@@ -53,11 +48,13 @@ test "a bag that's taken is emptied at every depth, and all of that is packed ag
 test "old gear goes back on if its slot is empty and it still fits" {
   exchanges = [exchange("royal_ring", 1, "ring", 1)]
   once_worn: List<(Text, Text)> = [("left", "royal_ring")]
-  expect reversed(wearing([("right", "ring")], 20), exchanges, once_worn).worn
+  expect reversed(wearing([("right", "ring")], level: 20), exchanges, once_worn).worn
     == Map.of_pairs(once_worn)
 
-  owner =
-    each(wearing([("left", "ring")], 19), wearing([("left", "old_ring"), ("right", "ring")], 20))
+  owner = each(
+    wearing([("left", "ring")], level: 19),
+    wearing([("left", "old_ring"), ("right", "ring")], level: 20),
+  )
   after = reversed(owner, exchanges, once_worn)
   expect after.backpack == [stack("royal_ring")] and after.worn.size == owner.worn.size - 1
 }

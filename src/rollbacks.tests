@@ -1,6 +1,6 @@
 // Rollbacks of migrations from before earlier inventories, or the order of starting, were kept.
 import ./recipes { Recipe }
-import ./samples { carrying, catalog, recipe, stack }
+import ./samples { carrying, catalog, recipe, stack, wearing }
 
 // Eto, who has this inventory, is converted by these recipes. His original is then lost.
 fn converted_long_ago(take inventory: Inventory, take recipes: List<(Text, Recipe)>) -> State {
@@ -20,16 +20,12 @@ fn converted_long_ago(take inventory: Inventory, take recipes: List<(Text, Recip
 }
 
 test "a character with no original counts as changed, and gets their old items back unworn" {
-  wearing = Inventory { ..carrying(1, []), worn: Map.of_pairs([("left", "old_ring")]) }
-  var state = converted_long_ago(wearing, [("old_ring", recipe(1, "ring", 1))])
+  before = wearing([("left", "old_ring")], slots: 1)
+  var state = converted_long_ago(before, [("old_ring", recipe(1, "ring", 1))])
 
   // One that's left from another migration is no use.
   if each(false, true) {
-    state.originals.put("eto", Original {
-      migration: "n",
-      converted_version: 2,
-      inventory: wearing,
-    })
+    state.originals.put("eto", Original { migration: "n", converted_version: 2, inventory: before })
   }
 
   expect forecast(state, "m") == Counts { reversed: 1 }

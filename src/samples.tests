@@ -31,6 +31,15 @@ pub fn carrying(backpack_slots: SlotCount, take backpack: List<Stack>) -> Invent
   Inventory { level: 10, backpack_slots, backpack }
 }
 
+// Each piece of gear is a slot and an item. The backpack is empty.
+pub fn wearing(
+  take worn: List<(Text, Text)>,
+  level: Level = 10,
+  slots: SlotCount = 2,
+) -> Inventory {
+  Inventory { level, backpack_slots: slots, worn: Map.of_pairs(worn) }
+}
+
 // That many pouches, each inside the last, around the stacks.
 pub fn nested(pouches: Int, take stacks: List<Stack>) -> List<Stack> {
   if pouches == 0 { stacks } else { [bag("pouch", nested(pouches - 1, stacks))] }
