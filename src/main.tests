@@ -4,40 +4,20 @@ import random
 import tasks
 import server/access_test { Customer }
 import server/request_search
-import server/scenarios {
-  Reply, TestClient, anonymous, as_user, kill, power_loss, start, stored_rows,
-}
+import server/scenarios { Reply, TestClient, anonymous, kill, power_loss, start, stored_rows }
 import ./inventory { Inventory, Stack }
-import ./items { Coins, SlotCount, StackSize }
+import ./items { Coins }
 import ./model { Kind, Plan, Studio, Who }
 import ./samples { any_inventory, any_recipes, bag, carrying, catalog, nested, stack }
 import ./verdict { Report }
+import ./scenes/steps {
+  approve, claim_herbs, client, commit, counts, designer, draft, error_of, expect_own, game,
+  herb_recipes, is_anything_retired, keep, look_first, migrate, old_herbs, producer, ranked,
+  refusal, roll_back, sack_of, save, save_body, save_own, shelves, summary, upload, upload_body,
+  warnings, with_catalog, with_characters, with_overflow, with_server,
+}
 
 with scenarios
-
-fn with_server(scene: fn()) {
-  tokens = [
-    "GAME_TOKENS=realm:realm-0123456789abcdef",
-    "DESIGNER_TOKENS=dina:dina-0123456789abcdef",
-    "PRODUCER_TOKENS=pat:pat-0123456789abcdef",
-  ]
-
-  scenarios.run(main, settings: tokens, scene)
-}
-
-fn client(name: Str) -> TestClient {
-  as_user(name).with_header("authorization", "Bearer {name}-0123456789abcdef")
-}
-
-fn game() -> TestClient { client("realm") }
-fn designer() -> TestClient { client("dina") }
-fn producer() -> TestClient { client("pat") }
-
-// A refusal's status and code, and what it's about if it says.
-fn refusal(reply: Reply) -> Text {
-  subject = if reply.body.contains(`"about"`) { " {reply.text_at("about")}" } else { "" }
-  "{reply.status()} {reply.text_at("error")}{subject}"
-}
 
 const herb = `{"items":{"herb":{"value":15,"stack_limit":20}}}`
 
@@ -85,29 +65,6 @@ test "only a designer adds items" {
     expect refusal(game().post("/items", herb)) == "403 wrong_role"
     expect refusal(producer().post("/items", herb)) == "403 wrong_role"
   })
-}
-
-fn with_catalog(scene: fn()) {
-  with_server(() => {
-    expect designer().post("/items", json.object().put("items", catalog()).finish()).status() == 200
-    scene()
-  })
-}
-
-fn save_body(inventory: Inventory, version: Int, player: Str) -> Text {
-  json.object()
-    .put("player", player)
-    .put("version", version)
-    .put("level", inventory.level)
-    .put("backpack_slots", inventory.backpack_slots)
-    .put("coins", inventory.coins)
-    .put("worn", inventory.worn)
-    .raw("backpack", json.encode_deep(inventory.backpack) catch _ { panic("too deep") })
-    .finish()
-}
-
-fn save(id: Str, inventory: Inventory, version: Int = 0, player: Str = "nadia") -> Reply {
-  game().put("/characters/{id}", save_body(inventory, version, player))
 }
 
 test "a character survives a crash, and what's loaded can be saved once" {
@@ -218,27 +175,6 @@ test "of two saves from the same version, only one is kept" {
   })
 }
 
-// Three old herbs, worth 30, become two herbs, worth 30. Each one that's left over loses 3.
-const herb_recipes =
-  `{"old_herb":{"batch":3,"gives":{"item":"herb","count":2},"coins_per_leftover":7}}`
-
-fn upload_body(recipes: Str, allowed_loss: Int) -> Text {
-  json.object()
-    .put("title", "Rework")
-    .put("allowed_loss", allowed_loss)
-    .raw("recipes", recipes)
-    .finish()
-}
-
-fn upload(recipes: Str, allowed_loss: Int = 3) -> Reply {
-  designer().post("/migrations", upload_body(recipes, allowed_loss))
-}
-
-// Returns the new migration's path.
-fn draft(recipes: Str = herb_recipes, allowed_loss: Int = 3) -> Text {
-  "/migrations/{upload(recipes, allowed_loss).text_at("id")}"
-}
-
 test "only a designer uploads or discards a draft" {
   with_catalog(() => {
     migration = draft()
@@ -273,30 +209,6 @@ test "recipes that make no sense are refused" {
     expect upload(herb_recipes, allowed_loss: -1).status() == 400
     expect designer().get("/migrations").int_at("migrations.size") == 0
   })
-}
-
-fn old_herbs(count: StackSize, slots: SlotCount = 2) -> Inventory {
-  carrying(slots, [stack("old_herb", count)])
-}
-
-// By `herb_recipes`, Ama and Bih lose 3 each, Che nothing, and Eto 6. Fon has nothing to convert.
-fn with_characters(scene: fn()) {
-  with_catalog(() => {
-    expect save("ama", old_herbs(4), player: "nadia").status() == 201
-    expect save("bih", old_herbs(1), player: "samuel").status() == 201
-    expect save("che", old_herbs(3), player: "yvonne").status() == 201
-    expect save("eto", old_herbs(5), player: "samuel").status() == 201
-    expect save("fon", carrying(1, [stack("stone")]), player: "paul").status() == 201
-    scene()
-  })
-}
-
-fn ranked(reply: Reply) -> Text {
-  entries = List.filled_by(reply.int_at("players.size"), i => {
-    "{reply.text_at("players.{i}.player")} {reply.int_at("players.{i}.loss")}"
-  })
-
-  entries.join(", ")
 }
 
 test "a trial ranks players by what their characters lose, and changes nothing" {
@@ -335,30 +247,6 @@ test "a preview shows what one character would end up with" {
     expect producer().get("{migration}/trial/fon").body == `{"forecast":"unaffected"}`
     expect producer().get("{migration}/trial/nobody").status() == 404
   })
-}
-
-fn commit(migration: Str, size: Int = 100) -> Reply {
-  producer().post("{migration}/portions", json.object().put("size", size).finish())
-}
-
-// Uploads `herb_recipes`, and commits it in one portion that has to convert and hold that many.
-// Returns its path.
-fn migrate(converted: Int = 0, held: Int = 0, allowed_loss: Int = 0) -> Text {
-  migration = draft(herb_recipes, allowed_loss)
-  portion = commit(migration)
-  expect portion.int_at("converted") == converted and portion.int_at("held") == held
-  expect portion.text_at("stage") == if held == 0 { "done" } else { "reviewing" }
-  migration
-}
-
-// A character's version, coins and backpack, as in "v2 7c herb:2".
-fn summary(id: Str) -> Text {
-  loaded = game().get("/characters/{id}")
-  stacks = List.filled_by(loaded.int_at("backpack.size"), i => {
-    " {loaded.text_at("backpack.{i}.item")}:{loaded.int_at("backpack.{i}.count")}"
-  })
-
-  "v{loaded.int_at("version")} {loaded.int_at("coins")}c{stacks.join("")}"
 }
 
 fn expect_committed_once() {
@@ -491,16 +379,6 @@ test "a migration with no characters is done at once" {
   })
 }
 
-fn approve(migration: Str, character: Str, accepted_loss: Int, extra_coins: Int? = none) -> Reply {
-  var body = json.object().put("accepted_loss", accepted_loss)
-  if extra_coins is some(offered) { body = body.put("extra_coins", offered) }
-  producer().post("{migration}/receipts/{character}/approve", body.finish())
-}
-
-fn keep(migration: Str, character: Str) -> Reply {
-  producer().post("{migration}/receipts/{character}/keep", "")
-}
-
 test "each receipt has what the preview showed, and they can be listed by outcome" {
   with_characters(() => {
     migration = draft()
@@ -615,28 +493,6 @@ test "when reviews race, only one decides" {
   })
 }
 
-// Ama's one slot takes 20 of her 50 new herbs. Bih is the same player's, and Che is another's.
-fn with_overflow(scene: fn()) {
-  with_catalog(() => {
-    _ = save("ama", carrying(1, [stack("old_herb", 25)]))
-    _ = save("bih", carrying(1, [stack("herb", 5)]))
-    _ = save("che", carrying(1, []), player: "yvonne")
-    _ = commit(draft(`{"old_herb":{"gives":{"item":"herb","count":2},"coins_per_leftover":0}}`))
-    scene()
-  })
-}
-
-fn shelves() -> Text { game().get("/players/nadia/chest").json_at("shelves") }
-
-fn claim_herbs(id: Str, version: Int, count: Int, shelf: Str = "ama") -> Reply {
-  body = json.object()
-    .put("version", version)
-    .put("item", "herb")
-    .put("count", count)
-    .put("shelf", shelf)
-  game().post("/characters/{id}/claims", body.finish())
-}
-
 test "what didn't fit waits in the chest, through saves, until there's room" {
   with_overflow(() => {
     expect shelves() == `[{"character":"ama","items":{"herb":30}}]`
@@ -703,41 +559,10 @@ test "a later migration converts the chest, and its items can't slip to a charac
   })
 }
 
-// Saves a character who has a player to themselves.
-fn save_own(id: Str, inventory: Inventory, version: Int = 0) {
-  expect save(id, inventory, version, player: id).int_at("version") == version + 1
-}
-
-fn expect_own(id: Str, version: Int, inventory: Inventory, shelf: Str = "") {
-  loaded = json.decode<json.Tree>(game().get("/characters/{id}").body)
-  expect loaded == json.decode<json.Tree>(save_body(inventory, version, id))
-  chest = game().get("/players/{id}/chest")
-  expect shelf
-    == if chest.int_at("shelves.size") == 0 { "" } else { chest.json_at("shelves.0.items") }
-}
-
-fn sack_of(item: Str, count: StackSize, coins: Coins = 0) -> Inventory {
-  Inventory { ..carrying(1, [bag("sack", [stack(item, count)])]), coins }
-}
-
-fn roll_back(migration: Str, size: Int = 100) -> Reply {
-  producer().post("{migration}/rollback", json.object().put("size", size).finish())
-}
-
-// A rollback's stage, and its counts of restored, reversed, stands and untouched.
-fn counts(reply: Reply) -> Text {
-  numbers = ["restored", "reversed", "stands", "untouched"].map(name => "{reply.int_at(name)}")
-  "{reply.text_at("stage")} {numbers.join(" ")}"
-}
-
-fn look_first(migration: Str) -> Reply { producer().get("{migration}/rollback") }
-
 fn listed(migration: Str, query: Str) -> Text {
   page = json.parse(game().get("{migration}/receipts?{query}").body)
   page.at("receipts").items().map(each => copy each.at("character").text()).join(" ")
 }
-
-fn is_anything_retired() -> Bool { game().get("/items").contains("retired_by") }
 
 test "a rollback restores those who haven't changed, with every stack in its place" {
   with_catalog(() => {
@@ -1263,11 +1088,6 @@ test "letting a character keep their items takes no body but an empty object" {
   })
 }
 
-// A trial's totals for those who lose gear, and for those who overflow.
-fn warnings(tried: Reply) -> List<Int> {
-  ["losing_gear", "overflowing"].map(name => tried.int_at("totals.{name}"))
-}
-
 test "a trial shows who would lose the use of their gear, and whose items would go to the chest" {
   with_catalog(() => {
     recipes = """
@@ -1466,10 +1286,6 @@ fn draft_of(plan: Plan) -> Text {
     .object("gives", json.object().put("item", plan.gives.name).put("count", plan.count))
     .put("coins_per_leftover", plan.pays)
   draft(json.object().object(plan.takes.name, recipe).finish(), plan.allows)
-}
-
-fn error_of(reply: Reply) -> Text {
-  if reply.status() < 300 { "" } else { reply.text_at("error") }
 }
 
 fn save_both(edit studio: Studio, who: Who, kind: Kind, count: Int) {
