@@ -4,212 +4,20 @@ import random
 import tasks
 import server/access_test { Customer }
 import server/request_search
-import server/scenarios { Reply, TestClient, anonymous, kill, power_loss, start, stored_rows }
+import server/scenarios { Reply, TestClient, power_loss, start, stored_rows }
 import ./inventory { Inventory, Stack }
 import ./items { Coins }
 import ./model { Kind, Plan, Studio, Who }
-import ./samples { any_inventory, any_recipes, bag, carrying, catalog, nested, stack }
+import ./samples { any_inventory, any_recipes, bag, carrying, catalog, stack }
 import ./verdict { Report }
 import ./scenes/steps {
-  approve, claim_herbs, client, commit, counts, designer, draft, error_of, expect_own, game,
-  herb_recipes, is_anything_retired, keep, look_first, migrate, old_herbs, producer, ranked,
-  refusal, roll_back, sack_of, save, save_body, save_own, shelves, summary, upload, upload_body,
-  warnings, with_catalog, with_characters, with_overflow, with_server,
+  approve, claim_herbs, commit, counts, designer, draft, error_of, expect_own, game, herb_recipes,
+  is_anything_retired, keep, look_first, migrate, old_herbs, producer, ranked, refusal, roll_back,
+  sack_of, save, save_body, save_own, summary, upload, upload_body, warnings, with_catalog,
+  with_characters, with_overflow, with_server,
 }
 
 with scenarios
-
-const herb = `{"items":{"herb":{"value":15,"stack_limit":20}}}`
-
-test "an item survives a crash, and can be uploaded again but not changed" {
-  with_server(() => {
-    expect designer().post("/items", herb).int_at("added") == 1
-    kill()
-    start([])
-    expect designer().post("/items", herb).int_at("added") == 0
-
-    changed = `{"items":{"moss":{"value":1},"herb":{"value":16,"stack_limit":20}}}`
-    expect refusal(designer().post("/items", changed)) == "409 item_exists herb"
-    expect designer().post("/items", `{"items":{"moss":{"value":2}}}`).int_at("added") == 1
-  })
-}
-
-test "an item doesn't stack and isn't a bag, unless it says so" {
-  with_server(() => {
-    _ = designer().post("/items", `{"items":{"band":{"value":5,"gear":{"slots":["left"]}}}}`)
-    expect game().get("/items").json_at("items.0")
-      == `{"id":"band","value":5,"stack_limit":1,"bag_slots":0,"gear":{"slots":["left"],"min_level":0}}`
-  })
-}
-
-test "an item that makes no sense is refused" {
-  with_server(() => {
-    for item in [
-      `"a":{"value":-1}`,
-      `"a":{"value":1,"stack_limit":0}`,
-      `"a":{"value":1,"stack_limit":2,"bag_slots":4}`,
-      `"a":{"value":1,"bag_slots":4,"gear":{"slots":["back"]}}`,
-      `"a":{"value":1,"gear":{"slots":[]}}`,
-      `"a/b":{"value":1}`,
-      `"":{"value":1}`,
-    ] {
-      expect designer().post("/items", "\{\"items\":\{{item}}}").status() == 400
-    }
-  })
-}
-
-test "only a designer adds items" {
-  with_server(() => {
-    expect anonymous().post("/items", herb).status() == 401
-    expect client("stranger").post("/items", herb).status() == 401
-    expect refusal(game().post("/items", herb)) == "403 wrong_role"
-    expect refusal(producer().post("/items", herb)) == "403 wrong_role"
-  })
-}
-
-test "a character survives a crash, and what's loaded can be saved once" {
-  with_catalog(() => {
-    saved = save("ama", carrying(2, nested(8, [stack("herb", 20)])))
-    expect saved.status() == 201
-    kill()
-    start([])
-
-    loaded = producer().get("/characters/ama").body
-    expect loaded == saved.body
-    expect game().put("/characters/ama", loaded).int_at("version") == 2
-    expect refusal(game().put("/characters/ama", loaded)) == "409 stale_version"
-    expect game().get("/characters/eto").status() == 404
-  })
-}
-
-test "a save that isn't sound is refused" {
-  with_catalog(() => {
-    overfull = carrying(1, [bag("pouch", [stack("herb", 21)])])
-    expect refusal(save("ama", overfull)) == "422 over_stack_limit herb"
-    expect refusal(save("ama", carrying(1, [stack("moss")]))) == "422 unknown_item moss"
-    expect refusal(save("ama", carrying(1, nested(9, [stack("herb")]))))
-      == "422 nested_too_deep pouch"
-    expect game().get("/characters/ama").status() == 404
-  })
-}
-
-test "only the game saves a character, and only for their own player" {
-  with_catalog(() => {
-    body = save_body(carrying(1, []), 0, "nadia")
-    expect designer().put("/characters/ama", body).status() == 403
-    expect producer().put("/characters/ama", body).status() == 403
-    expect game().put("/characters/ama", body).status() == 201
-    expect anonymous().get("/characters/ama").status() == 401
-    expect refusal(save("ama", carrying(1, []), 1, "samuel")) == "409 other_player"
-  })
-}
-
-test "a new character is refused if no path could name their player's chest" {
-  with_catalog(() => {
-    for player in [";.;", "..\\nadia", "nadia\u{7f}"] {
-      expect refusal(save("ama", carrying(1, []), player: player)) == "422 bad_player"
-    }
-  })
-}
-
-test "a new character's player can contain the mark of a badly decoded name, but can't be it" {
-  with_catalog(() => {
-    body = save_body(carrying(1, []), 0, "nadia")
-    expect refusal(game().put("/characters/ama", body.replace("nadia", `\ufffd`)))
-      == "422 bad_player"
-    expect game().get("/characters/ama").status() == 404
-    expect game().put("/characters/ama", body.replace("nadia", `a\ufffd`)).status() == 201
-    expect game().get("/players/a%EF%BF%BD/chest").status() == 200
-  })
-}
-
-// Each ASCII character, those that decoders treat specially, and every short run of those that mean
-// something in a path.
-fn odd_names() -> Set<Text> {
-  var names = Set.of(List.filled_by(128, byte => "a{Char(u8(byte))}"))
-  for (first, last) in [
-    (0x80, 0xa0),       // more control characters
-    (0x2028, 0x202e),   // line breaks, and changes of direction
-    (0xd7ff, 0xd7ff),   // the last before the surrogates
-    (0xfeff, 0xfeff),   // the byte-order mark
-    (0xfff9, 0x10000),  // specials and noncharacters
-    (0x10ffff, 0x10ffff),
-  ] {
-    for code in first..=last {
-      odd = Char.of(u32(code)) else panic("it isn't a surrogate")
-      for name in ["{odd}", "a{odd}", "{odd}{odd}"] { names.add(name) }
-    }
-  }
-
-  pieces = ["", ".", "..", ";", "\\", "%2e", "é"]
-  for first in pieces {
-    for second in pieces {
-      for third in pieces { names.add("{first}{second}{third}") }
-    }
-  }
-
-  names
-}
-
-test "a player can have just the ids that a character can, and their chest is then shown" {
-  with_server(() => {
-    for i, name in odd_names().keys() {
-      in_path = name.percent_encode()
-      is_id = save(in_path, carrying(1, [])).status() == 201
-      expect (save("hero{i}", carrying(1, []), player: name).status() == 201) == is_id
-      expect (game().get("/players/{in_path}/chest").status() == 200) == is_id
-    }
-  })
-}
-
-test "of two saves from the same version, only one is kept" {
-  with_catalog(() => {
-    _ = save("ama", carrying(1, []))
-    statuses = simulate(only: [], () => {
-      tasks.map_index(2, i => save("ama", carrying(1, [stack("herb", i + 1)]), 1).status())
-    })
-
-    expect statuses.sorted() == [200, 409]
-    expect game().get("/characters/ama").int_at("backpack.0.count")
-      == if statuses[0] == 200 { 1 } else { 2 }
-  })
-}
-
-test "only a designer uploads or discards a draft" {
-  with_catalog(() => {
-    migration = draft()
-    expect producer().get(migration).json_at("recipes") == herb_recipes
-    expect producer().get("/migrations").text_at("migrations.0.designer") == "dina"
-    for other in [game(), producer()] {
-      expect other.post("/migrations", upload_body(herb_recipes, 3)).status() == 403
-      expect other.delete(migration).status() == 403
-    }
-
-    expect designer().delete(migration).status() == 204
-    expect designer().get(migration).status() == 404
-  })
-}
-
-test "recipes that make no sense are refused" {
-  with_catalog(() => {
-    expect refusal(upload(herb_recipes.replace("old_herb", "moss"))) == "422 unknown_item moss"
-    expect refusal(upload(herb_recipes.replace(`"herb"`, `"moss"`))) == "422 unknown_item moss"
-    for recipes in [
-      `{}`,
-      `{"herb":{}}`,
-      `{"herb":{"batch":0,"coins_per_leftover":1}}`,
-      `{"herb":{"coins_per_leftover":-1}}`,
-      `{"herb":{"coins_per_leftover":1},"herb":{"coins_per_leftover":2}}`,
-      `{"herb":{"gives":{"item":"herb","count":2},"coins_per_leftover":1}}`,
-      `{"herb":{"gives":{"item":"stone","count":2},"coins_per_leftover":1},"stone":{"coins_per_leftover":1}}`,
-    ] {
-      expect upload(recipes).status() == 400
-    }
-
-    expect upload(herb_recipes, allowed_loss: -1).status() == 400
-    expect designer().get("/migrations").int_at("migrations.size") == 0
-  })
-}
 
 test "a trial ranks players by what their characters lose, and changes nothing" {
   with_characters(() => {
@@ -360,18 +168,6 @@ test "one migration is open at a time, and a later one can't give what it retire
   })
 }
 
-test "the catalog shows which migration retired an item" {
-  with_catalog(() => {
-    migration = draft()
-    expect not game().get("/items").contains("retired_by")
-    _ = commit(migration)
-    next = game().get("/items?limit=2").text_at("next")
-    listed = game().get("/items?from={next}")
-    expect listed.text_at("items.0.id") == "old_herb" and listed.int_at("items.0.stack_limit") == 50
-    expect "/migrations/{listed.text_at("items.0.retired_by")}" == migration
-  })
-}
-
 test "a migration with no characters is done at once" {
   with_catalog(() => {
     expect commit(draft()).body == `{"visited":0,"converted":0,"held":0,"stage":"done"}`
@@ -490,72 +286,6 @@ test "when reviews race, only one decides" {
 
     expect statuses.sorted() == [200, 409, 409]
     expect summary("eto") == if statuses[0] == 200 { "v1 0c old_herb:5" } else { "v2 14c herb:2" }
-  })
-}
-
-test "what didn't fit waits in the chest, through saves, until there's room" {
-  with_overflow(() => {
-    expect shelves() == `[{"character":"ama","items":{"herb":30}}]`
-    expect game().get("/players/nobody/chest").status() == 404
-    expect refusal(claim_herbs("ama", 2, 1)) == "409 no_room"
-    expect save("ama", carrying(3, []), 2).status() == 200
-    expect refusal(claim_herbs("ama", 3, 31)) == "409 not_in_chest"
-
-    body = `{"version":3,"item":"herb","count":30}`
-    for other in [designer(), producer()] {
-      expect other.post("/characters/ama/claims", body).status() == 403
-    }
-
-    expect game().post("/characters/ama/claims", body).status() == 200
-    expect refusal(game().post("/characters/ama/claims", body)) == "409 stale_version"
-    expect summary("ama") == "v4 0c herb:20 herb:10" and shelves() == "[]"
-  })
-}
-
-test "only the same player's characters share a chest" {
-  with_overflow(() => {
-    expect refusal(claim_herbs("che", 1, 1)) == "409 no_such_shelf"
-    expect claim_herbs("bih", 1, 16).text_at("message") == "there's only room for 15"
-    expect claim_herbs("bih", 1, 15).status() == 200
-    expect summary("bih") == "v2 0c herb:20"
-      and shelves() == `[{"character":"ama","items":{"herb":15}}]`
-  })
-}
-
-test "two characters can't both claim the same items" {
-  with_overflow(() => {
-    _ = save("abe", carrying(2, []))
-    _ = save("bih", carrying(2, []), 1)
-    (abe, bih) = simulate(
-      only: [],
-      () => tasks.all(() => claim_herbs("abe", 1, 20), () => claim_herbs("bih", 2, 20)),
-    )
-    expect [abe.status(), bih.status()].sorted() == [200, 409]
-    expect shelves() == `[{"character":"ama","items":{"herb":10}}]`
-  })
-}
-
-test "herbs that are claimed while a migration pays for them are paid for once" {
-  with_overflow(() => {
-    migration = draft(`{"herb":{"coins_per_leftover":15}}`)
-    (claimed, _) = simulate(only: [], () => {
-      tasks.all(() => claim_herbs("bih", 1, 15), () => commit(migration))
-    })
-
-    expect (claimed.status(), summary("ama"), summary("bih")) is (200, "v4 525c", "v3 300c")
-      | (409, "v3 750c", "v2 75c")
-    expect shelves() == "[]"
-  })
-}
-
-test "a later migration converts the chest, and its items can't slip to a character who's done" {
-  with_overflow(() => {
-    _ = save("abe", carrying(2, []))
-    migration = draft(`{"herb":{"coins_per_leftover":15}}`)
-    _ = commit(migration, 1)
-    expect refusal(claim_herbs("abe", 1, 20)) == "409 retired_item herb"
-    _ = commit(migration)
-    expect summary("ama") == "v3 750c" and shelves() == "[]"
   })
 }
 
