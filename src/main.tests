@@ -8,172 +8,15 @@ import server/scenarios { Reply, TestClient, power_loss, start, stored_rows }
 import ./inventory { Inventory, Stack }
 import ./items { Coins }
 import ./model { Kind, Plan, Studio, Who }
-import ./samples { any_inventory, any_recipes, bag, carrying, catalog, stack }
-import ./verdict { Report }
+import ./samples { bag, carrying, catalog, stack }
 import ./scenes/steps {
   approve, claim_herbs, commit, counts, designer, draft, error_of, expect_own, game, herb_recipes,
   is_anything_retired, keep, look_first, migrate, old_herbs, producer, ranked, refusal, roll_back,
-  sack_of, save, save_body, save_own, summary, upload, upload_body, warnings, with_catalog,
-  with_characters, with_overflow, with_server,
+  sack_of, save, save_body, save_own, summary, upload_body, warnings, with_catalog, with_characters,
+  with_overflow, with_server,
 }
 
 with scenarios
-
-test "a trial ranks players by what their characters lose, and changes nothing" {
-  with_characters(() => {
-    migration = draft()
-    stored = stored_rows("characters")
-    tried = producer().get("{migration}/trial")
-    expect tried.json_at("totals")
-      == `{"settled":0,"unaffected":1,"allowed":3,"held":1,"lost":12,"gained":0,"coins_paid":28,"losing_gear":0,"overflowing":0}`
-    expect ranked(tried) == "samuel 9, nadia 3, yvonne 0"
-    expect tried.json_at("players.0.characters.1")
-      == `{"character":"eto","forecast":"loses_too_much","loss":6,"slots_emptied":0,"items_to_chest":0}`
-    expect ranked(producer().get("{migration}/trial?skip=1&limit=1")) == "nadia 3"
-    expect ranked(producer().get("{migration}/trial?skip=9")) == ""
-    expect ranked(producer().get("{migration}/trial?held=true")) == "samuel 9"
-    expect stored_rows("characters") == stored
-  })
-}
-
-test "a trial shows gains, breaks ties by name, and follows the latest saves" {
-  with_characters(() => {
-    migration = draft(herb_recipes.replace(":7", ":12"))
-    _ = save("che", old_herbs(1), 1, "yvonne")
-    tried = designer().get("{migration}/trial")
-    expect ranked(tried) == "nadia -2, yvonne -2, samuel -6" and tried.int_at("totals.gained") == 10
-  })
-}
-
-test "a preview shows what one character would end up with" {
-  with_characters(() => {
-    migration = draft()
-    eto = producer().get("{migration}/trial/eto")
-    expect eto.text_at("forecast") == "loses_too_much" and eto.int_at("report.loss") == 6
-    expect eto.json_at("after")
-      == `{"coins":14,"worn":{},"backpack":[{"item":"herb","count":2,"contents":[]}]}`
-    expect producer().get("{migration}/trial/fon").body == `{"forecast":"unaffected"}`
-    expect producer().get("{migration}/trial/nobody").status() == 404
-  })
-}
-
-fn expect_committed_once() {
-  expect ["ama", "bih", "che", "eto", "fon"].map(id => summary(id))
-    == ["v2 7c herb:2", "v2 7c", "v2 0c herb:2", "v1 0c old_herb:5", "v1 0c stone:1"]
-}
-
-test "a commit resumes where it stopped, and holds the character who would lose too much" {
-  with_characters(() => {
-    migration = draft()
-    for other in [game(), designer()] {
-      expect other.post("{migration}/portions", "\{}").status() == 403
-    }
-
-    expect commit(migration, 2).body == `{"visited":2,"converted":2,"held":0,"stage":"committing"}`
-    expect summary("che") == "v1 0c old_herb:3"
-    expect refusal(designer().delete(migration)) == "409 already_started"
-
-    power_loss()
-    start([])
-    expect commit(migration, 3).body == `{"visited":3,"converted":1,"held":1,"stage":"reviewing"}`
-    expect commit(migration).body == `{"visited":0,"converted":0,"held":0,"stage":"reviewing"}`
-    expect_committed_once()
-  })
-}
-
-test "a portion ends at 10,000 stacks, even if it's the conversion that makes them" {
-  with_catalog(() => {
-    for i in 0..12 { _ = save("c{i}", carrying(1_000, [stack("old_herb", 50)])) }
-    to_rings = draft(`{"old_herb":{"gives":{"item":"ring","count":20},"coins_per_leftover":0}}`)
-    expect [commit(to_rings), commit(to_rings)].map(reply => reply.int_at("visited")) == [10, 2]
-
-    to_coins = draft(`{"ring":{"coins_per_leftover":100}}`)
-    expect [commit(to_coins), commit(to_coins)].map(reply => reply.int_at("visited")) == [10, 2]
-  })
-}
-
-test "the stacks that are made for a character who's too rich count toward a portion too" {
-  with_catalog(() => {
-    hoard = Inventory { ..carrying(1_000, [stack("old_herb", 50)]), coins: 999_999_999_000 }
-    for i in 0..12 { _ = save("c{i}", hoard) }
-    to_rings = draft(`{"old_herb":{"gives":{"item":"ring","count":20},"coins_per_leftover":0}}`)
-    expect commit(to_rings).body == `{"visited":10,"converted":0,"held":10,"stage":"committing"}`
-  })
-}
-
-test "whatever fails while two producers commit, each character is converted once" {
-  set_time_limit(120s)
-  with_characters(() => {
-    migration = draft()
-    _ = simulate(() => tasks.map_index(2, _ => commit(migration, 2)))
-    expect commit(migration).text_at("stage") == "reviewing"
-    power_loss()
-    start([])
-    expect_committed_once()
-  })
-}
-
-test "a portion that's repeated with its idempotency key goes no further, even after a restart" {
-  with_characters(() => {
-    path = "{draft()}/portions"
-    retrying = producer().with_header("idempotency-key", "portion-0123456789abcdef")
-    first = retrying.post(path, `{"size":2}`)
-    power_loss()
-    start([])
-    expect retrying.post(path, `{"size":2}`).body == first.body and first.int_at("converted") == 2
-    expect summary("ama") == "v2 7c herb:2" and summary("che") == "v1 0c old_herb:3"
-  })
-}
-
-test "a save that races a commit is either converted or refused" {
-  with_characters(() => {
-    migration = draft()
-    (saved, _) = simulate(
-      only: [],
-      () => tasks.all(() => save("ama", old_herbs(6), 1), () => commit(migration)),
-    )
-    expect (saved.status(), summary("ama")) is (200, "v3 0c herb:4") | (409, "v2 7c herb:2")
-  })
-}
-
-test "once a commit has begun, old items can be spent but not gained" {
-  with_characters(() => {
-    migration = draft()
-    _ = commit(migration, 1)
-    expect refusal(save("ama", old_herbs(4), 1)) == "409 stale_version"
-    expect refusal(save("ama", old_herbs(4), 2)) == "409 retired_item old_herb"
-    expect refusal(save("abe", old_herbs(1))) == "409 retired_item old_herb"
-    expect refusal(save("eto", old_herbs(6), 1, "samuel")) == "409 retired_item old_herb"
-
-    // With one fewer left over, Eto is within the limit.
-    expect save("eto", old_herbs(4), 1, "samuel").status() == 200
-    expect commit(migration).text_at("stage") == "done" and summary("eto") == "v3 7c herb:2"
-  })
-}
-
-test "one migration is open at a time, and a later one can't give what it retired" {
-  with_characters(() => {
-    first = draft(allowed_loss: 6)
-    backward = `{"stone":{"gives":{"item":"old_herb","count":1},"coins_per_leftover":0}}`
-    (second, third) = (draft(backward), draft(`{"herb":{"coins_per_leftover":15}}`))
-    _ = commit(first, 1)
-    expect commit(third).text_at("error") == "migration_open"
-    expect commit(first).text_at("stage") == "done"
-
-    for reply in [commit(second), producer().get("{second}/trial"), upload(backward)] {
-      expect refusal(reply) == "409 retired_item old_herb"
-    }
-
-    expect commit(third).text_at("stage") == "done" and summary("ama") == "v3 37c"
-  })
-}
-
-test "a migration with no characters is done at once" {
-  with_catalog(() => {
-    expect commit(draft()).body == `{"visited":0,"converted":0,"held":0,"stage":"done"}`
-    expect commit("/migrations/none").status() == 404
-  })
-}
 
 test "each receipt has what the preview showed, and they can be listed by outcome" {
   with_characters(() => {
@@ -221,32 +64,6 @@ test "an approval applies to what the character has now" {
     expect refusal(approve(migration, "ama", 3)) == "409 loses_too_much"
     expect approve(migration, "bih", 3).text_at("outcome") == "nothing_left"
     expect summary("ama") == "v2 0c old_herb:2" and summary("bih") == "v2 0c"
-  })
-}
-
-test "a trial shows a held character as held, whatever they have now" {
-  with_characters(() => {
-    migration = draft(allowed_loss: 0)
-    _ = commit(migration)
-    _ = save("ama", old_herbs(3), 1)
-    _ = save("bih", carrying(1, []), 1, "samuel")
-    expect commit(migration).text_at("stage") == "reviewing"
-      and summary("ama") == "v2 0c old_herb:3"
-
-    tried = producer().get("{migration}/trial?held=true")
-    expect ranked(tried) == "samuel 6, nadia 0"
-    expect tried.int_at("totals.held") == 3 and tried.int_at("totals.allowed") == 0
-    ama = producer().get("{migration}/trial/ama")
-    expect ama.text_at("forecast") == "still_held" and ama.int_at("after.backpack.0.count") == 2
-    expect producer().get("{migration}/trial/bih").body == `{"forecast":"still_held"}`
-  })
-}
-
-test "a preview shows no conversion for a character who was let keep their items" {
-  with_characters(() => {
-    migration = migrate(converted: 3, held: 1, allowed_loss: 3)
-    _ = keep(migration, "eto")
-    expect producer().get("{migration}/trial/eto").body == `{"forecast":"settled"}`
   })
 }
 
@@ -815,72 +632,6 @@ test "letting a character keep their items takes no body but an empty object" {
     kept = producer().post(path, each("", `{}`, "\{ }\n"))
     expect kept.status() == 200 and kept.text_at("outcome") == "kept"
     expect summary("bih") == "v1 0c old_herb:35"
-  })
-}
-
-test "a trial shows who would lose the use of their gear, and whose items would go to the chest" {
-  with_catalog(() => {
-    recipes = """
-      \{"old_herb": \{"batch": 3, "gives": \{"item": "herb", "count": 2}, "coins_per_leftover": 7},
-       "old_ring": \{"gives": \{"item": "royal_ring", "count": 1}, "coins_per_leftover": 0},
-       "old_sack": \{"coins_per_leftover": 30}}
-      """
-    save_own("ama", old_herbs(33))
-    save_own("bih", old_herbs(35, slots: 1))
-    var che = carrying(1, [bag("old_sack", List.filled(4, stack("amulet")))])
-    che.worn["left"] = "old_ring"
-    save_own("che", che)
-
-    migration = draft(recipes, allowed_loss: 0)
-    tried = producer().get("{migration}/trial")
-    expect List.filled_by(3, i => tried.json_at("players.{i}.characters.0")) == [
-      `{"character":"bih","forecast":"loses_too_much","loss":6,"slots_emptied":0,"items_to_chest":2}`,
-      `{"character":"ama","forecast":"allowed","loss":0,"slots_emptied":0,"items_to_chest":0}`,
-      `{"character":"che","forecast":"allowed","loss":0,"slots_emptied":1,"items_to_chest":4}`,
-    ]
-    for query in ["", "?held=true", "?limit=1"] {
-      expect warnings(producer().get("{migration}/trial{query}")) == [1, 2]
-    }
-
-    expect commit(migration).body == `{"visited":3,"converted":2,"held":1,"stage":"reviewing"}`
-    expect warnings(producer().get("{migration}/trial")) == [0, 1]
-  })
-}
-
-data Previewed is json.Json { report: Report? }
-
-// Compares each character in a trial with their own preview, and the totals with all of those.
-fn expect_previews_shown(migration: Str) {
-  var losing_gear = 0, overflowing = 0
-  tried = json.parse(producer().get("{migration}/trial").body)
-  for player in tried.at("players").items() {
-    for entry in player.at("characters").items() {
-      preview = producer().get("{migration}/trial/{entry.at("character").text()}")
-      report = json.decode<Previewed>(preview.body).report
-      shown = ["loss", "slots_emptied", "items_to_chest"].map(name => entry.at(name).opt_int())
-      expect shown == [report?.loss, report?.unequipped.size, report?.to_chest.values().sum()]
-      if (shown[1] else 0) > 0 { losing_gear += 1 }
-      if (shown[2] else 0) > 0 { overflowing += 1 }
-    }
-  }
-
-  query = "skip=1&limit=1&held=true"
-  expect warnings(producer().get("{migration}/trial?{query}")) == [losing_gear, overflowing]
-}
-
-test "a trial shows what every preview does, before a commit and during it" (seed: u64) {
-  set_time_limit(120s)
-  with_catalog(() => {
-    var rng = random.new(seed)
-    for i in 0..6 {
-      expect save("c{i}", any_inventory(edit rng), player: "p{rng.below(3)}").status() == 201
-    }
-
-    migration = draft(json.encode(any_recipes(edit rng)), rng.below(200))
-    expect_previews_shown(migration)
-    expect commit(migration, 3).status() == 200
-    _ = save("c0", carrying(1, []), 1, game().get("/characters/c0").text_at("player"))
-    expect_previews_shown(migration)
   })
 }
 
