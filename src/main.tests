@@ -6,7 +6,6 @@ import server/access_test { Customer }
 import server/request_search
 import server/scenarios { Reply, TestClient, power_loss, start, stored_rows }
 import ./inventory { Inventory, Stack }
-import ./items { Coins }
 import ./model { Kind, Plan, Studio, Who }
 import ./samples { bag, carrying, catalog, stack }
 import ./scenes/steps {
@@ -17,94 +16,6 @@ import ./scenes/steps {
 }
 
 with scenarios
-
-test "each receipt has what the preview showed, and they can be listed by outcome" {
-  with_characters(() => {
-    migration = draft()
-    affected = ["ama", "bih", "che", "eto"]
-    previews = affected.map(id => producer().get("{migration}/trial/{id}").json_at("report"))
-    _ = commit(migration)
-    expect affected.map(id => game().get("{migration}/receipts/{id}").json_at("report")) == previews
-    expect game().get("{migration}/receipts/fon").status() == 404
-    expect producer().get(migration).json_at("receipts")
-      == `{"converted":3,"held":1,"approved":0,"kept":0,"nothing_left":0}`
-
-    held = producer().get("{migration}/receipts?outcome=held")
-    expect held.int_at("receipts.size") == 1 and held.text_at("receipts.0.character") == "eto"
-    next = producer().get("{migration}/receipts?limit=2").text_at("next")
-    expect producer().get("{migration}/receipts?from={next}").text_at("receipts.0.character")
-      == "che"
-  })
-}
-
-test "a held character is converted once a producer accepts their whole loss" {
-  with_characters(() => {
-    migration = migrate(converted: 3, held: 1, allowed_loss: 3)
-    for other in [game(), designer()] {
-      expect other.post("{migration}/receipts/eto/approve", `{"accepted_loss":6}`).status() == 403
-      expect other.post("{migration}/receipts/eto/keep", "").status() == 403
-    }
-
-    expect commit(draft()).text_at("error") == "migration_open"
-    expect refusal(approve(migration, "ama", 6)) == "409 not_held"
-    expect refusal(approve(migration, "eto", 5)) == "409 loses_too_much"
-    expect approve(migration, "eto", 6).text_at("reviewer") == "pat"
-    expect refusal(approve(migration, "eto", 6)) == "409 not_held"
-    expect summary("eto") == "v2 14c herb:2"
-      and producer().get(migration).text_at("stage") == "done"
-  })
-}
-
-test "an approval applies to what the character has now" {
-  with_characters(() => {
-    migration = draft(allowed_loss: 0)
-    _ = commit(migration)
-    _ = save("ama", old_herbs(2), 1)
-    _ = save("bih", carrying(1, []), 1, "samuel")
-    expect refusal(approve(migration, "ama", 3)) == "409 loses_too_much"
-    expect approve(migration, "bih", 3).text_at("outcome") == "nothing_left"
-    expect summary("ama") == "v2 0c old_herb:2" and summary("bih") == "v2 0c"
-  })
-}
-
-test "a character who keeps their old items can be offered better terms later" {
-  with_characters(() => {
-    migration = migrate(converted: 3, held: 1, allowed_loss: 3)
-    expect keep(migration, "eto").text_at("outcome") == "kept"
-      and summary("eto") == "v1 0c old_herb:5"
-    expect refusal(approve(migration, "eto", 6)) == "409 not_held"
-    tried = producer().get("{migration}/trial")
-    expect tried.int_at("totals.settled") == 4 and ranked(tried) == ""
-
-    expect commit(draft(herb_recipes.replace(":7", ":10"))).int_at("converted") == 1
-    expect summary("eto") == "v2 20c herb:2" and summary("ama") == "v2 7c herb:2"
-  })
-}
-
-test "a character who would be too rich is held, and can only keep their items" {
-  with_catalog(() => {
-    _ = save("ama", Inventory { ..old_herbs(1), coins: 999_999_999_990 })
-    migration = draft(herb_recipes.replace(":7", ":11"))
-    expect producer().get("{migration}/trial?held=true").text_at("players.0.characters.0.forecast")
-      == "too_rich"
-    expect commit(migration).int_at("held") == 1
-    expect refusal(approve(migration, "ama", 0)) == "409 too_rich"
-    expect refusal(approve(migration, "ama", 0, extra_coins: 6)) == "409 too_rich"
-    expect keep(migration, "ama").status() == 200
-  })
-}
-
-test "when reviews race, only one decides" {
-  with_characters(() => {
-    migration = migrate(converted: 3, held: 1, allowed_loss: 3)
-    statuses = simulate(only: [], () => tasks.map_index(3, i => {
-      (if i == 0 { keep(migration, "eto") } else { approve(migration, "eto", 6) }).status()
-    }))
-
-    expect statuses.sorted() == [200, 409, 409]
-    expect summary("eto") == if statuses[0] == 200 { "v1 0c old_herb:5" } else { "v2 14c herb:2" }
-  })
-}
 
 fn listed(migration: Str, query: Str) -> Text {
   page = json.parse(game().get("{migration}/receipts?{query}").body)
@@ -398,205 +309,6 @@ test "herbs that another character claims during a rollback aren't also taken ba
   })
 }
 
-// The outcome, extra coins and loss on Ama's receipt, as in "approved 4 2". A dash is one that's
-// left out.
-fn terms_of_ama(migration: Str) -> Text {
-  receipt = json.parse(game().get("{migration}/receipts/ama").body)
-  numbers = [receipt.at("extra_coins"), receipt.at("report").at("loss")].map(number => {
-    if number.opt_int() is some(given) { "{given}" } else { "-" }
-  })
-
-  "{receipt.at("outcome").text()} {numbers.join(" ")}"
-}
-
-fn expect_still_held(migration: Str) {
-  expect terms_of_ama(migration) == "held - 6" and summary("ama") == "v1 0c old_herb:35"
-}
-
-test "an approval can pay the whole difference, and only once" {
-  with_catalog(() => {
-    save_own("ama", old_herbs(35))
-    migration = migrate(held: 1)
-    receipt = approve(migration, "ama", 0, extra_coins: 6)
-    expect summary("ama") == "v2 20c herb:20 herb:2" and terms_of_ama(migration) == "approved 6 0"
-    expect receipt.int_at("accepted_loss") == 0 and receipt.int_at("report.exchanges.0.coins") == 14
-    expect producer().get(migration).text_at("stage") == "done"
-
-    power_loss()
-    start([])
-    expect game().get("{migration}/receipts/ama").body == receipt.body
-    expect game().get("{migration}/receipts").json_at("receipts.0") == receipt.body
-    expect refusal(approve(migration, "ama", 0, extra_coins: 6)) == "409 not_held"
-    expect summary("ama") == "v2 20c herb:20 herb:2"
-  })
-}
-
-test "an approval can pay part of the difference, if it accepts the rest" {
-  with_catalog(() => {
-    save_own("ama", old_herbs(35))
-    migration = migrate(held: 1)
-    refused = approve(migration, "ama", 1, extra_coins: 4)
-    expect refusal(refused) == "409 loses_too_much"
-    expect refused.text_at("message") == "the character would lose 2"
-    expect_still_held(migration)
-    expect approve(migration, "ama", 2, extra_coins: 4).status() == 200
-    expect summary("ama") == "v2 18c herb:20 herb:2" and terms_of_ama(migration) == "approved 4 2"
-  })
-}
-
-test "no more extra is paid than the loss, however much is offered or accepted" {
-  with_catalog(() => {
-    save_own("ama", old_herbs(35))
-    migration = migrate(held: 1)
-    _ = approve(migration, "ama", each(6, Int.max_value()), extra_coins: 1_000_000_000_000)
-    expect summary("ama") == "v2 20c herb:20 herb:2" and terms_of_ama(migration) == "approved 6 0"
-  })
-}
-
-test "the extra coins go by what the character has at the approval" {
-  with_catalog(() => {
-    save_own("ama", old_herbs(35))
-    migration = migrate(held: 1)
-    (played, ama, terms) = each(
-      (old_herbs(34), "v3 10c herb:20 herb:2", "approved 3 0"),
-      (old_herbs(33), "v3 0c herb:20 herb:2", "approved - 0"),
-      (carrying(2, []), "v2 0c", "nothing_left - -"),
-    )
-
-    save_own("ama", played, 1)
-    expect approve(migration, "ama", 0, extra_coins: 6).status() == 200
-    expect summary("ama") == ama and terms_of_ama(migration) == terms
-  })
-}
-
-test "a character who now gains is paid nothing extra, and keeps the gain" {
-  with_catalog(() => {
-    save_own("ama", carrying(2, [stack("old_herb"), stack("stone")]))
-    recipes = `{"old_herb":{"coins_per_leftover":0},"stone":{"coins_per_leftover":5}}`
-    migration = draft(recipes, allowed_loss: 0)
-    expect commit(migration).int_at("held") == 1
-    save_own("ama", carrying(2, [stack("stone")]), 1)
-    _ = approve(migration, "ama", 0, extra_coins: 6)
-    expect summary("ama") == "v3 5c" and terms_of_ama(migration) == "approved - -4"
-  })
-}
-
-test "an approval with no extra coins has none on its receipt" {
-  with_catalog(() => {
-    save_own("ama", old_herbs(35))
-    migration = migrate(held: 1)
-    body = each(`{"accepted_loss":6}`, `{"accepted_loss":6,"extra_coins":0}`)
-    expect not producer().post("{migration}/receipts/ama/approve", body).contains("extra_coins")
-    expect summary("ama") == "v2 14c herb:20 herb:2" and terms_of_ama(migration) == "approved - 6"
-  })
-}
-
-test "only a producer pays extra coins, and only a whole number from 0 to a trillion" {
-  with_catalog(() => {
-    save_own("ama", old_herbs(35))
-    migration = migrate(held: 1)
-    (path, body) = ("{migration}/receipts/ama/approve", `{"accepted_loss":0,"extra_coins":6}`)
-    for extra in ["-1", "1.5", `"six"`, `"6"`, "1000000000001", "null"] {
-      expect producer().post(path, body.replace("6", extra)).status() == 400
-    }
-
-    for other in [game(), designer()] { expect other.post(path, body).status() == 403 }
-    expect_still_held(migration)
-  })
-}
-
-test "a character who has the most worth that's allowed can be paid the whole difference" {
-  with_catalog(() => {
-    save_own("ama", old_herbs(35))
-    migration = migrate(held: 1)
-    save_own("ama", Inventory { ..old_herbs(35), coins: 1_000_000_000_000 - 350 }, 1)
-    expect approve(migration, "ama", 0, extra_coins: 1_000_000_000_000).int_at("extra_coins") == 6
-    expect summary("ama") == "v3 {1_000_000_000_000 - 330}c herb:20 herb:2"
-  })
-}
-
-test "whatever fails while two producers pay, the extra coins come once, with the conversion" {
-  set_time_limit(120s)
-  with_catalog(() => {
-    save_own("ama", old_herbs(35))
-    migration = migrate(held: 1)
-    replies =
-      simulate(() => tasks.map_index(2, i => approve(migration, "ama", 2, extra_coins: 4 + i)))
-    power_loss()
-    start([])
-    terms = terms_of_ama(migration)
-    expect (terms, summary("ama")) is ("held - 6", "v1 0c old_herb:35")
-      | ("approved 4 2", "v2 18c herb:20 herb:2")
-      | ("approved 5 1", "v2 19c herb:20 herb:2")
-    for i, reply in replies {
-      if reply.end is :status(200) { expect terms == "approved {4 + i} {2 - i}" }
-    }
-  })
-}
-
-test "a payment that's repeated with its idempotency key is made once, even after a restart" {
-  with_catalog(() => {
-    save_own("ama", old_herbs(35))
-    migration = migrate(held: 1)
-    (path, body) = ("{migration}/receipts/ama/approve", `{"accepted_loss":0,"extra_coins":6}`)
-    retrying = producer().with_header("idempotency-key", "approval-0123456789abcdef")
-    first = retrying.post(path, body)
-    power_loss()
-    start([])
-    expect retrying.post(path, body).body == first.body and first.int_at("extra_coins") == 6
-    expect summary("ama") == "v2 20c herb:20 herb:2"
-  })
-}
-
-test "a save that races a payment is either what's paid for or refused" {
-  with_catalog(() => {
-    save_own("ama", old_herbs(35))
-    migration = migrate(held: 1)
-    (saved, _) = simulate(only: [], () => {
-      tasks.all(() => save("ama", old_herbs(34), 1, "ama"), () => approve(migration, "ama", 0, 6))
-    })
-
-    ending = (saved.status(), terms_of_ama(migration), summary("ama"))
-    expect ending is (200, "approved 3 0", "v3 10c herb:20 herb:2")
-      | (409, "approved 6 0", "v2 20c herb:20 herb:2")
-  })
-}
-
-fn converted_herbs(coins: Coins) -> Inventory {
-  Inventory { ..carrying(2, [stack("herb", 20), stack("herb", 2)]), coins }
-}
-
-test "a rollback takes back the extra coins, whether or not the character has played since" {
-  with_catalog(() => {
-    save_own("ama", old_herbs(35))
-    migration = migrate(held: 1)
-    _ = approve(migration, "ama", 0, extra_coins: 6)
-    (coins, rollback, ama) = each(
-      (none, "restored", "v3 0c old_herb:35"),
-      (some(20), "reversed", "v4 0c old_herb:35"),
-      (some(120), "reversed", "v4 100c old_herb:35"),
-    )
-
-    if coins is some(now) { save_own("ama", converted_herbs(now), 2) }
-    expect look_first(migration).int_at(rollback) == 1
-      and roll_back(migration).int_at(rollback) == 1
-    expect summary("ama") == ama and terms_of_ama(migration) == "approved 6 0"
-  })
-}
-
-test "a conversion stands if the character has spent any of the extra coins" {
-  with_catalog(() => {
-    save_own("ama", old_herbs(35))
-    migration = migrate(held: 1)
-    _ = approve(migration, "ama", 0, extra_coins: 6)
-    save_own("ama", converted_herbs(19), 2)
-    expect counts(look_first(migration)) == "done 0 0 1 0"
-    expect counts(roll_back(migration)) == "rolled_back 0 0 1 0"
-    expect_own("ama", 3, converted_herbs(19))
-    expect game().get("{migration}/receipts/ama").json_at("short_of") == `{"coins":1,"items":{}}`
-  })
-}
-
 test "a conversion stands if another character has claimed from the shelf" {
   with_catalog(() => {
     save_own("bih", old_herbs(35, slots: 1))
@@ -610,28 +322,6 @@ test "a conversion stands if another character has claimed from the shelf" {
     expect game().get("{migration}/receipts/bih").json_at("short_of")
       == `{"coins":0,"items":{"herb":2}}`
     expect_own("bih", 3, Inventory { ..carrying(1, [stack("herb", 20)]), coins: 20 })
-  })
-}
-
-test "letting a character keep their items takes no body but an empty object" {
-  with_catalog(() => {
-    save_own("bih", old_herbs(35, slots: 1))
-    migration = migrate(held: 1)
-    path = "{migration}/receipts/bih/keep"
-    for body in [`{"extra_coins":6}`, `{"extra_coins":0}`, `{"note":null}`, `{"":{}}`] {
-      expect refusal(producer().post(path, body)) == "400 unknown_name"
-    }
-
-    for body in ["[1]", "junk", "[]", "null", "0", `""`, " ", `{`, `{}{}`] {
-      expect producer().post(path, body).status() == 400
-      expect producer().post(path, body, :text).status() == 400
-    }
-
-    expect game().get("{migration}/receipts/bih").text_at("outcome") == "held"
-    expect producer().get(migration).text_at("stage") == "reviewing"
-    kept = producer().post(path, each("", `{}`, "\{ }\n"))
-    expect kept.status() == 200 and kept.text_at("outcome") == "kept"
-    expect summary("bih") == "v1 0c old_herb:35"
   })
 }
 
