@@ -3,8 +3,8 @@ import tasks
 import server/scenarios
 import ../samples { carrying }
 import ./steps {
-  claim_herbs, commit, designer, draft, game, producer, refusal, save, shelves, summary,
-  with_overflow,
+  claim_herbs, commit, designer, draft, game, migrate, old_herbs, producer, refusal, save, shelves,
+  summary, with_catalog, with_overflow,
 }
 
 with scenarios
@@ -25,6 +25,23 @@ test "what didn't fit waits in the chest, through saves, until there's room" {
     expect game().post("/characters/ama/claims", body).status() == 200
     expect refusal(game().post("/characters/ama/claims", body)) == "409 stale_version"
     expect summary("ama") == "v4 0c herb:20 herb:10" and shelves() == "[]"
+  })
+}
+
+test "a chest is shown in pages, which leave out empty shelves" {
+  with_catalog(() => {
+    for (id, count) in [("ama", 33), ("bih", 3), ("che", 36)] {
+      _ = save(id, old_herbs(count, slots: 1))
+    }
+
+    _ = migrate(converted: 3)
+    path = "/players/nadia/chest"
+    first = game().get("{path}?limit=1")
+    expect first.json_at("shelves") == `[{"character":"ama","items":{"herb":2}}]`
+    expect game().get("{path}?limit=1&from={first.text_at("next")}").body
+      == `{"shelves":[{"character":"che","items":{"herb":4}}]}`
+    for limit in [0, 201] { expect game().get("{path}?limit={limit}").status() == 400 }
+    expect claim_herbs("ama", 2, count: 0).status() == 400
   })
 }
 

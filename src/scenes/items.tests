@@ -1,7 +1,8 @@
 // The catalog of items.
 import server/scenarios { anonymous, kill, start }
 import ./steps {
-  client, commit, designer, draft, game, producer, refusal, with_catalog, with_server,
+  add_numbered_items, client, commit, designer, draft, game, producer, refusal, with_catalog,
+  with_server,
 }
 
 with scenarios
@@ -51,6 +52,17 @@ test "only a designer adds items" {
     expect client("stranger").post("/items", herb).status() == 401
     expect refusal(game().post("/items", herb)) == "403 wrong_role"
     expect refusal(producer().post("/items", herb)) == "403 wrong_role"
+  })
+}
+
+test "the catalog has room for 50,000 items" {
+  set_time_limit(120s)
+  with_server(() => {
+    expect add_numbered_items(0, 25_000).int_at("added") == 25_000
+    expect add_numbered_items(25_000, 24_999).int_at("added") == 24_999
+    expect refusal(add_numbered_items(49_999, 2)) == "409 catalog_full"
+    expect add_numbered_items(49_999, 1).int_at("added") == 1
+    expect add_numbered_items(49_999, 1).int_at("added") == 0
   })
 }
 

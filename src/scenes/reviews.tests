@@ -108,6 +108,20 @@ test "letting a character keep their items takes no body but an empty object" {
   })
 }
 
+test "a wrong role is refused first, then a body, and then what the path names" {
+  with_catalog(() => {
+    _ = save("bih", old_herbs(35, slots: 1))
+    migration = migrate(held: 1)
+    body = `{"extra_coins":6}`
+    expect refusal(game().post("{migration}/receipts/bih/keep", body)) == "403 wrong_role"
+    expect refusal(producer().post("{migration}/receipts/nobody/keep", body)) == "400 unknown_name"
+    expect keep(migration, "nobody").status() == 404
+    expect designer().call("DELETE", migration, "[1]").status() == 400
+    expect refusal(designer().delete(migration)) == "409 already_started"
+    expect producer().get(migration).text_at("stage") == "reviewing"
+  })
+}
+
 test "when reviews race, only one decides" {
   with_characters(() => {
     migration = migrate(converted: 3, held: 1, allowed_loss: 3)

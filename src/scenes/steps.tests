@@ -61,6 +61,15 @@ pub fn designer() -> TestClient { client("dina") }
 
 pub fn producer() -> TestClient { client("pat") }
 
+// ---- Items
+
+// Uploads that many items, whose ids go up from "item{first}".
+pub fn add_numbered_items(first: Int, count: Int) -> Reply {
+  var items = json.object()
+  for i in first..first + count { items = items.raw("item{i}", `{"value":1}`) }
+  designer().post("/items", json.object().object("items", items).finish())
+}
+
 // ---- Characters
 
 pub fn old_herbs(count: StackSize, slots: SlotCount = 2) -> Inventory {

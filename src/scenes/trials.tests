@@ -2,6 +2,7 @@
 import json
 import random
 import server/scenarios { stored_rows }
+import ../inventory { Inventory }
 import ../samples { any_inventory, any_recipes, bag, carrying, stack }
 import ../verdict { Report }
 import ./steps {
@@ -96,6 +97,22 @@ test "a trial shows who would lose the use of their gear, and whose items would 
 
     expect commit(migration).body == `{"visited":3,"converted":2,"held":1,"stage":"reviewing"}`
     expect warnings(producer().get("{migration}/trial")) == [0, 1]
+  })
+}
+
+test "a character who would be too rich has no numbers in a trial, and no report once held" {
+  with_catalog(() => {
+    _ = save("ama", Inventory { ..old_herbs(1, slots: 1), coins: 999_999_999_990 })
+    migration = draft(`{"old_herb":{"coins_per_leftover":11}}`, allowed_loss: 0)
+    tried = producer().get("{migration}/trial")
+    expect tried.json_at("players")
+      == `[{"player":"nadia","loss":0,"characters":[{"character":"ama","forecast":"too_rich"}]}]`
+    expect tried.json_at("totals")
+      == `{"settled":0,"unaffected":0,"allowed":0,"held":1,"lost":0,"gained":0,"coins_paid":0,"losing_gear":0,"overflowing":0}`
+
+    _ = commit(migration)
+    receipt = producer().get("{migration}/receipts/ama")
+    expect receipt.text_at("outcome") == "held" and not receipt.contains("report")
   })
 }
 
