@@ -1,10 +1,11 @@
 // Which migration can be rolled back, when several have started. Ama's 33 old herbs convert with no
 // loss, and Bih's 35 would lose her 6.
 import tasks
-import server/scenarios { power_loss, start }
+import server/scenarios { kill, power_loss, start }
 import ./steps {
   approve, commit, counts, draft, error_of, expect_own, game, is_anything_retired, keep, look_first,
-  migrate, old_herbs, refusal, roll_back, save_own, summary, with_catalog,
+  migrate, old_herbs, refusal, roll_back, save, save_own, shelves, summary, with_catalog,
+  with_server,
 }
 
 with scenarios
@@ -14,6 +15,21 @@ fn expect_not_last(migration: Str) {
     expect refusal(reply) == "409 not_last"
   }
 }
+
+// Ama and Bih were converted by `first`, whose rollback has dealt with just Ama. `duplicate` has
+// been rolled back, and `third` is one more copy, which is still a draft.
+fn expect_rollback_resumes(first: Str, duplicate: Str, third: Str) {
+  refused = commit(third)
+  expect refusal(refused) == "409 migration_open {first.trim_prefix("/migrations/")}"
+  expect counts(roll_back(first)) == "rolled_back 1 0 0 0"
+  expect commit(third).int_at("converted") == 2
+  expect summary("ama") == "v4 0c herb:20"
+  expect shelves() == `[{"character":"ama","items":{"herb":2}}]`
+  for migration in [first, duplicate] { expect_not_last(migration) }
+}
+
+// The data folder of the release at 524da7d, which was stopped at that same point.
+const mid_rollback = embed "mid_rollback/"
 
 test "a migration can be rolled back once its duplicate has been" {
   with_catalog(() => {
@@ -65,6 +81,32 @@ test "a migration can't be rolled back once a later one has converted anyone" {
     expect counts(roll_back(migrate(held: 1))) == "rolled_back 0 0 0 1"
     expect_not_last(first)
     expect summary("ama") == "v2 0c herb:20 herb:2"
+  })
+}
+
+test "a rollback past a duplicate goes on after a restart, and holds off a new migration" {
+  with_catalog(() => {
+    _ = save("ama", old_herbs(33, slots: 1))
+    _ = save("bih", old_herbs(3, slots: 1))
+    third = draft(allowed_loss: 0)
+    first = migrate(converted: 2)
+    duplicate = migrate(converted: 0)
+    expect counts(roll_back(duplicate)) == "rolled_back 0 0 0 0"
+    expect counts(roll_back(first, 1)) == "rolling_back 1 0 0 0"
+
+    kill()
+    start([])
+    expect_rollback_resumes(first, duplicate, third)
+  })
+}
+
+test "a rollback past a duplicate goes on from the data of an earlier release" {
+  with_server(saved: mid_rollback, scene: () => {
+    expect_rollback_resumes(
+      first: "/migrations/066481319495e03fb1fc59c44e3ee2b0",
+      duplicate: "/migrations/066481319495e1ab66c06f7863504ba7",
+      third: "/migrations/066481319499c87e41d8e7314d9589e3",
+    )
   })
 }
 

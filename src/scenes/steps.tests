@@ -9,14 +9,17 @@ import ../samples { bag, carrying, catalog, stack }
 
 // ---- Scenes to start from
 
-pub fn with_server(scene: fn()) {
+// `saved` has any files that the data folder starts with.
+pub fn with_server(scene: fn(), saved: [(Str, [u8])] = []) {
   tokens = [
     "GAME_TOKENS=realm:realm-0123456789abcdef",
     "DESIGNER_TOKENS=dina:dina-0123456789abcdef",
     "PRODUCER_TOKENS=pat:pat-0123456789abcdef",
   ]
 
-  scenarios.run(main.main, settings: tokens, scene)
+  paths = saved.map(((name, _)) => "data/{name}")
+  files = List.filled_by(saved.size, i => (paths[i][..], saved[i].1))
+  scenarios.run(main.main, settings: tokens, files: files, scene)
 }
 
 pub fn with_catalog(scene: fn()) {

@@ -1,0 +1,2 @@
+
+3309536385 5661 14 2 3257

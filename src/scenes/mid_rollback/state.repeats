@@ -1,0 +1,1 @@
+mÝ‚·–?±X‰kAÅÝö–,ò¼¤(Ï!gRü`©³+S
