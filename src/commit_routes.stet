@@ -17,28 +17,28 @@ pub fn add_routes(edit router: http.Router<Text>) {
 }
 
 data NextPortion is Json { size: PortionSize = 200 }
-data Committed is Json { portion: format.Flat<Portion>, stage: Stage }
+data PortionReply is Json { portion: format.Flat<Portion>, stage: Stage }
 
 // The server keeps the place, so a producer who got no reply just asks again.
 fn commit(producer: Producer, request: Request, id: Str, next: NextPortion) -> Response {
   database.write(request, producer.caller, (state, tx) => {
     portion = migrations.commit_portion(edit state, id, next.size, tx.now)
-    http.json_of(200, Committed { portion: format.Flat(portion), stage: state.stage_of(id) })
+    http.json_of(200, PortionReply { portion: format.Flat(portion), stage: state.stage_of(id) })
   })
 }
 
-data Undone is Json { counts: format.Flat<Counts>, stage: Stage }
+data RollbackReply is Json { counts: format.Flat<Counts>, stage: Stage }
 
 fn roll_back(producer: Producer, request: Request, id: Str, next: NextPortion) -> Response {
   database.write(request, producer.caller, (state, _) => {
     counts = rollbacks.roll_back(edit state, id, next.size)
-    http.json_of(200, Undone { counts: format.Flat(counts), stage: state.stage_of(id) })
+    http.json_of(200, RollbackReply { counts: format.Flat(counts), stage: state.stage_of(id) })
   })
 }
 
-fn look_first(_: SignedIn<Text>, request: Request, id: Str) -> Undone {
+fn look_first(_: SignedIn<Text>, request: Request, id: Str) -> RollbackReply {
   database.read(request, state => {
-    counts = rollbacks.forecast(state, id)
-    Undone { counts: format.Flat(counts), stage: state.stage_of(id) }
+    counts = rollbacks.count_remaining(state, id)
+    RollbackReply { counts: format.Flat(counts), stage: state.stage_of(id) }
   })
 }

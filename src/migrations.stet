@@ -39,8 +39,8 @@ fn check_known(state: State, item: Str) {
 }
 
 // A migration can't be tried, committed or reviewed once its rollback has begun.
-pub fn check_not_undoing(state: State, id: Str) {
-  if state.is_undoing(id) {
+pub fn check_rollback_not_begun(state: State, id: Str) {
+  if state.rollback_has_begun(id) {
     fail error.conflict("the migration's rollback has begun", code: "rolled_back")
   }
 }
@@ -79,7 +79,7 @@ pub fn commit_portion(edit state: State, id: Str, size: PortionSize, now: Moment
     }
   }
 
-  check_not_undoing(state, id)
+  check_rollback_not_begun(state, id)
   var migration = error.found(state.migrations.get(id))
   if migration.progress is :visited_all { return Portion {} }
 
@@ -87,8 +87,13 @@ pub fn commit_portion(edit state: State, id: Str, size: PortionSize, now: Moment
   if migration.progress is :draft { start(edit state, id, migration.recipes) }
   portion = visit_each(edit state, id, migration, waiting.first_items(size), catalog, now)
 
-  is_last = portion.visited == waiting.size
-  migration.progress = if is_last { :visited_all } else { :reached(waiting[portion.visited - 1]) }
+  is_finished = portion.visited == waiting.size
+  migration.progress = if is_finished {
+    :visited_all
+  } else {
+    :reached(waiting[portion.visited - 1])
+  }
+
   state.migrations.put(id, migration)
   portion
 }
@@ -138,7 +143,7 @@ fn visit_each(
 
 // The first characters that a migration hasn't passed, up to `most` of them.
 fn next_characters(state: State, progress: Progress, most: Int) -> List<Text> {
-  proved require not progress.is_undoing()
+  proved require not progress.rollback_has_begun()
   claim every id in result {
     state.characters.row(id) is not none and not progress.has_passed(id)
   }
@@ -283,7 +288,7 @@ pub fn approve(
 
   // It's taken if what's offered and what's accepted cover the loss between them.
   claim if (old state).receipts.row((id, character_id))?.outcome == :held
-      and not (old state).is_undoing(id)
+      and not (old state).rollback_has_begun(id)
       and (old state).migrations.row(id) is some(terms)
       and (old state).characters.row(character_id) is some(was) {
     succeeds
@@ -353,7 +358,7 @@ pub fn keep(edit state: State, tx: Tx, id: Str, character_id: Str) -> Receipt {
 }
 
 fn check_held(state: State, id: Str, character_id: Str) {
-  check_not_undoing(state, id)
+  check_rollback_not_begun(state, id)
   if error.found(state.receipts.get((id, character_id))).outcome != :held {
     fail error.conflict("the character isn't held", code: "not_held")
   }

@@ -1,4 +1,4 @@
-// Undoing a conversion in an inventory that has changed since.
+// Decision a conversion in an inventory that has changed since.
 import json { Json }
 import ./conversion
 import ./inventory {
@@ -70,11 +70,11 @@ pub fn judge(
   claim if result is :short(shortfall) { shortfall.is_true_of(owner, exchanges, extra_coins) }
   claim if result is not :short(_) {
     (result is :too_rich)
-      == undo(owner, exchanges, extra_coins, once_worn, catalog).is_over_wealth_limits(catalog)
+      == take_back(owner, exchanges, extra_coins, once_worn, catalog).is_over_wealth_limits(catalog)
   }
 
   claim if result is :reversed(after) {
-    identical(after, undo(owner, exchanges, extra_coins, once_worn, catalog))
+    identical(after, take_back(owner, exchanges, extra_coins, once_worn, catalog))
       and undoes(exchanges, extra_coins, owner, after)
   }
 
@@ -84,7 +84,7 @@ pub fn judge(
   shortfall = shortfall_of(owner, exchanges, extra_coins)
   if not shortfall.is_empty() { return :short(shortfall) }
 
-  after = undo(owner, exchanges, extra_coins, once_worn, catalog)
+  after = take_back(owner, exchanges, extra_coins, once_worn, catalog)
   if after.is_too_rich(catalog) { :too_rich } else { :reversed(after) }
 }
 
@@ -107,7 +107,7 @@ fn Trade.of(exchanges: [Exchange], extra_coins: Coins) -> Trade {
 }
 
 // Whether `now` differs from `was` by just the old items' return, and the loss of what was given.
-pub fn is_undone(
+pub fn undoes_by_tally(
   exchanges: [Exchange],
   extra_coins: Coins,
   was: Inventory,
@@ -138,7 +138,7 @@ fn shortfall_of(owner: Inventory, exchanges: [Exchange], extra_coins: Coins) -> 
 }
 
 // Takes back what was given, and returns the old items.
-fn undo(
+fn take_back(
   owner: Inventory,
   exchanges: [Exchange],
   extra_coins: Coins,

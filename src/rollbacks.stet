@@ -44,14 +44,14 @@ pub fn roll_back(edit state: State, id: Str, size: PortionSize) -> Counts {
   // It's never taken once a later migration has converted anyone.
   claim every later: Text {
     if succeeds and is_valid(old state) and (old state).started_after(later, id) {
-      (old state).left_no_mark(later)
+      (old state).is_void(later)
     }
   }
 
-  claim if succeeds { hands_back(old state, state, id) }
+  claim if succeeds { returns_if_void(old state, state, id) }
   claim if succeeds { retreats(old state, state, id) }
   claim if succeeds {
-    undoes_those_passed(old state, state, id, (old state).catalog())
+    rolls_back_those_passed(old state, state, id, (old state).catalog())
   }
 
   claim if succeeds and is_valid(old state) { reinstates(old state, state, id) }
@@ -61,8 +61,8 @@ pub fn roll_back(edit state: State, id: Str, size: PortionSize) -> Counts {
   if migration.progress is :rolled_back { return Counts {} }
 
   (catalog, waiting) = (state.catalog(), next_receipts(state, id, migration.progress, size + 1))
-  if not migration.progress.is_undoing() { reinstate(edit state, id, migration.recipes) }
-  counts = undo_each(edit state, id, waiting.first_items(size), catalog)
+  if not migration.progress.rollback_has_begun() { reinstate(edit state, id, migration.recipes) }
+  counts = roll_back_each(edit state, id, waiting.first_items(size), catalog)
 
   done = counts.total()
   migration.progress = if done == waiting.size {
@@ -76,11 +76,11 @@ pub fn roll_back(edit state: State, id: Str, size: PortionSize) -> Counts {
     rollback_keeps_valid(old state, state, id, (old state).catalog())
   }
 
-  if state.is_void(id) and state.starts.get(id)?.previous is some(previous) {
+  if state.is_void_by_count(id) and state.starts.get(id)?.previous is some(previous) {
     spec void = state
     state.current = previous
     prove if is_valid(void) and void.current == id { is_valid(state) } by {
-      handing_back_keeps_valid(void, state, id)
+      return_keeps_valid(void, state, id)
     }
   }
 
@@ -88,7 +88,7 @@ pub fn roll_back(edit state: State, id: Str, size: PortionSize) -> Counts {
 }
 
 // Counts what a rollback would do with the receipts that it has yet to reach.
-pub fn forecast(state: State, id: Str) -> Counts {
+pub fn count_remaining(state: State, id: Str) -> Counts {
   _ = migration_to_roll_back(state, id)
   catalog = state.catalog()
   var counts = Counts {}
@@ -97,7 +97,7 @@ pub fn forecast(state: State, id: Str) -> Counts {
     if receipt.rollback is not none { continue }
     character = state.characters.get(character_id) else panic("a character is never removed")
     counts.add(
-      Undoing.of(receipt, character, state.original_of(id, character_id), catalog).rollback
+      Decision.of(receipt, character, state.original_of(id, character_id), catalog).rollback
     )
   }
 
@@ -108,8 +108,9 @@ pub fn forecast(state: State, id: Str) -> Counts {
 // undone. Any that started after it are void, so a call for one of those just repeats its rollback.
 fn migration_to_roll_back(state: State, id: Str) -> Migration {
   migration = error.found(state.migrations.get(id))
-  is_last = state.current is some(current) and (id == current or state.started_after(id, current))
-  if migration.progress is :draft or not is_last {
+  is_current_or_later =
+    state.current is some(current) and (id == current or state.started_after(id, current))
+  if migration.progress is :draft or not is_current_or_later {
     fail error.conflict("only the last migration to start can be rolled back", code: "not_last")
   }
 
@@ -120,13 +121,13 @@ fn migration_to_roll_back(state: State, id: Str) -> Migration {
 fn next_receipts(state: State, id: Str, progress: Progress, most: Int) -> List<Text> {
   proved require progress is not :rolled_back
   claim every each in result {
-    state.receipts.row((id, each)) is not none and not progress.has_undone(each)
+    state.receipts.row((id, each)) is not none and not progress.rollback_has_passed(each)
   }
 
   claim every i in 1..result.size { result[i - 1] < result[i] }
   claim result.size <= max(most, 0)
   claim every each: Text {
-    if state.receipts.row((id, each)) is not none and not progress.has_undone(each) {
+    if state.receipts.row((id, each)) is not none and not progress.rollback_has_passed(each) {
       result.has(each) or (result.size >= most and every listed in result { listed < each })
     }
   }
@@ -157,10 +158,10 @@ fn reinstate(edit state: State, id: Str, recipes: Recipes) {
 }
 
 // Deals with these characters in turn, until it has done a portion's work.
-fn undo_each(edit state: State, id: Str, ids: [Text], catalog: Catalog) -> Counts {
+fn roll_back_each(edit state: State, id: Str, ids: [Text], catalog: Catalog) -> Counts {
   proved require every i in 1..ids.size { ids[i - 1] < ids[i] }
   claim min(1, ids.size) <= result.total() <= ids.size
-  claim undoes_just(old state, state, id, ids[..result.total()], catalog)
+  claim rolls_back_just(old state, state, id, ids[..result.total()], catalog)
 
   // It goes no further once it has read, or saved, a portion's worth of stacks.
   claim result.total() <= 1
@@ -170,18 +171,18 @@ fn undo_each(edit state: State, id: Str, ids: [Text], catalog: Catalog) -> Count
   var counts = Counts {}, work = 0
   for done, character_id in ids {
     invariant counts.total() == done
-    invariant undoes_just(old state, state, id, ids[..done], catalog)
+    invariant rolls_back_just(old state, state, id, ids[..done], catalog)
     invariant stacks_of(old state, ids[..done]) <= work < max_portion_work
     invariant stacks_of(state, ids[..done]) <= work
 
     receipt = state.receipts.get((id, character_id)) else panic("its key was just listed")
     character = state.characters.get(character_id) else panic("a character is never removed")
     original = state.original_of(id, character_id)
-    undoing = Undoing.of(receipt, character, original, catalog)
-    work += work_of(receipt, character, original, undoing)
-    counts.add(undoing.rollback)
+    decision = Decision.of(receipt, character, original, catalog)
+    work += work_of(receipt, character, original, decision)
+    counts.add(decision.rollback)
 
-    Undoing { rollback, after, short_of } = undoing
+    Decision { rollback, after, short_of } = decision
     state.receipts.put((id, character_id), Receipt { ..receipt, rollback, short_of })
     if after is some(inventory) {
       state.characters.put(character_id, character.with_inventory(inventory))
@@ -194,14 +195,14 @@ fn undo_each(edit state: State, id: Str, ids: [Text], catalog: Catalog) -> Count
 }
 
 // What a rollback does to one character. There's no `after` if nothing of theirs changes.
-data Undoing { rollback: Rollback, after: Inventory? = none, short_of: Shortfall? = none }
+data Decision { rollback: Rollback, after: Inventory? = none, short_of: Shortfall? = none }
 
-fn Undoing.of(
+fn Decision.of(
   receipt: Receipt,
   character: Character,
   original: Original?,
   catalog: Catalog,
-) -> Undoing {
+) -> Decision {
   claim (result.after is none) == (result.rollback is :stands | :untouched)
   claim is_due(
     result.rollback,
@@ -213,17 +214,17 @@ fn Undoing.of(
     catalog,
   )
 
-  if not receipt.outcome.is_conversion() { return Undoing { rollback: :untouched } }
+  if not receipt.outcome.is_conversion() { return Decision { rollback: :untouched } }
   if original is some(kept) and kept.converted_version == character.version {
-    return Undoing { rollback: :restored, after: kept.inventory }
+    return Decision { rollback: :restored, after: kept.inventory }
   }
 
   report = receipt.report else panic("a conversion has a report")
   (owner, once_worn) = (character.inventory, worn_in(original))
   match take reversal.judge(owner, report.exchanges, receipt.extra_coins, once_worn, catalog) {
-    :reversed(after) => Undoing { rollback: :reversed, after }
-    :short(short_of) => Undoing { rollback: :stands, short_of }
-    :too_rich => Undoing { rollback: :stands, short_of: Shortfall {} }
+    :reversed(after) => Decision { rollback: :reversed, after }
+    :short(short_of) => Decision { rollback: :stands, short_of }
+    :too_rich => Decision { rollback: :stands, short_of: Shortfall {} }
   }
 }
 
@@ -232,14 +233,14 @@ fn worn_in(original: Original?) -> Map<Text, Text> { original?.inventory.worn el
 
 // The largest thing that was read or made. A character may have sold all that they had, and their
 // original and their receipt be as large as ever.
-fn work_of(receipt: Receipt, character: Character, original: Original?, undoing: Undoing) -> Int {
+fn work_of(receipt: Receipt, character: Character, original: Original?, decision: Decision) -> Int {
   var work = work_in(character.inventory)
   if original is some(kept) { work = max(work, work_in(kept.inventory)) }
-  if undoing.after is some(after) { work = max(work, work_in(after)) }
+  if decision.after is some(after) { work = max(work, work_in(after)) }
   if receipt.report is some(report) {
     work = max(work, max(report.exchanges.size, max(report.to_chest.size, report.unequipped.size)))
   }
 
   // A reversal that was too rich was thrown away, and may have been this large.
-  if undoing.short_of?.is_empty() == true { max(work, max_stacks) } else { work }
+  if decision.short_of?.is_empty() == true { max(work, max_stacks) } else { work }
 }

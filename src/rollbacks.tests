@@ -28,7 +28,7 @@ test "a character with no original counts as changed, and gets their old items b
     state.originals.put("eto", Original { migration: "n", converted_version: 2, inventory: before })
   }
 
-  expect forecast(state, "m") == Counts { reversed: 1 }
+  expect count_remaining(state, "m") == Counts { reversed: 1 }
   expect roll_back(edit state, "m", 1) == Counts { reversed: 1 }
   expect state.characters.get("eto")
     == Character { player: "samuel", version: 3, inventory: carrying(1, [stack("old_ring")]) }
@@ -47,8 +47,8 @@ test "the stacks that a reversal makes count toward its work, even if it's then 
     inventory: Inventory { ..carrying(1_000, []), coins },
   }
 
-  undoing = Undoing.of(receipt, eto, none, catalog())
-  expect undoing.rollback == rollback and work_of(receipt, eto, none, undoing) == 1_000
+  decision = Decision.of(receipt, eto, none, catalog())
+  expect decision.rollback == rollback and work_of(receipt, eto, none, decision) == 1_000
 }
 
 // Starts a copy of "m", which finds nobody to convert.

@@ -5,7 +5,7 @@ import ./access { Role }
 import ./inventory { Flaw, Inventory, other_items_are_ignored }
 import ./items { Catalog, Coins, Id, Item }
 import ./recipes { Recipes }
-import ./reversal { Shortfall, is_undone }
+import ./reversal { Shortfall, undoes_by_tally }
 import ./tally { Tally }
 import ./validity { has_no_old_items, is_valid }
 import ./verdict { Report }
@@ -33,8 +33,8 @@ pub type Title = Text where 1 <= it.char_count() <= 200
 // through their receipts in the same way.
 pub type Progress = draft | reached(Text) | visited_all | rolling_back(Text) | rolled_back
 
-// Whether a rollback has begun. It may have finished too.
-pub fn Progress.is_undoing(self) -> Bool { self is :rolling_back(_) | :rolled_back }
+// The rollback may have finished too.
+pub fn Progress.rollback_has_begun(self) -> Bool { self is :rolling_back(_) | :rolled_back }
 
 // Once a rollback has begun, the migration no longer counts as having passed anyone.
 pub spec fn Progress.has_passed(self, character: Text) -> Bool {
@@ -48,7 +48,7 @@ pub spec fn Progress.has_passed(self, character: Text) -> Bool {
 // Whether the migration has started, and its rollback hasn't.
 pub spec fn Progress.is_in_force(self) -> Bool { self is :reached(_) | :visited_all }
 
-pub spec fn Progress.has_undone(self, character: Text) -> Bool {
+pub spec fn Progress.rollback_has_passed(self, character: Text) -> Bool {
   match self {
     :draft | :reached(_) | :visited_all => false
     :rolling_back(last) => character <= last
@@ -59,7 +59,7 @@ pub spec fn Progress.has_undone(self, character: Text) -> Bool {
 // Whether this is `earlier`, or is further on.
 fn Progress.follows(self, earlier: Progress) -> Bool {
   match (earlier, self) {
-    (:draft, _) => not @is_undoing()
+    (:draft, _) => not @rollback_has_begun()
     (:reached(was), :reached(now)) | (:rolling_back(was), :rolling_back(now)) => was <= now
     (:reached(_) | :visited_all, :visited_all | :rolling_back(_)) | (_, :rolled_back) => true
     else => false
@@ -149,6 +149,7 @@ pub type State {
   pub originals: store.Table<Text, Original> = store.Table(),
 }
 
+// `current` was first called `last_started`, and saved data still has it under that name.
 pub State is store.Tables { current as "last_started" }
 
 pub const database = saved_state.Database<State>.new()
@@ -241,24 +242,23 @@ pub fn State.original_of(self, migration: Str, character: Str) -> Original? {
   if original.migration == migration { original } else { none }
 }
 
-pub fn State.is_undoing(self, id: Str) -> Bool {
-  @migrations.read(id, migration => migration.progress.is_undoing()) == true
+pub fn State.rollback_has_begun(self, id: Str) -> Bool {
+  @migrations.read(id, migration => migration.progress.rollback_has_begun()) == true
 }
 
 // Whether the migration has been rolled back, and had converted nobody.
-pub fn State.is_void(self, id: Str) -> Bool {
-  claim result == @left_no_mark(id)
+pub spec fn State.is_void(self, id: Text) -> Bool {
+  @migrations.row(id)?.progress == :rolled_back and every character: Text {
+    @receipts.row((id, character))?.outcome is not some(:converted | :approved)
+  }
+}
+
+pub fn State.is_void_by_count(self, id: Str) -> Bool {
+  claim result == @is_void(id)
 
   @migrations.read(id, migration => migration.progress is :rolled_back) == true
     and @count_of(id, :converted) == 0
     and @count_of(id, :approved) == 0
-}
-
-// What it means to be void, without the counts.
-pub spec fn State.left_no_mark(self, id: Text) -> Bool {
-  @migrations.row(id)?.progress == :rolled_back and every character: Text {
-    @receipts.row((id, character))?.outcome is not some(:converted | :approved)
-  }
 }
 
 // A migration whose start wasn't recorded came before all of those whose starts were.
@@ -281,10 +281,10 @@ pub fn State.stage_of(self, id: Str) -> Stage {
 
 // The current migration has nobody left to visit, to review or to roll back.
 pub spec fn State.has_none_open(self) -> Bool {
-  if @current is some(last) {
-    @migrations.row(last)?.progress == :rolled_back
-      or (@migrations.row(last)?.progress == :visited_all
-        and every character: Text { @receipts.row((last, character))?.outcome != :held })
+  if @current is some(current) {
+    @migrations.row(current)?.progress == :rolled_back
+      or (@migrations.row(current)?.progress == :visited_all
+        and every character: Text { @receipts.row((current, character))?.outcome != :held })
   }
 }
 
@@ -292,8 +292,8 @@ pub spec fn State.has_none_open(self) -> Bool {
 pub fn State.open_migration(self) -> Text? {
   claim if result is none { @has_none_open() }
 
-  last = try @current
-  if @stage_of(last) is :done | :rolled_back { none } else { copy last }
+  current = try @current
+  if @stage_of(current) is :done | :rolled_back { none } else { copy current }
 }
 
 pub State is saved_state.Stored {
@@ -350,7 +350,7 @@ pub State is saved_state.Stored {
       and if is_start {
         records_start(before, after)
       } else {
-        current == before.current or passes_over_void(before, after)
+        current == before.current or returns_to_previous(before, after)
       }
 
     tx.guard_rule("migrations start in order, and only a void one is passed over", are_in_order)
@@ -368,7 +368,11 @@ pub State is saved_state.Stored {
     tx.guard_rule("a designer writes items and drafts, and a producer commits", have_roles)
 
     stay_retired = retired.all_changes(before.retired, (_, was, now) => {
-      if was is some(migration) { now is none and after.is_undoing(migration) } else { true }
+      if was is some(migration) {
+        now is none and after.rollback_has_begun(migration)
+      } else {
+        true
+      }
     })
 
     kept_retired =
@@ -376,7 +380,7 @@ pub State is saved_state.Stored {
     proved require kept_retired
 
     gain_none = characters.all_changes(before.characters, (id, was, now) => {
-      gives_back(before, after, id)
+      undoes_conversion(before, after, id)
         or (now is some(character)
           and after.retired_gain(was?.inventory, character.inventory) is none)
     })
@@ -394,7 +398,7 @@ pub State is saved_state.Stored {
     are_true = receipts.all_changes(before.receipts, ((migration, character), was, now) => {
       now?.rollback is not none
         or (now is some(receipt)
-          and not after.is_undoing(migration)
+          and not after.rollback_has_begun(migration)
           and (was?.outcome == :held or (was is none and receipt.outcome is :converted | :held))
           and receipt.is_borne_out(before, after, migration, character))
     })
@@ -434,7 +438,7 @@ pub State is saved_state.Stored {
 
     have_receipts = tx.role == Role.game.code
       or characters.all_changes(before.characters, (id, _, _) => {
-        settles(before, after, id) or gives_back(before, after, id)
+        settles(before, after, id) or undoes_conversion(before, after, id)
       })
 
     tx.guard_rule("only the game changes a character without a new receipt", have_receipts)
@@ -448,7 +452,7 @@ pub State is saved_state.Stored {
 
     keep_chests = characters.all_changes(before.characters, (id, was, now) => {
       settles(before, after, id)
-        or gives_back(before, after, id)
+        or undoes_conversion(before, after, id)
         or (now is some(character)
           and only_claims(before, after, was?.inventory.chest else Tally {}, character))
     })
@@ -474,28 +478,32 @@ pub State is saved_state.Stored {
 
 // Whether the current migration is recorded as following all that had started.
 fn records_start(before: State, after: State) -> Bool {
-  after.current is some(id)
-    and after.starts.get(id) == Start { number: before.starts.size() + 1, previous: before.current }
+  after.current is some(current)
+    and after.starts.get(current)
+      == Start { number: before.starts.size() + 1, previous: before.current }
 }
 
 // Whether the migration that was current is void, and has made way for the one before it.
-fn passes_over_void(before: State, after: State) -> Bool {
-  before.current is some(id)
-    and after.is_void(id)
-    and before.starts.get(id)?.previous is some(previous)
+fn returns_to_previous(before: State, after: State) -> Bool {
+  before.current is some(current)
+    and after.is_void_by_count(current)
+    and before.starts.get(current)?.previous is some(previous)
     and after.current == previous
 }
 
-// Whether this change gives the character their final receipt in the open migration.
+// Whether this change gives the character their final receipt in the current migration.
 fn settles(before: State, after: State, id: Str) -> Bool {
-  after.current is some(open) and after.is_settled(open, id) and not before.is_settled(open, id)
+  after.current is some(current)
+    and after.is_settled(current, id)
+    and not before.is_settled(current, id)
 }
 
 // Whether this change undoes the character's conversion, going by their receipt.
-fn gives_back(before: State, after: State, id: Str) -> Bool {
-  after.current is some(last)
-    and after.receipts.read((last, id), now => now.rollback is some(:restored | :reversed)) == true
-    and before.receipts.read((last, id), was => was.rollback is none) == true
+fn undoes_conversion(before: State, after: State, id: Str) -> Bool {
+  after.current is some(current)
+    and after.receipts.read((current, id), now => now.rollback is some(:restored | :reversed))
+      == true
+    and before.receipts.read((current, id), was => was.rollback is none) == true
 }
 
 // Whether the character's shelf has gained nothing since it was `shelf`, and their player still
@@ -550,13 +558,13 @@ fn Receipt.rollback_is_borne_out(
   migration: Str,
   id: Str,
 ) -> Bool {
-  if before.current != migration or not after.is_undoing(migration) { return false }
+  if before.current != migration or not after.rollback_has_begun(migration) { return false }
   was = before.characters.get(id) else return false
   now = after.characters.get(id) else return false
   if not @outcome.is_conversion() { return @rollback == :untouched and now == was }
 
   report = @report else return false
-  is_returned = is_undone(report.exchanges, @extra_coins, was.inventory, now.inventory)
+  is_returned = undoes_by_tally(report.exchanges, @extra_coins, was.inventory, now.inventory)
   if before.original_of(migration, id) is some(original)
       and original.converted_version == was.version {
     return @rollback == :restored and is_returned and now.inventory == original.inventory

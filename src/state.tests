@@ -391,7 +391,7 @@ test "nobody is held or reviewed once a rollback has begun" {
 
 // Ama's two herbs were paid for with 2 coins, and the rollback has begun. An earlier migration
 // retired herbs. If she has `played` since, she has 10 coins.
-fn undoing(played: Bool) -> State {
+fn mid_rollback(played: Bool) -> State {
   var state = migrated_to(:rolling_back("aba"))
   state.retired.put("herb", "earlier")
   convert_ama(edit state, original_of_ama(state))
@@ -400,13 +400,13 @@ fn undoing(played: Bool) -> State {
 }
 
 // Gives Ama's receipt this rollback, and her the inventory if there is one.
-fn undo(edit state: State, rollback: Rollback?, inventory: Inventory? = none) {
+fn roll_back_ama(edit state: State, rollback: Rollback?, inventory: Inventory? = none) {
   _ = state.receipts.update(("m", "ama"), receipt => receipt.rollback = rollback)
   if inventory is some(given) { change(edit state, "ama", ama => ama.inventory = given) }
 }
 
-fn broken_by_undo(before: State, rollback: Rollback?, inventory: Inventory? = none) -> Text? {
-  broken_by(before, state => undo(edit state, rollback, inventory), :producer)
+fn broken_by_rollback(before: State, rollback: Rollback?, inventory: Inventory? = none) -> Text? {
+  broken_by(before, state => roll_back_ama(edit state, rollback, inventory), :producer)
 }
 
 fn owning(herbs: StackSize, coins: Coins, shelved: Size = 0) -> Inventory {
@@ -415,59 +415,60 @@ fn owning(herbs: StackSize, coins: Coins, shelved: Size = 0) -> Inventory {
   inventory
 }
 
-const undo_rule = "a rollback undoes a whole conversion or none of it, once"
+const rollback_rule = "a rollback undoes a whole conversion or none of it, once"
 
 test "a character who hasn't changed can only be restored, and exactly" {
-  before = undoing(played: false)
-  expect broken_by_undo(before, :restored, owning(2, 0)) is none
-  expect broken_by_undo(before, :restored, each(owning(1, 0, shelved: 1), owning(2, 2)))
-    == undo_rule
-  expect broken_by_undo(before, :reversed, owning(2, 0)) == undo_rule
-  expect broken_by_undo(before, each(Rollback.all)) == undo_rule
+  before = mid_rollback(played: false)
+  expect broken_by_rollback(before, :restored, owning(2, 0)) is none
+  expect broken_by_rollback(before, :restored, each(owning(1, 0, shelved: 1), owning(2, 2)))
+    == rollback_rule
+  expect broken_by_rollback(before, :reversed, owning(2, 0)) == rollback_rule
+  expect broken_by_rollback(before, each(Rollback.all)) == rollback_rule
 }
 
 test "a character who has changed gets the whole exchange back, or keeps what they have" {
-  before = undoing(played: true)
-  expect broken_by_undo(before, :reversed, each(owning(2, 8), owning(1, 8, shelved: 1))) is none
-  expect broken_by_undo(before, :stands) is none
+  before = mid_rollback(played: true)
+  expect broken_by_rollback(before, :reversed, each(owning(2, 8), owning(1, 8, shelved: 1))) is none
+  expect broken_by_rollback(before, :stands) is none
   for wrong in [owning(1, 8), owning(3, 8), owning(2, 7), owning(2, 10)] {
-    expect broken_by_undo(before, :reversed, wrong) == undo_rule
+    expect broken_by_rollback(before, :reversed, wrong) == rollback_rule
   }
 
-  expect broken_by_undo(before, :restored, owning(2, 0)) == undo_rule
-  expect broken_by_undo(before, :stands, carrying(1, [])) == undo_rule
-  expect broken_by_undo(before, :untouched) == undo_rule
+  expect broken_by_rollback(before, :restored, owning(2, 0)) == rollback_rule
+  expect broken_by_rollback(before, :stands, carrying(1, [])) == rollback_rule
+  expect broken_by_rollback(before, :untouched) == rollback_rule
 }
 
 test "a rollback takes back the extra coins too, and leaves them on the receipt" {
-  var before = undoing(played: true)
+  var before = mid_rollback(played: true)
   set_extra_coins(edit before, 3)
-  expect broken_by_undo(before, :reversed, owning(2, 5)) is none
-  expect broken_by_undo(before, :reversed, owning(2, 8)) == undo_rule
+  expect broken_by_rollback(before, :reversed, owning(2, 5)) is none
+  expect broken_by_rollback(before, :reversed, owning(2, 8)) == rollback_rule
   expect broken_by(before, role: :producer, make_edit: state => {
     set_extra_coins(edit state, 0)
-    undo(edit state, :reversed, owning(2, 8))
+    roll_back_ama(edit state, :reversed, owning(2, 8))
   }) == "a receipt is final unless it's a hold"
 }
 
 test "a receipt is rolled back once, by a producer, in a rollback, and keeps what it said" {
-  var before = undoing(played: true)
-  expect broken_by(before, state => undo(edit state, :stands), each(Role.game, :designer))
+  var before = mid_rollback(played: true)
+  expect broken_by(before, state => roll_back_ama(edit state, :stands), each(Role.game, :designer))
     == "a receipt says what a producer's change did, within the allowed loss"
 
   var stood = copy before, committed = copy before
-  undo(edit stood, :stands)
-  expect broken_by_undo(stood, :reversed, owning(2, 8))
+  roll_back_ama(edit stood, :stands)
+  expect broken_by_rollback(stood, :reversed, owning(2, 8))
     == "only a rollback gives a character a retired item"
   stood.retired.remove("herb")
-  expect broken_by_undo(stood, :reversed, owning(2, 8)) == undo_rule
+  expect broken_by_rollback(stood, :reversed, owning(2, 8)) == rollback_rule
   move_to(edit committed, "m", :visited_all)
-  expect broken_by_undo(committed, :stands) == undo_rule
+  expect broken_by_rollback(committed, :stands) == rollback_rule
 
   issue(edit before, :held, 8)
-  expect broken_by_undo(before, :untouched) is none and broken_by_undo(before, :stands) == undo_rule
+  expect broken_by_rollback(before, :untouched) is none
+    and broken_by_rollback(before, :stands) == rollback_rule
   expect broken_by(before, role: :producer, make_edit: state => {
     issue(edit state, :kept, 8)
-    undo(edit state, :untouched)
-  }) == undo_rule
+    roll_back_ama(edit state, :untouched)
+  }) == rollback_rule
 }

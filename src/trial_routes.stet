@@ -21,7 +21,7 @@ pub fn add_routes(edit router: http.Router<Text>) {
 
 // A draft can't be tried once another migration has retired its product, as it can't be committed.
 fn migration_to_try(state: State, id: Str) -> Migration {
-  migrations.check_not_undoing(state, id)
+  migrations.check_rollback_not_begun(state, id)
   migration = error.found(state.migrations.get(id))
   if migration.progress is :draft { migrations.check_items(state, migration.recipes) }
   migration

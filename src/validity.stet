@@ -12,11 +12,11 @@ pub spec fn is_valid(state: State) -> Bool {
     and has_one_open(state)
     and gives_nothing_retired(state)
     and retires_nothing_else(state)
-    and has_undone_those_passed(state)
+    and has_rolled_back_those_passed(state)
     and has_true_originals(state)
     and took_retired_items_from_keepers(state)
     and has_numbered_starts(state)
-    and passes_over_only_void(state)
+    and returns_only_past_void(state)
 }
 
 pub proof fn new_state_is_valid() { claim is_valid(State {}) }
@@ -57,7 +57,7 @@ pub spec fn has_no_receipts_ahead(state: State) -> Bool {
       if state.receipts.row((id, character)) is not none {
         state.characters.row(character) is not none
           and state.migrations.row(id) is some(migration)
-          and (migration.progress.has_passed(character) or migration.progress.is_undoing())
+          and (migration.progress.has_passed(character) or migration.progress.rollback_has_begun())
       }
     }
   }
@@ -111,8 +111,8 @@ pub spec fn has_one_open(state: State) -> Bool {
 // No conversion that's still to come can hand out a retired item. Only a later migration can have
 // retired a product, and those after the current one are void.
 pub spec fn gives_nothing_retired(state: State) -> Bool {
-  (if state.current is some(id) {
-    state.migrations.row(id) is some(migration) and state.can_give_all(migration.recipes)
+  (if state.current is some(current) {
+    state.migrations.row(current) is some(migration) and state.can_give_all(migration.recipes)
   })
     and every id: Text {
       if is_in_line(state, id) {
@@ -128,12 +128,12 @@ pub spec fn gives_nothing_retired(state: State) -> Bool {
 }
 
 // A rollback has dealt with just the receipts that it has passed, so it comes to each one once.
-pub spec fn has_undone_those_passed(state: State) -> Bool {
+pub spec fn has_rolled_back_those_passed(state: State) -> Bool {
   every id: Text {
     every character: Text {
       if state.receipts.row((id, character)) is some(receipt)
           and state.migrations.row(id) is some(migration) {
-        (receipt.rollback is not none) == migration.progress.has_undone(character)
+        (receipt.rollback is not none) == migration.progress.rollback_has_passed(character)
       }
     }
   }
@@ -195,11 +195,9 @@ pub spec fn has_numbered_starts(state: State) -> Bool {
 
 // Every migration that started after the current one is void. So is every one between a migration
 // and its `previous`. So a rollback never undoes a migration once a later one has converted anyone.
-pub spec fn passes_over_only_void(state: State) -> Bool {
+pub spec fn returns_only_past_void(state: State) -> Bool {
   (every id: Text {
-    if state.current is some(current) and state.started_after(id, current) {
-      state.left_no_mark(id)
-    }
+    if state.current is some(current) and state.started_after(id, current) { state.is_void(id) }
   })
     and every id: Text {
       every other: Text {
@@ -207,7 +205,7 @@ pub spec fn passes_over_only_void(state: State) -> Bool {
             and other != id
             and state.started_after(other, previous)
             and not state.started_after(other, id) {
-          state.left_no_mark(other)
+          state.is_void(other)
         }
       }
     }

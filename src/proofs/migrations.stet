@@ -104,7 +104,7 @@ spec fn visits_those_passed(before: State, after: State, id: Text, catalog: Cata
 spec fn advances(before: State, after: State, id: Text) -> Bool {
   before.migrations.row(id) is some(was)
     and after.migrations.row(id) is some(moved)
-    and not was.progress.is_undoing()
+    and not was.progress.rollback_has_begun()
     and identical(moved, Migration { ..was, progress: moved.progress })
     and match moved.progress {
       :draft | :rolling_back(_) | :rolled_back => false
@@ -195,7 +195,7 @@ spec fn is_review(
   receipt: Receipt,
 ) -> Bool {
   before.receipts.row((id, character))?.outcome == :held
-    and not before.is_undoing(id)
+    and not before.rollback_has_begun(id)
     and receipt.rollback is none
     and identical(after.receipts.row((id, character)), some(receipt))
     and keeps_originals(before, after, id)
@@ -239,11 +239,11 @@ proof fn portion_keeps_valid(before: State, after: State, id: Text, catalog: Cat
 
   prove validity.leaves_nobody_behind(after)
   prove validity.retires_nothing_else(after)
-  prove validity.has_undone_those_passed(after)
+  prove validity.has_rolled_back_those_passed(after)
   prove validity.has_true_originals(after)
   prove validity.took_retired_items_from_keepers(after)
   prove validity.has_numbered_starts(after)
-  prove validity.passes_over_only_void(after)
+  prove validity.returns_only_past_void(after)
 }
 
 proof fn portion_records_visit(

@@ -2,7 +2,13 @@
 part of rollbacks
 
 // The character's receipt was given its rollback, and they were dealt with accordingly.
-spec fn was_undone(before: State, after: State, id: Text, each: Text, catalog: Catalog) -> Bool {
+spec fn was_rolled_back(
+  before: State,
+  after: State,
+  id: Text,
+  each: Text,
+  catalog: Catalog,
+) -> Bool {
   before.receipts.row((id, each)) is some(had)
     and after.receipts.row((id, each)) is some(receipt)
     and before.characters.row(each) is some(was)
@@ -63,12 +69,18 @@ spec fn is_left_alone(before: State, after: State, id: Text, each: Text) -> Bool
 }
 
 // These characters were dealt with, and nothing else has changed.
-spec fn undoes_just(before: State, after: State, id: Text, ids: [Text], catalog: Catalog) -> Bool {
+spec fn rolls_back_just(
+  before: State,
+  after: State,
+  id: Text,
+  ids: [Text],
+  catalog: Catalog,
+) -> Bool {
   identical(after, State { ..before, characters: after.characters, receipts: after.receipts })
     and has_same_other_receipts(before, after, id)
     and every each: Text {
       if ids.has(each) {
-        was_undone(before, after, id, each, catalog)
+        was_rolled_back(before, after, id, each, catalog)
       } else {
         is_left_alone(before, after, id, each)
       }
@@ -76,14 +88,14 @@ spec fn undoes_just(before: State, after: State, id: Text, ids: [Text], catalog:
 }
 
 // Just those whose receipts the rollback has passed between the two states were dealt with.
-spec fn undoes_those_passed(before: State, after: State, id: Text, catalog: Catalog) -> Bool {
+spec fn rolls_back_those_passed(before: State, after: State, id: Text, catalog: Catalog) -> Bool {
   before.migrations.row(id) is some(was)
     and after.migrations.row(id) is some(moved)
     and every each: Text {
       if before.receipts.row((id, each)) is not none
-          and moved.progress.has_undone(each)
-          and not was.progress.has_undone(each) {
-        was_undone(before, after, id, each, catalog)
+          and moved.progress.rollback_has_passed(each)
+          and not was.progress.rollback_has_passed(each) {
+        was_rolled_back(before, after, id, each, catalog)
       } else {
         is_left_alone(before, after, id, each)
       }
@@ -98,7 +110,7 @@ spec fn retreats(before: State, after: State, id: Text) -> Bool {
     and match moved.progress {
       :draft | :reached(_) | :visited_all => false
       :rolling_back(last) =>
-        before.receipts.row((id, last)) is not none and not was.progress.has_undone(last)
+        before.receipts.row((id, last)) is not none and not was.progress.rollback_has_passed(last)
       :rolled_back => true
     }
     and (every other: Text {
@@ -111,8 +123,8 @@ spec fn retreats(before: State, after: State, id: Text) -> Bool {
 }
 
 // If the migration has just become void, the one that was current when it started is so again.
-spec fn hands_back(before: State, after: State, id: Text) -> Bool {
-  if after.left_no_mark(id)
+spec fn returns_if_void(before: State, after: State, id: Text) -> Bool {
+  if after.is_void(id)
       and before.migrations.row(id)?.progress != :rolled_back
       and before.starts.row(id)?.previous is some(previous) {
     after.current == previous
@@ -132,7 +144,7 @@ spec fn reinstates(before: State, after: State, id: Text) -> Bool {
 proof fn rollback_keeps_valid(before: State, after: State, id: Text, catalog: Catalog) {
   require is_valid(before), before.current == id, after.current == id
   require retreats(before, after, id), reinstates(before, after, id)
-  require undoes_those_passed(before, after, id, catalog)
+  require rolls_back_those_passed(before, after, id, catalog)
   require every item: Text { identical(catalog.get(item), before.items.row(item)) }
   claim is_valid(after)
 
@@ -150,11 +162,11 @@ proof fn rollback_keeps_valid(before: State, after: State, id: Text, catalog: Ca
   prove validity.gives_nothing_retired(after)
   prove validity.has_no_receipts_ahead(after)
   prove validity.has_one_open(after)
-  prove validity.has_undone_those_passed(after)
+  prove validity.has_rolled_back_those_passed(after)
   prove validity.has_true_originals(after)
   prove validity.took_retired_items_from_keepers(after)
   prove validity.has_numbered_starts(after)
-  prove validity.passes_over_only_void(after)
+  prove validity.returns_only_past_void(after)
   prove every each: Text {
     if before.characters.row(each) is some(was) and after.characters.row(each) is some(now) {
       identical(now, was)
@@ -168,8 +180,8 @@ proof fn rollback_keeps_valid(before: State, after: State, id: Text, catalog: Ca
   prove validity.leaves_nobody_behind(after)
 }
 
-proof fn handing_back_keeps_valid(before: State, after: State, id: Text) {
-  require is_valid(before), before.current == id, before.left_no_mark(id)
+proof fn return_keeps_valid(before: State, after: State, id: Text) {
+  require is_valid(before), before.current == id, before.is_void(id)
   require after.current is not none, after.current == before.starts.row(id)?.previous
   require identical(after, State { ..before, current: after.current })
   claim is_valid(after)
@@ -178,7 +190,7 @@ proof fn handing_back_keeps_valid(before: State, after: State, id: Text) {
     if validity.is_in_line(after, each) { validity.is_in_line(before, each) }
   }
 
-  prove validity.passes_over_only_void(after)
+  prove validity.returns_only_past_void(after)
   prove validity.has_retired_old_items(after)
   prove validity.gives_nothing_retired(after)
   prove validity.has_one_open(after)
