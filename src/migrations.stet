@@ -182,8 +182,7 @@ fn start(edit state: State, id: Str, recipes: Recipes) {
     if not state.retired.has(old_item) { state.retired.insert(old_item, id) }
   }
 
-  state.starts.insert(id, Start { number: state.starts.size() + 1, previous: state.current })
-  state.current = id
+  state.make_current(id)
 }
 
 // One stack can become a thousand, so this counts the larger of the inventory and its conversion.

@@ -1,5 +1,6 @@
 // Rolling a migration back, on the stored data. As in a portion, a character's inventory, their
-// receipt and the rollback's place are saved together or not at all.
+// receipt and the rollback's place are saved together or not at all. state/order.stet explains
+// which migration can be rolled back.
 part proofs/rollbacks
 
 import error
@@ -33,7 +34,7 @@ fn Counts.add(edit self, rollback: Rollback) {
 }
 
 // Deals with the next receipts in order of character id. The first call also brings the old items
-// out of retirement. If nobody was converted, the last call makes way for the migration before.
+// out of retirement.
 pub fn roll_back(edit state: State, id: Str, size: PortionSize) -> Counts {
   claim succeeds
     == ((old state).migrations.row(id) is some(was)
@@ -76,14 +77,7 @@ pub fn roll_back(edit state: State, id: Str, size: PortionSize) -> Counts {
     rollback_keeps_valid(old state, state, id, (old state).catalog())
   }
 
-  if state.is_void_by_count(id) and state.starts.get(id)?.previous is some(previous) {
-    spec void = state
-    state.current = previous
-    prove if is_valid(void) and void.current == id { is_valid(state) } by {
-      return_keeps_valid(void, state, id)
-    }
-  }
-
+  state.return_if_void(id)
   counts
 }
 
@@ -104,13 +98,9 @@ pub fn count_remaining(state: State, id: Str) -> Counts {
   counts
 }
 
-// A later migration may have converted what an earlier one gave, so only the current one can be
-// undone. Any that started after it are void, so a call for one of those just repeats its rollback.
 fn migration_to_roll_back(state: State, id: Str) -> Migration {
   migration = error.found(state.migrations.get(id))
-  is_current_or_later =
-    state.current is some(current) and (id == current or state.started_after(id, current))
-  if migration.progress is :draft or not is_current_or_later {
+  if migration.progress is :draft or not state.is_current_or_later(id) {
     fail error.conflict("only the last migration to start can be rolled back", code: "not_last")
   }
 

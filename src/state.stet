@@ -1,4 +1,6 @@
 // The stored data, and the rules that every change to it has to pass.
+part state/order
+
 import server/saved_state { Tx }
 import server/store
 import ./access { Role }
@@ -134,12 +136,9 @@ pub type State {
   pub characters: store.Table<Text, Character, store.InMemory, CharacterIndexes> = store.Table(),
   pub migrations: store.Table<Text, Migration> = store.Table(),
 
-  // The only migration that may be open, or be undone. It's the last to start, until that's void.
-  // Then the one before it is current again, if that's known.
+  // These two keep the order of migrations, which state/order.stet explains.
   pub current: Text? = none,
-
-  // By migration. There's none for one that started before this table was added.
-  pub starts: store.Table<Text, Start> = store.Table(),
+  pub starts: store.Table<Text, Start> = store.Table(),  // by migration
 
   // by migration and character
   pub receipts: store.Table<(Text, Text), Receipt, store.InMemory, ReceiptIndexes> = store.Table(),
@@ -246,26 +245,6 @@ pub fn State.rollback_has_begun(self, id: Str) -> Bool {
   @migrations.read(id, migration => migration.progress.rollback_has_begun()) == true
 }
 
-// Whether the migration has been rolled back, and had converted nobody.
-pub spec fn State.is_void(self, id: Text) -> Bool {
-  @migrations.row(id)?.progress == :rolled_back and every character: Text {
-    @receipts.row((id, character))?.outcome is not some(:converted | :approved)
-  }
-}
-
-pub fn State.is_void_by_count(self, id: Str) -> Bool {
-  claim result == @is_void(id)
-
-  @migrations.read(id, migration => migration.progress is :rolled_back) == true
-    and @count_of(id, :converted) == 0
-    and @count_of(id, :approved) == 0
-}
-
-// A migration whose start wasn't recorded came before all of those whose starts were.
-pub fn State.started_after(self, id: Str, other: Str) -> Bool {
-  (@starts.get(id)?.number else 0) > (@starts.get(other)?.number else 0)
-}
-
 pub type Stage = draft | committing | reviewing | done | rolling_back | rolled_back
 
 pub fn State.stage_of(self, id: Str) -> Stage {
@@ -277,23 +256,6 @@ pub fn State.stage_of(self, id: Str) -> Stage {
     :rolling_back(_) => :rolling_back
     :rolled_back => :rolled_back
   }
-}
-
-// The current migration has nobody left to visit, to review or to roll back.
-pub spec fn State.has_none_open(self) -> Bool {
-  if @current is some(current) {
-    @migrations.row(current)?.progress == :rolled_back
-      or (@migrations.row(current)?.progress == :visited_all
-        and every character: Text { @receipts.row((current, character))?.outcome != :held })
-  }
-}
-
-// The migration that has started, and isn't done or rolled back.
-pub fn State.open_migration(self) -> Text? {
-  claim if result is none { @has_none_open() }
-
-  current = try @current
-  if @stage_of(current) is :done | :rolled_back { none } else { copy current }
 }
 
 pub State is saved_state.Stored {

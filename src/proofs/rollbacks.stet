@@ -179,20 +179,3 @@ proof fn rollback_keeps_valid(before: State, after: State, id: Text, catalog: Ca
 
   prove validity.leaves_nobody_behind(after)
 }
-
-proof fn return_keeps_valid(before: State, after: State, id: Text) {
-  require is_valid(before), before.current == id, before.is_void(id)
-  require after.current is not none, after.current == before.starts.row(id)?.previous
-  require identical(after, State { ..before, current: after.current })
-  claim is_valid(after)
-
-  prove every each: Text {
-    if validity.is_in_line(after, each) { validity.is_in_line(before, each) }
-  }
-
-  prove validity.returns_only_past_void(after)
-  prove validity.has_retired_old_items(after)
-  prove validity.gives_nothing_retired(after)
-  prove validity.has_one_open(after)
-  prove validity.took_retired_items_from_keepers(after)
-}
