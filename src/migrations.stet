@@ -9,6 +9,7 @@ import ./inventory { Inventory, count_stacks, max_stacks, stacks_in }
 import ./items { Catalog, Coins }
 import ./recipes { Recipes }
 import ./replies { about }
+import ./rules
 import ./state {
   Character, Migration, Original, Progress, Receipt, Start, State, one_catalog_decides,
 }

@@ -1,9 +1,11 @@
-// These break each rule in `State.rules` on purpose. The routes never do, so nothing else would
+// These break each rule on purpose. The routes never do, so nothing else would
 // notice if a rule were weakened.
 import ./inventory { Stack }
-import ./items { StackSize }
+import ./items { Coins, Item, StackSize }
 import ./recipes { Exchange, Recipe }
 import ./samples { carrying, stack }
+import ./state { Migration, Outcome, Rollback }
+import ./verdict { Report }
 
 // Returns the name of the rule that refuses this edit.
 fn broken_by(before: State, make_edit: fn(edit State), role: Role = :game) -> Text? {
