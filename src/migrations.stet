@@ -9,9 +9,9 @@ import ./inventory { Inventory, count_stacks, max_stacks, stacks_in }
 import ./items { Catalog, Coins }
 import ./recipes { Recipes }
 import ./replies { about }
-import ./rules
 import ./state {
   Character, Migration, Original, Progress, Receipt, Start, State, one_catalog_decides,
+  original_is_borne_out, receipt_is_borne_out,
 }
 import ./validity { is_valid }
 import ./verdict { Change, Report, Verdict }

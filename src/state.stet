@@ -1,15 +1,18 @@
-// The stored data. state/queries.stet looks things up in it, and rules.stet says how it may change.
-part state/order, state/queries
+// The stored data. state/queries.stet looks things up in it, and state/rules.stet says how it may
+// change.
+part state/order, state/queries, state/rules
+part state/character_rules, state/item_rules, state/migration_rules
+part state/receipt_rules, state/role_rules
 
 import server/saved_state { Tx }
 import server/store
+import ./access { Role }
 import ./inventory { Flaw, Inventory, other_items_are_ignored }
 import ./items { Catalog, Coins, Id, Item }
 import ./recipes { Recipes }
-import ./reversal { Shortfall }
-import ./rules
+import ./reversal { Shortfall, undoes_by_tally }
 import ./tally { Tally }
-import ./validity { is_valid }
+import ./validity { has_no_old_items, is_valid }
 import ./verdict { Report }
 
 // `version` goes up with every change, so that the game can't save over one that it hasn't seen.
@@ -130,9 +133,5 @@ pub type State {
 
 // `current` was first called `last_started`, and saved data still has it under that name.
 pub State is store.Tables { current as "last_started" }
-
-pub State is saved_state.Stored {
-  fn rules(before: State, after: State, edit tx: Tx) { rules.check(before, after, edit tx) }
-}
 
 pub const database = saved_state.Database<State>.new()

@@ -77,11 +77,11 @@ spec fn keeps_receipts_and_players(before: State, after: State) -> Bool {
 // If the character has a new receipt or a new original, it passes the store's own check of it.
 spec fn records_visit(before: State, after: State, id: Text, each: Text) -> Bool {
   (if before.receipts.row((id, each)) is none and after.receipts.row((id, each)) is some(receipt) {
-    if rules.receipt_is_borne_out(receipt, before, after, id, each) returns is_true { is_true }
+    if receipt_is_borne_out(receipt, before, after, id, each) returns is_true { is_true }
   })
     and if after.originals.row(each) is some(original)
         and not identical(before.originals.row(each), some(original)) {
-          rules.original_is_borne_out(original, before, after, each)
+          original_is_borne_out(original, before, after, each)
         }
 }
 

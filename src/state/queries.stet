@@ -8,7 +8,7 @@ pub fn State.catalog(self) -> Catalog {
 }
 
 // The part of the catalog that this inventory needs.
-pub fn State.catalog_of(self, inventory: Inventory) -> Catalog {
+fn State.catalog_of(self, inventory: Inventory) -> Catalog {
   claim @describes(inventory, result)
 
   Map.of_pairs(@items.get_all(inventory.tally().counts.keys()))

@@ -1,11 +1,9 @@
 // These break each rule on purpose. The routes never do, so nothing else would
 // notice if a rule were weakened.
-import ./inventory { Stack }
-import ./items { Coins, Item, StackSize }
-import ./recipes { Exchange, Recipe }
-import ./samples { carrying, stack }
-import ./state { Migration, Outcome, Rollback }
-import ./verdict { Report }
+import ../inventory { Stack }
+import ../items { StackSize }
+import ../recipes { Exchange, Recipe }
+import ../samples { carrying, stack }
 
 // Returns the name of the rule that refuses this edit.
 fn broken_by(before: State, make_edit: fn(edit State), role: Role = :game) -> Text? {
@@ -135,7 +133,7 @@ fn may_convert(before: State, outcome: Outcome, loss: Int, accepted_loss: Coins?
   broken is none
 }
 
-test "a receipt says what a producer's change did, within the allowed loss" {
+test "a receipt says what its change did, within the allowed loss" {
   expect may_convert(migrating(2), :converted, 8)
   expect not may_convert(migrating(2), :converted, 7)
   expect not may_convert(migrating(3), :converted, 13)
@@ -147,9 +145,8 @@ test "a receipt says what a producer's change did, within the allowed loss" {
   expect not may_convert(held, :approved, 13, accepted_loss: 12)
   expect not may_convert(held, :kept, 13)
 
-  rule = "a receipt says what a producer's change did, within the allowed loss"
+  rule = "a receipt says what its change did, within the allowed loss"
   expect broken_by(migrating(2), state => issue(edit state, :converted, 0), :producer) == rule
-  expect broken_by(migrating(2), state => issue(edit state, :held, 8), :designer) == rule
   expect broken_by(held, state => issue(edit state, :nothing_left, 0), :producer) == rule
 }
 
@@ -179,7 +176,7 @@ test "only an approval pays extra coins, up to the loss, and its receipt says ho
   expect broken_by(held, role: :producer, make_edit: state => {
     issue(edit state, :kept, 8)
     set_extra_coins(edit state, 3)
-  }) == "a receipt says what a producer's change did, within the allowed loss"
+  }) == "a receipt says what its change did, within the allowed loss"
 }
 
 // Converts Ama's two herbs, and keeps this as what she had.
@@ -347,6 +344,12 @@ test "a designer writes items and drafts, and a producer commits" {
     == if role == :producer { none } else { rule }
 }
 
+test "only a producer writes a receipt" {
+  role = each(Role.all)
+  expect broken_by(migrating(2), state => issue(edit state, :held, 8), role)
+    == if role == :producer { none } else { "only a producer writes a receipt" }
+}
+
 test "a rollback only goes forward, from a migration that has started" {
   rule = "a migration never goes back, and only a draft is removed"
   order: List<Progress> = [
@@ -384,7 +387,7 @@ test "a rollback only frees the items that its own migration retired" {
 }
 
 test "nobody is held or reviewed once a rollback has begun" {
-  rule = "a receipt says what a producer's change did, within the allowed loss"
+  rule = "a receipt says what its change did, within the allowed loss"
   var before = migrated_to(:rolling_back("aba"))
   expect broken_by(before, state => issue(edit state, :held, 8), :producer) == rule
   issue(edit before, :held, 8)
@@ -455,7 +458,7 @@ test "a rollback takes back the extra coins too, and leaves them on the receipt"
 test "a receipt is rolled back once, by a producer, in a rollback, and keeps what it said" {
   var before = mid_rollback(played: true)
   expect broken_by(before, state => roll_back_ama(edit state, :stands), each(Role.game, :designer))
-    == "a receipt says what a producer's change did, within the allowed loss"
+    == "only a producer writes a receipt"
 
   var stood = copy before, committed = copy before
   roll_back_ama(edit stood, :stands)
