@@ -1,4 +1,5 @@
 import random
+import ./recipes { Exchange }
 import ./samples { any_inventory, any_recipes, bag, carrying, catalog, singles, stack, wearing }
 
 fn exchange(old_item: Str, converted: Size, new_item: Str, new_count: Size) -> Exchange {
@@ -11,8 +12,8 @@ fn reversed(
   take once_worn: List<(Text, Text)> = [],
 ) -> Inventory {
   expect owner.flaw(catalog()) is none
-  :reversed(after) =
-    judge(owner, exchanges, 0, Map.of_pairs(once_worn), catalog()) else panic("it wasn't reversed")
+  :reversed(after) = judge(owner, Payout { exchanges }, Map.of_pairs(once_worn), catalog())
+    else panic("it wasn't reversed")
   expect after.flaw(catalog()) is none
   after
 }
@@ -81,16 +82,17 @@ test "a shortfall counts what all the exchanges gave" {
   ]
 
   owner = Inventory { ..carrying(1, [stack("herb", 3)]), coins: 7 }
-  expect judge(owner, exchanges, 0, Map(), catalog())
+  expect judge(owner, Payout { exchanges }, Map(), catalog())
     == :short(Shortfall { coins: 1, items: Map.of_pairs([("herb", 1)]) })
 }
 
 test "extra coins are taken back with those of the exchanges, and count toward a shortfall" {
   exchanges = [Exchange { ..exchange("old_herb", 3, "herb", 2), compensated: 2, coins: 14 }]
   owner = Inventory { ..carrying(1, [stack("herb", 2)]), coins: 20 }
-  expect judge(owner, exchanges, 6, Map(), catalog())
+  expect judge(owner, Payout { exchanges, extra_coins: 6 }, Map(), catalog())
     == :reversed(carrying(1, [stack("old_herb", 5)]))
-  expect judge(owner, exchanges, 7, Map(), catalog()) == :short(Shortfall { coins: 1 })
+  expect judge(owner, Payout { exchanges, extra_coins: 7 }, Map(), catalog())
+    == :short(Shortfall { coins: 1 })
 }
 
 test "a reversal may reach the limits on items and worth, but not pass them" {
@@ -98,7 +100,8 @@ test "a reversal may reach the limits on items and worth, but not pass them" {
   var hoarder = carrying(1, [stack("herb")])
   hoarder.chest.add("stone", 1_000_000_000 - 3 + over)
   miser = Inventory { ..carrying(1, [stack("herb")]), coins: 1_000_000_000_000 - 30 + over }
-  reversal = judge(each(hoarder, miser), [exchange("old_herb", 3, "herb", 1)], 0, Map(), catalog())
+  exchanges = [exchange("old_herb", 3, "herb", 1)]
+  reversal = judge(each(hoarder, miser), Payout { exchanges }, Map(), catalog())
   expect if over == 0 { reversal is :reversed(_) } else { reversal is :too_rich }
 }
 
@@ -159,7 +162,8 @@ test "a reversal agrees with a model that takes one item at a time" (seed: u64) 
   }
 
   coins = owner.coins - (converted.inventory.coins - before.coins) - extra_coins
-  reversal = judge(owner, converted.exchanges, extra_coins, before.worn, catalog())
+  payout = Payout { exchanges: converted.exchanges, extra_coins }
+  reversal = judge(owner, payout, before.worn, catalog())
   if coins < 0 or not missing.is_empty() {
     expect reversal == :short(Shortfall { coins: max(-coins, 0), items: missing })
     return
@@ -169,7 +173,7 @@ test "a reversal agrees with a model that takes one item at a time" (seed: u64) 
   expect singles(after) == (owned + old_items).sorted() and after.coins == coins
   expect after.flaw(catalog()) is none
 
-  var due = Trade.of(converted.exchanges, extra_coins).new_items
+  var due = payout.new_items()
   var shelf = copy owner.chest
   var loose = Tally {}
   take_shelved(edit shelf, edit due)

@@ -8,8 +8,9 @@ import json { Json }
 import ./inventory { Inventory, max_stacks }
 import ./items { Catalog }
 import ./migrations { PortionSize, has_same_other_receipts, max_portion_work, stacks_of, work_in }
+import ./payout { undoes }
 import ./recipes { Recipes }
-import ./reversal { Shortfall, undoes }
+import ./reversal { Shortfall }
 import ./state {
   Character, Migration, Original, Progress, Receipt, Rollback, State, one_catalog_decides,
 }
@@ -209,9 +210,8 @@ fn Decision.of(
     return Decision { rollback: :restored, after: kept.inventory }
   }
 
-  report = receipt.report else panic("a conversion has a report")
-  (owner, once_worn) = (character.inventory, worn_in(original))
-  match take reversal.judge(owner, report.exchanges, receipt.extra_coins, once_worn, catalog) {
+  payout = receipt.payout() else panic("a conversion has a report")
+  match take reversal.judge(character.inventory, payout, worn_in(original), catalog) {
     :reversed(after) => Decision { rollback: :reversed, after }
     :short(short_of) => Decision { rollback: :stands, short_of }
     :too_rich => Decision { rollback: :stands, short_of: Shortfall {} }

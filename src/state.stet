@@ -9,8 +9,9 @@ import server/store
 import ./access { Role }
 import ./inventory { Flaw, Inventory, other_items_are_ignored }
 import ./items { Catalog, Coins, Id, Item }
+import ./payout { Payout, undoes_by_tally }
 import ./recipes { Recipes }
-import ./reversal { Shortfall, undoes_by_tally }
+import ./reversal { Shortfall }
 import ./tally { Tally }
 import ./validity { has_no_old_items, is_valid }
 import ./verdict { Report }
@@ -98,6 +99,18 @@ pub data Receipt {
   extra_coins: Coins = 0,  // what an approval paid on top of the report's exchanges
   rollback: Rollback? = none,
   short_of: Shortfall? = none,  // for a conversion that stands
+}
+
+pub fn Receipt.payout(self) -> Payout? {
+  // The code and the claims about a rollback both ask here, so a slip would go unnoticed without
+  // these.
+  claim (result is none) == (@report is none)
+  claim if result is some(payout) and @report is some(report) {
+    payout.exchanges == report.exchanges and payout.extra_coins == @extra_coins
+  }
+
+  report = try @report
+  Payout { exchanges: report.exchanges, extra_coins: @extra_coins }
 }
 
 // What a character had before a migration converted them, and the version that it left them at.

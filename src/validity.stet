@@ -1,7 +1,7 @@
 // What's true of the stored data as a whole. `State.rules` proves that every change keeps it so.
 import ./inventory { Inventory }
-import ./recipes { Recipes, taken_by }
-import ./reversal { undoes }
+import ./payout { undoes }
+import ./recipes { Recipes }
 import ./state { State }
 
 pub spec fn is_valid(state: State) -> Bool {
@@ -139,8 +139,8 @@ pub spec fn has_rolled_back_those_passed(state: State) -> Bool {
   }
 }
 
-// An original may be saved again. Until its character changes, doing so undoes just the exchanges
-// and the extra coins on their receipt.
+// An original may be saved again. Until its character changes, doing so undoes just the payout on
+// their receipt.
 pub spec fn has_true_originals(state: State) -> Bool {
   every id: Text {
     if state.originals.row(id) is some(original) {
@@ -148,10 +148,10 @@ pub spec fn has_true_originals(state: State) -> Bool {
         and state.characters.row(id) is some(character)
         and state.receipts.row((original.migration, id)) is some(receipt)
         and receipt.outcome.is_conversion()
-        and receipt.report is some(report)
+        and receipt.payout() is some(payout)
         and original.converted_version <= character.version
         and if original.converted_version == character.version {
-          undoes(report.exchanges, receipt.extra_coins, character.inventory, original.inventory)
+          undoes(payout, character.inventory, original.inventory)
         }
     }
   }
@@ -172,8 +172,8 @@ pub spec fn took_retired_items_from_keepers(state: State) -> Bool {
               and migration.recipes.has(item)
               and state.receipts.row((id, character)) is some(receipt)
               and receipt.outcome.is_conversion()
-              and receipt.report is some(report)
-              and taken_by(report.exchanges, item) > 0 {
+              and receipt.payout() is some(payout)
+              and payout.took(item) > 0 {
             state.receipts.row((earlier, character))?.outcome == :kept
           }
         }

@@ -50,12 +50,10 @@ spec fn is_due(
     return rollback == :restored and short_of is none and identical(after, kept.inventory)
   }
 
-  report = receipt.report else return false
+  payout = receipt.payout() else return false
   once_worn = worn_in(original)
-  reversal.judge(was.inventory, report.exchanges, receipt.extra_coins, once_worn, catalog) returns _
-    and match reversal.judge(
-      was.inventory, report.exchanges, receipt.extra_coins, once_worn, catalog,
-    ) {
+  reversal.judge(was.inventory, payout, once_worn, catalog) returns _
+    and match reversal.judge(was.inventory, payout, once_worn, catalog) {
       :reversed(inventory) =>
         rollback == :reversed and short_of is none and identical(after, inventory)
       :short(shortfall) => rollback == :stands and identical(short_of, some(shortfall))
@@ -172,8 +170,8 @@ proof fn rollback_keeps_valid(before: State, after: State, id: Text, catalog: Ca
       identical(now, was)
         or (before.receipts.row((id, each)) is some(receipt)
           and receipt.outcome.is_conversion()
-          and receipt.report is some(report)
-          and undoes(report.exchanges, receipt.extra_coins, was.inventory, now.inventory))
+          and receipt.payout() is some(payout)
+          and undoes(payout, was.inventory, now.inventory))
     }
   }
 

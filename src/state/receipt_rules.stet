@@ -111,8 +111,8 @@ fn rollback_is_borne_out(
   now = after.characters.get(id) else return false
   if not receipt.outcome.is_conversion() { return receipt.rollback == :untouched and now == was }
 
-  report = receipt.report else return false
-  is_returned = undoes_by_tally(report.exchanges, receipt.extra_coins, was.inventory, now.inventory)
+  payout = receipt.payout() else return false
+  is_returned = undoes_by_tally(payout, was.inventory, now.inventory)
   if before.original_of(migration, id) is some(original)
       and original.converted_version == was.version {
     return receipt.rollback == :restored and is_returned and now.inventory == original.inventory
