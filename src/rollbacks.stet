@@ -5,12 +5,12 @@ part proofs/rollbacks
 
 import error
 import json { Json }
+import ./decision { Decision, is_due }
 import ./inventory { Inventory, max_stacks }
 import ./items { Catalog }
 import ./migrations { PortionSize, has_same_other_receipts, max_portion_work, stacks_of, work_in }
 import ./payout { undoes }
 import ./recipes { Recipes }
-import ./reversal { Shortfall }
 import ./state {
   Character, Migration, Original, Progress, Receipt, Rollback, State, one_catalog_decides,
 }
@@ -91,9 +91,8 @@ pub fn count_remaining(state: State, id: Str) -> Counts {
     (character_id, receipt) = (row.key().1, row.value())
     if receipt.rollback is not none { continue }
     character = state.characters.get(character_id) else panic("a character is never removed")
-    counts.add(
-      Decision.of(receipt, character, state.original_of(id, character_id), catalog).rollback
-    )
+    original = state.original_of(id, character_id)
+    counts.add(Decision.of(receipt, character, original, catalog).rollback())
   }
 
   counts
@@ -171,12 +170,12 @@ fn roll_back_each(edit state: State, id: Str, ids: [Text], catalog: Catalog) -> 
     original = state.original_of(id, character_id)
     decision = Decision.of(receipt, character, original, catalog)
     work += work_of(receipt, character, original, decision)
-    counts.add(decision.rollback)
+    (rollback, short_of) = (decision.rollback(), decision.short_of())
+    counts.add(rollback)
 
-    Decision { rollback, after, short_of } = decision
     state.receipts.put((id, character_id), Receipt { ..receipt, rollback, short_of })
-    if after is some(inventory) {
-      state.characters.put(character_id, character.with_inventory(inventory))
+    if take decision is :restored(after) | :reversal(:reversed(after)) {
+      state.characters.put(character_id, character.with_inventory(after))
     }
 
     if work >= max_portion_work { break }
@@ -185,52 +184,16 @@ fn roll_back_each(edit state: State, id: Str, ids: [Text], catalog: Catalog) -> 
   counts
 }
 
-// What a rollback does to one character. There's no `after` if nothing of theirs changes.
-data Decision { rollback: Rollback, after: Inventory? = none, short_of: Shortfall? = none }
-
-fn Decision.of(
-  receipt: Receipt,
-  character: Character,
-  original: Original?,
-  catalog: Catalog,
-) -> Decision {
-  claim (result.after is none) == (result.rollback is :stands | :untouched)
-  claim is_due(
-    result.rollback,
-    result.short_of,
-    result.after else character.inventory,
-    receipt,
-    character,
-    original,
-    catalog,
-  )
-
-  if not receipt.outcome.is_conversion() { return Decision { rollback: :untouched } }
-  if original is some(kept) and kept.converted_version == character.version {
-    return Decision { rollback: :restored, after: kept.inventory }
-  }
-
-  payout = receipt.payout() else panic("a conversion has a report")
-  match take reversal.judge(character.inventory, payout, worn_in(original), catalog) {
-    :reversed(after) => Decision { rollback: :reversed, after }
-    :short(short_of) => Decision { rollback: :stands, short_of }
-    :too_rich => Decision { rollback: :stands, short_of: Shortfall {} }
-  }
-}
-
-// With no original, the old items come back unworn.
-fn worn_in(original: Original?) -> Map<Text, Text> { original?.inventory.worn else Map() }
-
 // The largest thing that was read or made. A character may have sold all that they had, and their
 // original and their receipt be as large as ever.
 fn work_of(receipt: Receipt, character: Character, original: Original?, decision: Decision) -> Int {
   var work = work_in(character.inventory)
   if original is some(kept) { work = max(work, work_in(kept.inventory)) }
-  if decision.after is some(after) { work = max(work, work_in(after)) }
+  if decision.after() is some(after) { work = max(work, work_in(after)) }
   if receipt.report is some(report) {
     work = max(work, max(report.exchanges.size, max(report.to_chest.size, report.unequipped.size)))
   }
 
   // A reversal that was too rich was thrown away, and may have been this large.
-  if decision.short_of?.is_empty() == true { max(work, max_stacks) } else { work }
+  if decision is :reversal(:too_rich) { max(work, max_stacks) } else { work }
 }

@@ -48,7 +48,7 @@ test "the stacks that a reversal makes count toward its work, even if it's then 
   }
 
   decision = Decision.of(receipt, eto, none, catalog())
-  expect decision.rollback == rollback and work_of(receipt, eto, none, decision) == 1_000
+  expect decision.rollback() == rollback and work_of(receipt, eto, none, decision) == 1_000
 }
 
 // Starts a copy of "m", which finds nobody to convert.

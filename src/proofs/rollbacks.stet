@@ -35,32 +35,6 @@ spec fn was_rolled_back(
     }
 }
 
-// Whether a character who has this receipt is due this rollback, and `after` if it changes them.
-spec fn is_due(
-  rollback: Rollback,
-  short_of: Shortfall?,
-  after: Inventory,
-  receipt: Receipt,
-  was: Character,
-  original: Original?,
-  catalog: Catalog,
-) -> Bool {
-  if not receipt.outcome.is_conversion() { return rollback == :untouched and short_of is none }
-  if original is some(kept) and kept.converted_version == was.version {
-    return rollback == :restored and short_of is none and identical(after, kept.inventory)
-  }
-
-  payout = receipt.payout() else return false
-  once_worn = worn_in(original)
-  reversal.judge(was.inventory, payout, once_worn, catalog) returns _
-    and match reversal.judge(was.inventory, payout, once_worn, catalog) {
-      :reversed(inventory) =>
-        rollback == :reversed and short_of is none and identical(after, inventory)
-      :short(shortfall) => rollback == :stands and identical(short_of, some(shortfall))
-      :too_rich => rollback == :stands and short_of?.is_empty() == true
-    }
-}
-
 spec fn is_left_alone(before: State, after: State, id: Text, each: Text) -> Bool {
   identical(after.characters.row(each), before.characters.row(each))
     and identical(after.receipts.row((id, each)), before.receipts.row((id, each)))
