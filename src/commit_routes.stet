@@ -4,7 +4,8 @@ import json { Json }
 import server/http { Request, Response, SignedIn }
 import server/verbs { Verbs }
 import ./access { Producer }
-import ./migrations { Portion, PortionSize }
+import ./migrations { Portion }
+import ./portions { NextPortion }
 import ./rollbacks { Counts }
 import ./state { Stage, database }
 
@@ -16,7 +17,6 @@ pub fn add_routes(edit router: http.Router<Text>) {
   })
 }
 
-data NextPortion is Json { size: PortionSize = 200 }
 data PortionReply is Json { portion: format.Flat<Portion>, stage: Stage }
 
 // The server keeps the place, so a producer who got no reply just asks again.

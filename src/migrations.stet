@@ -5,8 +5,10 @@ part proofs/migrations
 import error
 import json { Json }
 import server/saved_state { Tx }
-import ./inventory { Inventory, count_stacks, max_stacks, stacks_in }
+import ./inventory { Inventory }
 import ./items { Catalog, Coins }
+import ./portions { PortionSize, max_portion_work, stacks_of, work_to_convert }
+import ./proofs/terms { has_same_other_receipts, keeps_originals }
 import ./recipes { Recipes }
 import ./replies { about }
 import ./state {
@@ -46,11 +48,6 @@ pub fn check_rollback_not_begun(state: State, id: Str) {
   }
 }
 
-// Other writers wait for a portion, so one ends early once it has read or made about this many
-// stacks.
-pub const max_portion_work = 10_000
-
-pub type PortionSize = Int where 1 <= it <= 1_000
 pub data Portion is Json { visited: Int = 0, converted: Int = 0, held: Int = 0 }
 
 // Commits the next characters in order of id. The first portion also retires the old items, so no
@@ -128,7 +125,7 @@ fn visit_each(
 
     character = state.characters.get(character_id) else panic("its key was just listed")
     judged = verdict.judge(character.inventory, migration.recipes, migration.allowed_loss, catalog)
-    work += work_of(character.inventory, judged)
+    work += work_to_convert(character.inventory, judged)
     receipt = carry_out(edit state, id, character_id, character, judged, now)
     portion.visited += 1
     if receipt is some(issued) {
@@ -184,19 +181,6 @@ fn start(edit state: State, id: Str, recipes: Recipes) {
   }
 
   state.make_current(id)
-}
-
-// One stack can become a thousand, so this counts the larger of the inventory and its conversion.
-fn work_of(before: Inventory, judged: Verdict) -> Int {
-  max(work_in(before), match judged {
-    :unaffected => 0
-    :allowed(change) | :loses_too_much(change) => work_in(change.after)
-    :too_rich => max_stacks  // Its conversion was thrown away, and may have been that large.
-  })
-}
-
-pub fn work_in(inventory: Inventory) -> Int {
-  count_stacks(inventory.backpack) + inventory.worn.size + inventory.chest.counts.size
 }
 
 // Converts the character or holds them, and returns their receipt if they have any old items.

@@ -6,10 +6,10 @@ part proofs/rollbacks
 import error
 import json { Json }
 import ./decision { Decision, is_due }
-import ./inventory { Inventory, max_stacks }
 import ./items { Catalog }
-import ./migrations { PortionSize, has_same_other_receipts, max_portion_work, stacks_of, work_in }
 import ./payout { undoes }
+import ./portions { PortionSize, max_portion_work, stacks_of, work_to_roll_back }
+import ./proofs/terms { has_same_other_receipts }
 import ./recipes { Recipes }
 import ./state {
   Character, Migration, Original, Progress, Receipt, Rollback, State, one_catalog_decides,
@@ -169,7 +169,7 @@ fn roll_back_each(edit state: State, id: Str, ids: [Text], catalog: Catalog) -> 
     character = state.characters.get(character_id) else panic("a character is never removed")
     original = state.original_of(id, character_id)
     decision = Decision.of(receipt, character, original, catalog)
-    work += work_of(receipt, character, original, decision)
+    work += work_to_roll_back(receipt, character, original, decision)
     (rollback, short_of) = (decision.rollback(), decision.short_of())
     counts.add(rollback)
 
@@ -182,18 +182,4 @@ fn roll_back_each(edit state: State, id: Str, ids: [Text], catalog: Catalog) -> 
   }
 
   counts
-}
-
-// The largest thing that was read or made. A character may have sold all that they had, and their
-// original and their receipt be as large as ever.
-fn work_of(receipt: Receipt, character: Character, original: Original?, decision: Decision) -> Int {
-  var work = work_in(character.inventory)
-  if original is some(kept) { work = max(work, work_in(kept.inventory)) }
-  if decision.after() is some(after) { work = max(work, work_in(after)) }
-  if receipt.report is some(report) {
-    work = max(work, max(report.exchanges.size, max(report.to_chest.size, report.unequipped.size)))
-  }
-
-  // A reversal that was too rich was thrown away, and may have been this large.
-  if decision is :reversal(:too_rich) { max(work, max_stacks) } else { work }
 }

@@ -1,4 +1,6 @@
 // Rollbacks of migrations from before earlier inventories, or the order of starting, were kept.
+import ./inventory { Inventory }
+import ./migrations
 import ./recipes { Recipe }
 import ./samples { carrying, catalog, recipe, stack, wearing }
 
@@ -48,7 +50,8 @@ test "the stacks that a reversal makes count toward its work, even if it's then 
   }
 
   decision = Decision.of(receipt, eto, none, catalog())
-  expect decision.rollback() == rollback and work_of(receipt, eto, none, decision) == 1_000
+  expect decision.rollback() == rollback
+    and work_to_roll_back(receipt, eto, none, decision) == 1_000
 }
 
 // Starts a copy of "m", which finds nobody to convert.

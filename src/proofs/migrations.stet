@@ -47,23 +47,6 @@ spec fn was_visited(
     )
 }
 
-// Each character who was changed has their earlier inventory kept, and no other original has
-// changed.
-spec fn keeps_originals(before: State, after: State, id: Text) -> Bool {
-  every each: Text {
-    if before.characters.row(each) is some(was)
-        and after.characters.row(each) is some(now)
-        and now.version != was.version {
-      after.originals.row(each) is some(original)
-        and original.migration == id
-        and original.converted_version == now.version
-        and identical(original.inventory, was.inventory)
-    } else {
-      identical(after.originals.row(each), before.originals.row(each))
-    }
-  }
-}
-
 // No receipt that was there has changed, and nobody has another player.
 spec fn keeps_receipts_and_players(before: State, after: State) -> Bool {
   (every key: (Text, Text) {
@@ -118,12 +101,6 @@ spec fn advances(before: State, after: State, id: Text) -> Bool {
     and has_same_other_receipts(before, after, id)
 }
 
-pub spec fn has_same_other_receipts(before: State, after: State, id: Text) -> Bool {
-  every key: (Text, Text) {
-    key.0 == id or identical(after.receipts.row(key), before.receipts.row(key))
-  }
-}
-
 // No other migration was open, and this one's old items are now retired, but none of its products.
 spec fn starts(before: State, after: State, id: Text, recipes: Recipes) -> Bool {
   before.has_none_open()
@@ -175,15 +152,6 @@ spec fn visits(
         identical(has, had) and identical(receipt, before.receipts.row((id, each)))
       }
     }
-}
-
-// How many stacks these characters carry between them.
-pub spec fn stacks_of(state: State, ids: [Text]) -> Int {
-  ids.sum(id => if state.characters.row(id) is some(each) {
-    stacks_in(each.inventory.backpack)
-  } else {
-    0
-  })
 }
 
 // The character was held and now has this receipt, and nobody else is affected.
