@@ -4,7 +4,7 @@ import json { Json }
 import server/http { Request, Response, SignedIn }
 import server/verbs { Verbs }
 import ./access { Producer }
-import ./migrations { Portion }
+import ./commits { Portion }
 import ./portions { NextPortion }
 import ./rollbacks { Counts }
 import ./state { Stage, database }
@@ -22,7 +22,7 @@ data PortionReply is Json { portion: format.Flat<Portion>, stage: Stage }
 // The server keeps the place, so a producer who got no reply just asks again.
 fn commit(producer: Producer, request: Request, id: Str, next: NextPortion) -> Response {
   database.write(request, producer.caller, (state, tx) => {
-    portion = migrations.commit_portion(edit state, id, next.size, tx.now)
+    portion = commits.commit_portion(edit state, id, next.size, tx.now)
     http.json_of(200, PortionReply { portion: format.Flat(portion), stage: state.stage_of(id) })
   })
 }

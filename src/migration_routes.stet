@@ -6,8 +6,8 @@ import server/http { Request, Response, SignedIn }
 import server/verbs { Verbs }
 import ./access { Designer }
 import ./bodies { NoFields }
+import ./drafts
 import ./items { Coins }
-import ./migrations
 import ./paging { Paging }
 import ./recipes { Recipes }
 import ./state { Migration, Outcome, Stage, State, Title, database }
@@ -69,7 +69,7 @@ fn upload(designer: Designer, request: Request, sent: Upload) -> Response {
   }
 
   database.write(request, designer.caller, (state, tx) => {
-    migrations.check_items(state, recipes)
+    drafts.check_items(state, recipes)
     id = tx.new_id()
     migration = Migration { title, designer: tx.user_id, allowed_loss, recipes }
     state.migrations.insert(id, migration)

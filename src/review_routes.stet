@@ -6,9 +6,9 @@ import server/verbs { Verbs }
 import ./access { Producer }
 import ./bodies { NoFields }
 import ./items { Coins }
-import ./migrations
 import ./paging { PageSize }
 import ./reversal { Shortfall }
+import ./reviews
 import ./state { Outcome, Receipt, Rollback, database }
 import ./verdict { Report }
 
@@ -101,8 +101,7 @@ fn approve(
   sent: Approval,
 ) -> Response {
   database.write(request, producer.caller, (state, tx) => {
-    receipt =
-      migrations.approve(edit state, tx, id, character, sent.accepted_loss, sent.extra_coins)
+    receipt = reviews.approve(edit state, tx, id, character, sent.accepted_loss, sent.extra_coins)
     http.json_of(200, ReceiptView.of(character, receipt))
   })
 }
@@ -117,7 +116,7 @@ fn keep(
 ) -> Response {
   bodies.check_empty(body, fields)
   database.write(request, producer.caller, (state, tx) => {
-    receipt = migrations.keep(edit state, tx, id, character)
+    receipt = reviews.keep(edit state, tx, id, character)
     http.json_of(200, ReceiptView.of(character, receipt))
   })
 }

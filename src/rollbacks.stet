@@ -98,6 +98,13 @@ pub fn count_remaining(state: State, id: Str) -> Counts {
   counts
 }
 
+// A migration can't be tried, committed or reviewed once its rollback has begun.
+pub fn check_not_begun(state: State, id: Str) {
+  if state.rollback_has_begun(id) {
+    fail error.conflict("the migration's rollback has begun", code: "rolled_back")
+  }
+}
+
 fn migration_to_roll_back(state: State, id: Str) -> Migration {
   migration = error.found(state.migrations.get(id))
   if migration.progress is :draft or not state.is_current_or_later(id) {

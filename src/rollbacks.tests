@@ -1,6 +1,6 @@
 // Rollbacks of migrations from before earlier inventories, or the order of starting, were kept.
+import ./commits
 import ./inventory { Inventory }
-import ./migrations
 import ./recipes { Recipe }
 import ./samples { carrying, catalog, recipe, stack, wearing }
 
@@ -16,7 +16,7 @@ fn converted_long_ago(take inventory: Inventory, take recipes: List<(Text, Recip
     recipes: Map.of_pairs(recipes),
   })
 
-  expect migrations.commit_portion(edit state, "m", 1, Moment.epoch()).converted == 1
+  expect commits.commit_portion(edit state, "m", 1, Moment.epoch()).converted == 1
   state.originals.remove("eto")
   state
 }
@@ -58,7 +58,7 @@ test "the stacks that a reversal makes count toward its work, even if it's then 
 fn start_copy(edit state: State, id: Str) {
   first = state.migrations.get("m") else panic("it was committed")
   state.migrations.insert(id, Migration { ..first, progress: :draft })
-  expect migrations.commit_portion(edit state, id, 1, Moment.epoch()).converted == 0
+  expect commits.commit_portion(edit state, id, 1, Moment.epoch()).converted == 0
 }
 
 test "a migration can only be got back to if the start of the one after it was recorded" {

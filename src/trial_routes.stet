@@ -3,11 +3,12 @@ import error
 import json { Json }
 import server/http { Request, Response, SignedIn }
 import server/verbs { Verbs }
+import ./drafts
 import ./inventory { Stack }
 import ./items { Coins }
-import ./migrations
 import ./paging { PageSize }
 import ./replies
+import ./rollbacks
 import ./state { Migration, State, database }
 import ./trial { Forecast, PlayerLoss, Totals }
 import ./verdict { Report }
@@ -21,9 +22,9 @@ pub fn add_routes(edit router: http.Router<Text>) {
 
 // A draft can't be tried once another migration has retired its product, as it can't be committed.
 fn migration_to_try(state: State, id: Str) -> Migration {
-  migrations.check_rollback_not_begun(state, id)
+  rollbacks.check_not_begun(state, id)
   migration = error.found(state.migrations.get(id))
-  if migration.progress is :draft { migrations.check_items(state, migration.recipes) }
+  if migration.progress is :draft { drafts.check_items(state, migration.recipes) }
   migration
 }
 

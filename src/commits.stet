@@ -1,52 +1,23 @@
-// The steps of a migration, on the stored data. Each is part of one change, so a character's new
+// Committing a migration, on the stored data. Each portion is one change, so a character's new
 // inventory, their receipt and the migration's place are saved together or not at all.
-part proofs/migrations
+part proofs/commits
 
 import error
 import json { Json }
-import server/saved_state { Tx }
+import ./drafts
 import ./inventory { Inventory }
-import ./items { Catalog, Coins }
+import ./items { Catalog }
 import ./portions { PortionSize, max_portion_work, stacks_of, work_to_convert }
 import ./proofs/terms { has_same_other_receipts, keeps_originals }
 import ./recipes { Recipes }
 import ./replies { about }
+import ./rollbacks
 import ./state {
   Character, Migration, Original, Progress, Receipt, Start, State, one_catalog_decides,
   original_is_borne_out, receipt_is_borne_out,
 }
 import ./validity { is_valid }
-import ./verdict { Change, Report, Verdict }
-
-// Fails unless the recipes name only items in the catalog, and give none that's retired.
-pub fn check_items(state: State, recipes: Recipes) {
-  claim if succeeds { state.can_give_all(recipes) }
-
-  for old_item, recipe in recipes {
-    check_known(state, old_item)
-    product = recipe.gives else continue
-    check_known(state, product.item)
-    if state.retired.has(product.item) {
-      fail about(
-        error.conflict("a recipe gives a retired item", code: "retired_item"),
-        product.item,
-      )
-    }
-  }
-}
-
-fn check_known(state: State, item: Str) {
-  if not state.items.has(item) {
-    fail about(error.new(422, "that item isn't in the catalog", code: "unknown_item"), item)
-  }
-}
-
-// A migration can't be tried, committed or reviewed once its rollback has begun.
-pub fn check_rollback_not_begun(state: State, id: Str) {
-  if state.rollback_has_begun(id) {
-    fail error.conflict("the migration's rollback has begun", code: "rolled_back")
-  }
-}
+import ./verdict { Verdict }
 
 pub data Portion is Json { visited: Int = 0, converted: Int = 0, held: Int = 0 }
 
@@ -77,7 +48,7 @@ pub fn commit_portion(edit state: State, id: Str, size: PortionSize, now: Moment
     }
   }
 
-  check_rollback_not_begun(state, id)
+  rollbacks.check_not_begun(state, id)
   var migration = error.found(state.migrations.get(id))
   if migration.progress is :visited_all { return Portion {} }
 
@@ -175,7 +146,7 @@ fn start(edit state: State, id: Str, recipes: Recipes) {
     fail about(error.conflict("another migration isn't done", code: "migration_open"), open)
   }
 
-  check_items(state, recipes)
+  drafts.check_items(state, recipes)
   for old_item, _ in recipes {
     if not state.retired.has(old_item) { state.retired.insert(old_item, id) }
   }
@@ -220,130 +191,15 @@ fn carry_out(
 }
 
 // Keeps the inventory that's replaced, in case the migration is rolled back.
-fn save_converted(edit state: State, migration: Str, id: Str, was: Character, after: Inventory) {
+pub fn save_converted(
+  edit state: State,
+  migration: Str,
+  id: Str,
+  was: Character,
+  after: Inventory,
+) {
   now = was.with_inventory(after)
   original = Original { migration, converted_version: now.version, inventory: was.inventory }
   state.originals.put(id, original)
   state.characters.put(id, now)
-}
-
-// Converts a held character. They may have played since they were held, so this works the loss out
-// afresh. It pays up to `extra_coins` of that, and refuses if the rest is more than the producer
-// has accepted.
-pub fn approve(
-  edit state: State,
-  tx: Tx,
-  id: Str,
-  character_id: Str,
-  accepted_loss: Coins,
-  extra_coins: Coins,
-) -> Receipt {
-  claim if succeeds { is_review(old state, state, id, character_id, result) }
-  claim if succeeds {
-    (old state).migrations.row(id) is some(terms)
-      and (old state).characters.row(character_id) is some(was)
-      and state.characters.row(character_id) is some(now)
-      and result.accepted_loss == accepted_loss
-      and match verdict.judge(was.inventory, terms.recipes, accepted_loss, (old state).catalog()) {
-        :unaffected =>
-          result.outcome == :nothing_left and result.extra_coins == 0 and identical(now, was)
-        :allowed(change) | :loses_too_much(change) => {
-          result.outcome == :approved
-            and result.extra_coins == min(extra_coins, max(change.report.loss, 0))
-            and change.report.loss - result.extra_coins <= accepted_loss
-            and carries_out_with_extra(change, was, now, result)
-        }
-        :too_rich => false
-      }
-  }
-
-  // The receipt has what they were really paid and what they really lost, and nobody gains by extra
-  // coins.
-  claim if succeeds and result.report is some(report) {
-    (old state).characters.row(character_id) is some(was)
-      and state.characters.row(character_id) is some(now)
-      and now.inventory.coins
-        == was.inventory.coins + report.exchanges.sum(each => each.coins) + result.extra_coins
-      and report.loss
-        == was.inventory.value((old state).catalog()) - now.inventory.value((old state).catalog())
-      and report.loss <= accepted_loss
-      and (result.extra_coins == 0 or report.loss >= 0)
-  }
-
-  // It's taken if what's offered and what's accepted cover the loss between them.
-  claim if (old state).receipts.row((id, character_id))?.outcome == :held
-      and not (old state).rollback_has_begun(id)
-      and (old state).migrations.row(id) is some(terms)
-      and (old state).characters.row(character_id) is some(was) {
-    succeeds
-      == match verdict.judge(was.inventory, terms.recipes, accepted_loss, (old state).catalog()) {
-        :unaffected => true
-        :allowed(change) | :loses_too_much(change) =>
-          change.report.loss <= accepted_loss + extra_coins
-        :too_rich => false
-      }
-  }
-
-  claim if fails { identical(state, old state) }
-  claim if succeeds and is_valid(old state) { is_valid(state) }
-
-  check_held(state, id, character_id)
-  migration = state.migrations.get(id) else panic("a migration with receipts is never removed")
-  character = state.characters.get(character_id) else panic("a character is never removed")
-  var receipt = Receipt {
-    outcome: :approved,
-    report: none,
-    at: tx.now,
-    reviewer: tx.user_id,
-    accepted_loss,
-  }
-
-  var judged = verdict.judge(character.inventory, migration.recipes, accepted_loss, state.catalog())
-  match edit judged {
-    :unaffected => receipt.outcome = :nothing_left
-    :allowed(change) | :loses_too_much(change) => {
-      receipt.extra_coins = change.pay_toward_loss(extra_coins)
-      if change.report.loss > accepted_loss {
-        fail error.conflict("the character would lose {change.report.loss}", code: "loses_too_much")
-      }
-
-      save_converted(edit state, id, character_id, character, change.after)
-      receipt.report = change.report
-    }
-    :too_rich => fail error.conflict("the character would be too rich to save", code: "too_rich")
-  }
-
-  state.receipts.put((id, character_id), receipt)
-  prove if is_valid(old state) { validity.keeps_every_limit(state) } by {
-    if state.characters.row(character_id) is some(now) {
-      one_catalog_decides(state, now.inventory, (old state).catalog())
-    }
-  }
-
-  prove if is_valid(old state) { validity.has_true_originals(state) }
-  prove if is_valid(old state) { validity.took_retired_items_from_keepers(state) }
-  prove if is_valid(old state) { validity.leaves_nobody_behind(state) }
-  receipt
-}
-
-// Lets a held character keep their old items. A later migration can offer other terms for them.
-pub fn keep(edit state: State, tx: Tx, id: Str, character_id: Str) -> Receipt {
-  claim if succeeds { is_review(old state, state, id, character_id, result) }
-  claim if succeeds {
-    result.outcome == :kept and identical(state.characters, old state.characters)
-  }
-
-  claim if fails { identical(state, old state) }
-
-  check_held(state, id, character_id)
-  receipt = Receipt { outcome: :kept, report: none, at: tx.now, reviewer: tx.user_id }
-  state.receipts.put((id, character_id), receipt)
-  receipt
-}
-
-fn check_held(state: State, id: Str, character_id: Str) {
-  check_rollback_not_begun(state, id)
-  if error.found(state.receipts.get((id, character_id))).outcome != :held {
-    fail error.conflict("the character isn't held", code: "not_held")
-  }
 }
