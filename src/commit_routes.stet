@@ -1,20 +1,15 @@
-// Committing a migration and rolling it back, which a producer does a portion at a time.
+// Committing a migration, which a producer does a portion at a time.
 import format
 import json { Json }
-import server/http { Request, Response, SignedIn }
+import server/http { Request, Response }
 import server/verbs { Verbs }
 import ./access { Producer }
 import ./commits { Portion }
 import ./portions { NextPortion }
-import ./rollbacks { Counts }
 import ./state { Stage, database }
 
 pub fn add_routes(edit router: http.Router<Text>) {
   router.write("POST /migrations/:id/portions", commit)
-  router.write("POST /migrations/:id/rollback", roll_back)
-  router.with(http.Options { slow: :finish }, group => {
-    group.read("GET /migrations/:id/rollback", look_first)
-  })
 }
 
 data PortionReply is Json { portion: format.Flat<Portion>, stage: Stage }
@@ -24,21 +19,5 @@ fn commit(producer: Producer, request: Request, id: Str, next: NextPortion) -> R
   database.write(request, producer.caller, (state, tx) => {
     portion = commits.commit_portion(edit state, id, next.size, tx.now)
     http.json_of(200, PortionReply { portion: format.Flat(portion), stage: state.stage_of(id) })
-  })
-}
-
-data RollbackReply is Json { counts: format.Flat<Counts>, stage: Stage }
-
-fn roll_back(producer: Producer, request: Request, id: Str, next: NextPortion) -> Response {
-  database.write(request, producer.caller, (state, _) => {
-    counts = rollbacks.roll_back(edit state, id, next.size)
-    http.json_of(200, RollbackReply { counts: format.Flat(counts), stage: state.stage_of(id) })
-  })
-}
-
-fn look_first(_: SignedIn<Text>, request: Request, id: Str) -> RollbackReply {
-  database.read(request, state => {
-    counts = rollbacks.count_remaining(state, id)
-    RollbackReply { counts: format.Flat(counts), stage: state.stage_of(id) }
   })
 }

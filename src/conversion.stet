@@ -204,9 +204,9 @@ fn replace_carried(
     successor = successor_of(stack, edit loose, recipes, catalog)
     var contents = replace_carried(stack.contents, edit loose, recipes, catalog)
     match successor {
-      none => spill(edit contents, 0, edit loose)
+      none => packing.spill(edit contents, 0, edit loose)
       some((item, count)) => {
-        spill(edit contents, known(catalog, item).bag_slots, edit loose)
+        packing.spill(edit contents, known(catalog, item).bag_slots, edit loose)
         replaced.push(Stack { item, count, contents })
       }
     }
@@ -226,19 +226,4 @@ fn successor_of(
   product = try recipe.gives
   count = loose.withdraw(product.item, known(catalog, product.item).stack_limit)
   if count == 0 { none } else { (copy product.item, count) }
-}
-
-// Makes loose whatever is past the first `slots` stacks. A bag among those is emptied too.
-pub fn spill(edit stacks: List<Stack>, slots: Size, edit loose: Tally) {
-  claim every item: Text {
-    held_in(stacks, item) + loose.of(item) == held_in(old stacks, item) + (old loose).of(item)
-  }
-
-  claim stacks == (old stacks)[..min(slots, (old stacks).size)]
-  claim stacks_in(stacks) <= stacks_in(old stacks)
-
-  while stacks.size > slots {
-    stacks[stacks.size - 1].add_to(edit loose)
-    stacks.truncate(stacks.size - 1)
-  }
 }

@@ -14,6 +14,7 @@ import ./item_routes
 import ./migration_routes
 import ./replies
 import ./review_routes
+import ./rollback_routes
 import ./state { database }
 import ./trial_routes
 
@@ -28,6 +29,7 @@ fn add_routes(edit router: http.Router<Text>) {
   migration_routes.add_routes(edit router)
   trial_routes.add_routes(edit router)
   commit_routes.add_routes(edit router)
+  rollback_routes.add_routes(edit router)
   review_routes.add_routes(edit router)
   router.health("/healthz", () => true)
 }

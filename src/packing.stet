@@ -1,4 +1,4 @@
-// Putting loose items into a backpack and the bags inside it.
+// Putting loose items into a backpack and the bags inside it, and emptying a bag again.
 import ./inventory {
   Inventory, Stack, all_sound, all_shallow, count_stacks, held_in, max_nesting, max_stacks,
   stacks_in,
@@ -162,5 +162,20 @@ fn fill(
       // allow(may-not-terminate): `depth` goes up, and stops at `max_nesting`.
       fill(edit stack.contents, bag_slots, depth + 1, id, edit loose, edit spare_stacks, catalog)
     }
+  }
+}
+
+// Makes loose whatever is past the first `slots` stacks. A bag among those is emptied too.
+pub fn spill(edit stacks: List<Stack>, slots: Size, edit loose: Tally) {
+  claim every item: Text {
+    held_in(stacks, item) + loose.of(item) == held_in(old stacks, item) + (old loose).of(item)
+  }
+
+  claim stacks == (old stacks)[..min(slots, (old stacks).size)]
+  claim stacks_in(stacks) <= stacks_in(old stacks)
+
+  while stacks.size > slots {
+    stacks[stacks.size - 1].add_to(edit loose)
+    stacks.truncate(stacks.size - 1)
   }
 }

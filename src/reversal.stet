@@ -1,6 +1,5 @@
 // Decision a conversion in an inventory that has changed since.
 import json { Json }
-import ./conversion
 import ./inventory {
   Inventory, Stack, all_fit, all_shallow, all_sound, can_wear, held_in, stacks_in,
 }
@@ -202,7 +201,7 @@ fn take_carried(stacks: [Stack], edit due: Tally, edit loose: Tally) -> List<Sta
     if count > 0 {
       left.push(Stack { item: stack.item, count, contents })
     } else {
-      conversion.spill(edit contents, 0, edit loose)
+      packing.spill(edit contents, 0, edit loose)
     }
   }
 

@@ -1,4 +1,5 @@
 import random
+import ./conversion
 import ./recipes { Exchange }
 import ./samples { any_inventory, any_recipes, bag, carrying, catalog, singles, stack, wearing }
 
