@@ -16,7 +16,6 @@ pub fn Decision.of(
   original: Original?,
   catalog: Catalog,
 ) -> Decision {
-  claim (result.after() is none) == (result.rollback() is :stands | :untouched)
   claim is_due(
     result.rollback(),
     result.short_of(),

@@ -59,14 +59,15 @@ pub spec fn given_by(exchanges: [Exchange], item: Text) -> Int {
 }
 
 pub fn Recipe.exchange(self, old_item: Str, owned: Size) -> Exchange {
-  claim result.follows(self, owned)
-  claim result.item == old_item and result.converted + result.compensated == owned
-  claim result.coins == @pays(owned)
+  claim result.item == old_item and result.follows(self, owned)
+
+  // `follows` implies this, but the proof of `proceeds_of` needs the longer search without it.
   claim every item: Text {
     @makes(owned, item) == if result.new_item == item { result.new_count } else { 0 }
   }
 
-  // No whole batch is paid off when it could have been converted.
+  // No whole batch is paid off when it could have been converted. This is said apart from
+  // `follows`, so that a slip in that can't hide it.
   claim if @gives is not none { result.compensated < @batch }
 
   batches = if @gives is none { 0 } else { owned / @batch }

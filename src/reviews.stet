@@ -5,12 +5,12 @@ import error
 import server/saved_state { Tx }
 import ./commits
 import ./inventory { Inventory }
-import ./items { Coins }
+import ./items { Catalog, Coins }
 import ./proofs/terms { keeps_originals }
 import ./rollbacks
 import ./state { Character, Receipt, State, one_catalog_decides }
 import ./validity { is_valid }
-import ./verdict { Change, Report }
+import ./verdict { Report, Verdict }
 
 // Converts a held character. They may have played since they were held, so this works the loss out
 // afresh. It pays up to `extra_coins` of that, and refuses if the rest is more than the producer
@@ -23,53 +23,41 @@ pub fn approve(
   accepted_loss: Coins,
   extra_coins: Coins,
 ) -> Receipt {
+  spec catalog = (old state).catalog()
+
+  // It ends one hold and affects nobody else, or it changes nothing.
   claim if succeeds { is_review(old state, state, id, character_id, result) }
+  claim if fails { identical(state, old state) }
+
+  // It's taken just if what's accepted and what's offered cover the loss between them.
+  claim if awaits_review(old state, id, character_id)
+      and (old state).migrations.row(id) is some(terms)
+      and (old state).characters.row(character_id) is some(was) {
+    judged = verdict.judge(was.inventory, terms.recipes, accepted_loss, catalog)
+    succeeds == is_covered(judged, accepted_loss + extra_coins)
+  }
+
+  // The character gets their conversion, and as many of the extra coins as they'd lose.
   claim if succeeds {
     (old state).migrations.row(id) is some(terms)
       and (old state).characters.row(character_id) is some(was)
       and state.characters.row(character_id) is some(now)
-      and result.accepted_loss == accepted_loss
-      and match verdict.judge(was.inventory, terms.recipes, accepted_loss, (old state).catalog()) {
-        :unaffected =>
-          result.outcome == :nothing_left and result.extra_coins == 0 and identical(now, was)
-        :allowed(change) | :loses_too_much(change) => {
-          result.outcome == :approved
-            and result.extra_coins == min(extra_coins, max(change.report.loss, 0))
-            and change.report.loss - result.extra_coins <= accepted_loss
-            and carries_out_with_extra(change, was, now, result)
-        }
-        :too_rich => false
-      }
+      and carries_out_with_extra(
+        verdict.judge(was.inventory, terms.recipes, accepted_loss, catalog),
+        extra_coins,
+        was,
+        now,
+        result,
+      )
   }
 
-  // The receipt has what they were really paid and what they really lost, and nobody gains by extra
-  // coins.
-  claim if succeeds and result.report is some(report) {
-    (old state).characters.row(character_id) is some(was)
-      and state.characters.row(character_id) is some(now)
-      and now.inventory.coins
-        == was.inventory.coins + report.exchanges.sum(each => each.coins) + result.extra_coins
-      and report.loss
-        == was.inventory.value((old state).catalog()) - now.inventory.value((old state).catalog())
-      and report.loss <= accepted_loss
-      and (result.extra_coins == 0 or report.loss >= 0)
+  // The receipt is true of the saved inventories. This doesn't go by the verdict, as the two above
+  // do, so it can't share a mistake in that.
+  claim if succeeds {
+    result.accepted_loss == accepted_loss
+      and has_true_loss(old state, state, character_id, result, catalog)
   }
 
-  // It's taken if what's offered and what's accepted cover the loss between them.
-  claim if (old state).receipts.row((id, character_id))?.outcome == :held
-      and not (old state).rollback_has_begun(id)
-      and (old state).migrations.row(id) is some(terms)
-      and (old state).characters.row(character_id) is some(was) {
-    succeeds
-      == match verdict.judge(was.inventory, terms.recipes, accepted_loss, (old state).catalog()) {
-        :unaffected => true
-        :allowed(change) | :loses_too_much(change) =>
-          change.report.loss <= accepted_loss + extra_coins
-        :too_rich => false
-      }
-  }
-
-  claim if fails { identical(state, old state) }
   claim if succeeds and is_valid(old state) { is_valid(state) }
 
   check_held(state, id, character_id)
@@ -101,7 +89,7 @@ pub fn approve(
   state.receipts.put((id, character_id), receipt)
   prove if is_valid(old state) { validity.keeps_every_limit(state) } by {
     if state.characters.row(character_id) is some(now) {
-      one_catalog_decides(state, now.inventory, (old state).catalog())
+      one_catalog_decides(state, now.inventory, catalog)
     }
   }
 

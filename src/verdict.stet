@@ -78,21 +78,16 @@ pub fn judge(
       == conversion.convert(before, recipes, catalog).inventory.is_over_wealth_limits(catalog)
   }
 
-  claim if result is :allowed(change) {
+  claim if result.change() is some(change) {
     change.after == conversion.convert(before, recipes, catalog).inventory
-      and change.report.loss == before.value(catalog) - change.after.value(catalog)
-      and change.report.loss <= allowed_loss
-  }
-
-  claim if result is :loses_too_much(change) {
-    change.after == conversion.convert(before, recipes, catalog).inventory
-      and change.report.loss == before.value(catalog) - change.after.value(catalog)
-      and change.report.loss > allowed_loss
   }
 
   claim if result.change() is some(change) {
     change.report.is_true_of(before, change.after, recipes, catalog)
   }
+
+  claim if result is :allowed(change) { change.report.loss <= allowed_loss }
+  claim if result is :loses_too_much(change) { change.report.loss > allowed_loss }
 
   // No old item is left, and the only items that are gained are the recipes' products.
   claim if result.change() is some(change) {
