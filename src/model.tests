@@ -76,18 +76,20 @@ pub data Studio {
   before: Map<(Plan, Who), Owner> = Map(),  // for each conversion
   extras: Map<(Plan, Who), Int> = Map(),    // for each approval that paid any
   started: List<Plan> = [],                 // in order
-  undone: Set<Plan> = Set(),                // those whose rollback has begun
+  rollback_begun: Set<Plan> = Set(),
   rollbacks: Map<(Plan, Who), Text> = Map(),
 }
 
 fn Studio.is_retired(self, kind: Kind) -> Bool {
-  Plan.all.any(plan => plan.takes == kind and @passed[Int(plan)] > 0 and not @undone.has(plan))
+  Plan.all.any(
+    plan => plan.takes == kind and @passed[Int(plan)] > 0 and not @rollback_begun.has(plan)
+  )
 }
 
 pub fn Studio.is_held(self, plan: Plan, who: Who) -> Bool { @outcomes.get((plan, who)) == "held" }
 
 pub fn Studio.stage(self, plan: Plan) -> Text {
-  if @undone.has(plan) {
+  if @rollback_begun.has(plan) {
     return if @left_to_undo(plan).is_empty() { "rolled_back" } else { "rolling_back" }
   }
 
@@ -112,7 +114,7 @@ pub fn Studio.open_plan(self) -> Plan? {
 
 // Why the plan can't be tried, or "".
 pub fn Studio.trial_refusal(self, plan: Plan) -> Text {
-  if @undone.has(plan) { return "rolled_back" }
+  if @rollback_begun.has(plan) { return "rolled_back" }
   if @stage(plan) == "draft" and @is_retired(plan.gives) { "retired_item" } else { "" }
 }
 
@@ -163,7 +165,7 @@ fn Studio.convert(edit self, plan: Plan, who: Who) {
 
 // With no `accepted` loss, the character keeps their items.
 pub fn Studio.review(edit self, plan: Plan, who: Who, accepted: Int?, offered: Int = 0) -> Text {
-  if @undone.has(plan) { return "rolled_back" }
+  if @rollback_begun.has(plan) { return "rolled_back" }
   if not @outcomes.has((plan, who)) { return "not_found" }
   if not @is_held(plan, who) { return "not_held" }
 
@@ -199,7 +201,7 @@ pub fn Studio.roll_back(edit self, plan: Plan, size: Int) -> List<Int>? {
     if @stage(later) != "rolled_back" or @has_converted(later) { return none }
   }
 
-  @undone.add(plan)
+  @rollback_begun.add(plan)
 
   var results = List<Text>()
   left = @left_to_undo(plan)

@@ -53,8 +53,8 @@ fn expect_owners_of(studio: Studio) {
 
 fn expect_migration_of(studio: Studio, plan: Plan, path: Str) {
   expect producer().get(path).text_at("stage") == studio.stage(plan)
-  var undone = copy studio
-  expect_counts(look_first(path), undone.roll_back(plan, 3))
+  var ahead = copy studio
+  expect_counts(look_first(path), ahead.roll_back(plan, 3))
 
   var losses = Map<Text, Int>(), held = 0, lost = 0, gained = 0, coins_paid = 0, overflowing = 0
   for who in Who.all {
@@ -165,8 +165,8 @@ fn roll_back_both(edit studio: Studio, edit rng: random.Rng, paths: [Text]) {
   expect_counts(roll_back(paths[Int(plan)], size), studio.roll_back(plan, size))
   expect_owners_of(studio)
   for each in Plan.all {
-    var undone = copy studio
-    expect_counts(look_first(paths[Int(each)]), undone.roll_back(each, 3))
+    var ahead = copy studio
+    expect_counts(look_first(paths[Int(each)]), ahead.roll_back(each, 3))
   }
 }
 
@@ -189,7 +189,7 @@ test "the server agrees with a plain model when those migrations are rolled back
   compare_with_model(seed, may_roll_back: true)
 }
 
-test "the server agrees with a plain model on which of five migrations can be undone" (seed: u64) {
+test "the server agrees with a plain model on which of five can be rolled back" (seed: u64) {
   set_time_limit(120s)
   with_catalog(() => {
     var studio = Studio {}, rng = random.new(seed), order = copy Plan.all[..]

@@ -117,15 +117,15 @@ test "a rollback that races a new migration either holds it off or is refused" {
     first = migrate(converted: 2)
     _ = roll_back(migrate(converted: 0))
     buyout = draft(`{"herb":{"coins_per_leftover":15}}`)
-    (undone, bought) =
+    (rolled_back, bought) =
       simulate(only: [], () => { tasks.all(() => roll_back(first, 1), () => commit(buyout)) })
 
-    ending = (error_of(undone), error_of(bought), summary("ama"))
+    ending = (error_of(rolled_back), error_of(bought), summary("ama"))
     expect ending is ("", "migration_open", "v3 0c old_herb:33") | ("not_last", "", "v3 330c")
   })
 }
 
-test "whatever fails while a duplicate is rolled back, the first is then undone once" {
+test "whatever fails while a duplicate is rolled back, the first is then rolled back once" {
   set_time_limit(120s)
   with_catalog(() => {
     save_own("ama", old_herbs(33))
